@@ -1,0 +1,32 @@
+# Notes
+
+## Open questions
+1. **Does the replay show every hold?** The brief says that past holds are displayed only where the child looked back, and also that the pair watch a replay. We take the first as a rule of play. Once a ride is over, its two riders see all of it, and everyone else still sees only the holds that the child looked back at.
+2. **Must the three stretches alone be the last three?** We say yes, since "any hold resets the count". The count is read at the finish, so a hold on stretch 10, 11 or 12 gives up the win.
+3. **Who is the host?** Whoever starts an outing hosts it, so friends can play without waiting for the site's admin. The host may ride too.
+
+## Rules that always hold
+
+### Who may see and do what
+- A **visitor** can read how to play, join and sign in.
+- Anyone **signed in** can start an outing, or join one with its code. To them, no other outing or ride exists.
+- A **friend** in an outing sees who is in it, and can watch its rides: how far each has got, what the child did, what the child saw on looking back, and how it ended.
+- Only the **host** sees the outing's code, pairs friends, removes a friend or deletes the outing. Hosting shows them nothing more of a ride than any friend sees.
+- Only the **parent** holds on or lets go. Until the ride is over, only they see the bumps, their breath and the count of stretches ridden alone.
+- Only the **child** pedals, steadies or looks back. Until the ride is over, only they see their balance.
+- Only a ride's two riders see its replay, and only once it's over.
+- Only its riders or the host can call a ride off.
+- The site's **staff and admins** look after accounts. That shows them no outing and no ride.
+
+### The ride
+- A ride has two different friends from one outing, and a path of twelve stretches. None of that changes once it has begun.
+- Nobody is on two rides at once in the same outing.
+- Nobody else learns what you chose until you have both chosen, and you can't take a choice back.
+- A stretch is ridden only when both have chosen, and what happened on it is never rewritten.
+- During a ride, a past hold or letting go is displayed only if the child looked back on that stretch. That goes for the parent's screen too.
+- Looking back always costs balance, and always shows the truth.
+- The parent never holds on more than five times.
+- A bump never costs balance while the parent holds on.
+- Any hold resets the count of stretches ridden alone.
+- The pair win exactly when they finish all twelve stretches upright, with a count of three or more.
+- Nothing more happens on a ride that's over.
