@@ -1,9 +1,10 @@
 import server/access_test { Customer }
-import server/scenarios { anonymous }
+import server/scenarios { TestClient, anonymous }
 import server/two_worlds
 import ./account { joined, signed_in }
 import ./main { play }
 import ./people { invited }
+import ./outings
 
 // This fails if a user can see or change what's another's, or use what's only for staff. It finds
 // each export by itself.
@@ -12,12 +13,13 @@ test "each route keeps users apart" with scenarios {
   access_test.run(play, set_up_users, [
     :shared("/_calls/account/join"),
     :shared("/_calls/reset/*"),
+    // A code is an invitation, which works for whoever has it.
+    :shared_input("/_calls/outings/invitation /_calls/outings/join", "code"),
   ])
 }
 
 // The test above lets a `:shared` route send anything. This one plays a scene twice, changing only
-// a secret, and fails if any route then sends an outsider something different. Copy it for each
-// thing that your app hides, such as a private title or a bid.
+// a secret, and fails if any route then sends an outsider something different.
 test "only staff can tell what a member's email address is" with scenarios {
   set_time_limit(5m)
   two_worlds.run(play, worlds => {
@@ -28,6 +30,7 @@ test "only staff can tell what a member's email address is" with scenarios {
       () => admin.post_call(Server.people.invite("Ann", "ann@example.com", :member)),
       () => admin.post_call(Server.people.invite("Ann", "amy@example.com", :member)),
     )
+    look_up_an_invitation(admin, bo)
   })
 }
 
@@ -44,11 +47,31 @@ fn set_up_users(name: Str) -> Customer {
   expect signed_out.post("/_calls/sign_out", "").status() == 204
   ((clerk, _), (leaver, leaver_id)) =
     (invited("clerk-{name}", :staff), invited("left-{name}", :staff))
+  friend = host_an_outing(user, name)
   Customer {
-    people: [user],
+    people: [user, friend],
     staff: [copy admin, copy clerk],  // They may see every user's data.
     staff_only: ["/_calls/people/*"],
     refused: [(signed_out, "/_calls/account/my_name"), (clerk, only_for_admins)],
     leavers: [(leaver, admin.new_call(Server.people.set_disabled(leaver_id, true)))],
   }
+}
+
+// Makes the calls that the test can't work out for itself, since they take several people.
+fn host_an_outing(host: TestClient, name: Str) -> TestClient {
+  id = host.send(Server.outings.start("{name}'s outing"))
+  code = host.send(Server.outings.one(id)).code else panic("the host sees the code")
+  friend = joined("friend-{name}")
+  _ = friend.send(Server.outings.join(code))
+  friend.send(Server.outings.leave(id))
+  _ = friend.send(Server.outings.join(code))
+  friend_id = host.send(Server.outings.one(id)).friends[1].id
+  host.send(Server.outings.remove_friend(id, friend_id))
+  friend
+}
+
+// Shows `two_worlds` a code that works, so that it compares what that route sends too.
+fn look_up_an_invitation(host: TestClient, guest: TestClient) {
+  code = host.send(Server.outings.one(host.send(Server.outings.start("Pier")))).code else never
+  _ = guest.send(Server.outings.invitation(code))
 }

@@ -1,19 +1,111 @@
 // Outings, which are the groups of friends that a host pairs up.
-import server/backend { Tx, User }
+import calls
+import server/backend { After, Tx, User }
 import ./access
-import ./state { Outing, State }
+import ./account
+import ./invite_codes
+import ./state { Membership, Outing, State }
 
 pub type OutingName = state.OutingName
 
-pub data OutingCard { key id: Text, name: Text }
+pub data OutingCard { key id: Text, name: Text, host: Text, friend_count: Int }
+pub data Friend { key id: Text, name: Text, is_host: Bool }
 
-export query mine(user: User, db: State) -> List<OutingCard> {
-  access.outing_ids(db, user)
-    .filter_map(id => OutingCard { id, name: (try db.outings.get(id)).name })
+pub data OutingPage {
+  name: Text,
+  is_hosting: Bool,
+  code: Text?,
+  friends: List<Friend>,  // in the order that they joined
 }
 
-export mutation start(user: User, edit db: State, edit tx: Tx, name: OutingName) -> Text {
-  id = tx.new_id()
-  db.outings.insert(id, Outing { name, host_id: user.id })
+fn card(db: State, id: Str, outing: Outing) -> OutingCard {
+  OutingCard {
+    id,
+    name: outing.name,
+    host: account.name_of(db, outing.host_id),
+    friend_count: db.friends.count_under(id),
+  }
+}
+
+export query mine(user: User, db: State) -> List<OutingCard> {
+  access.outing_ids(db, user).map(id => card(db, id, access.outing(db, user, id)))
+}
+
+export query one(user: User, db: State, id: Text) -> OutingPage {
+  outing = access.outing(db, user, id)
+  by_arrival =
+    db.friends.all().under(id).to_list().sorted_by(((_, membership)) => membership.joined)
+  OutingPage {
+    name: outing.name,
+    is_hosting: access.is_host(user, outing),
+    code: access.invite_code(user, outing),
+    friends: by_arrival.map((((_, person_id), _)) => Friend {
+      id: person_id,
+      name: account.name_of(db, person_id),
+      is_host: person_id == outing.host_id,
+    }),
+  }
+}
+
+// ## Starting and joining
+
+// A transaction can't draw random numbers, so the code is drawn first, and `save` is the change.
+export mutation start(_: User, name: OutingName) -> After<NewOuting, Text> {
+  After(NewOuting { name, code: invite_codes.draw() })
+}
+
+data NewOuting { name: OutingName, code: Text }
+
+NewOuting is backend.Change {
+  fn save(self, user: User, edit db: State, edit tx: Tx) -> Text {
+    id = tx.new_id()
+    db.outings.insert(id, Outing { name: @name, host_id: user.id, code: @code })
+    db.friends.insert((id, user.id), Membership { joined: tx.now })
+    id
+  }
+}
+
+export query invitation(_: User, db: State, code: Text) -> OutingCard {
+  (id, outing) = access.outing_by_code(db, code)
+  card(db, id, outing)
+}
+
+// Returns the outing's id. Joining again changes nothing.
+export mutation join(user: User, edit db: State, edit tx: Tx, code: Text) -> Text {
+  (id, _) = access.outing_by_code(db, code)
+  if not db.friends.has((id, user.id)) {
+    db.friends.insert((id, user.id), Membership { joined: tx.now })
+  }
+
   id
+}
+
+// ## Parting
+
+export mutation leave(user: User, edit db: State, id: Text) {
+  _ = access.outing_to_leave(db, user, id)
+  db.friends.remove((id, user.id))
+}
+
+// The outing gets a new code too, or they could walk straight back in.
+export mutation remove_friend(_: User, id: Text, friend_id: Text) -> After<Removal, ()> {
+  After(Removal { id, friend_id, new_code: invite_codes.draw() })
+}
+
+data Removal { id: Text, friend_id: Text, new_code: Text }
+
+Removal is backend.Change {
+  fn save(self, user: User, edit db: State, edit _tx: Tx) {
+    outing = access.hosted_outing(db, user, @id)
+    if @friend_id == outing.host_id { fail calls.invalid("The host can't be removed.") }
+    if not db.friends.has((@id, @friend_id)) { fail calls.not_found("They've already left.") }
+    db.friends.remove((@id, @friend_id))
+    db.outings.put(@id, Outing { ..outing, code: @new_code })
+  }
+}
+
+export mutation delete(user: User, edit db: State, id: Text) {
+  _ = access.hosted_outing(db, user, id)
+  for key in db.friends.all().under(id).keys() { db.friends.remove(key) }
+  db.outings.remove(id)
 }

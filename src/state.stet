@@ -3,6 +3,7 @@
 import server/members
 import server/saved_state
 import server/store
+import ./invite_codes
 import ./roles { Role }
 
 // A form shows the message that follows each `where`.
@@ -13,12 +14,32 @@ pub type OutingName = Text
   where not it.is_blank() and it.char_count() <= 60, "Name the outing, in up to 60 characters."
 
 // A group of friends who play together.
-pub data Outing { name: OutingName, host_id: Text }
+pub data Outing { name: OutingName, host_id: Text, code: Text }
+
+pub data OutingIndexes { code: store.Index<Text> }
+
+pub OutingIndexes is store.Indexes<Text, Outing> {
+  fn add_keys(edit self, _id: Text, outing: Outing) {
+    @code.add_unique(invite_codes.key_of(outing.code))
+  }
+}
+
+pub data Membership { joined: Moment }
+
+pub data MembershipIndexes { person: store.Index<Text> }
+
+pub MembershipIndexes is store.Indexes<(Text, Text), Membership> {
+  fn add_keys(edit self, key: (Text, Text), _membership: Membership) { @person.add(key.1) }
+}
 
 pub type State {
   // By user id. Show these to others, and not email addresses.
   pub names: store.Table<Text, UserName> = store.Table(),
-  pub outings: store.Table<Text, Outing> = store.Table(),  // by id
+  pub outings: store.Table<Text, Outing, store.InMemory, OutingIndexes> = store.Table(),
+
+  // By outing and person. The host has a row too.
+  pub friends: store.Table<(Text, Text), Membership, store.InMemory, MembershipIndexes> =
+    store.Table(),
 }
 
 pub State is store.Tables
@@ -44,7 +65,7 @@ pub State is saved_state.Stored {
   // This runs after every change, whichever mutation, job or sign-up made it. If a rule is broken,
   // nothing is saved. state.tests breaks each of them on purpose.
   fn rules(before: State, after: State, edit tx: saved_state.Tx) {
-    State { names, outings } = after
+    State { names, outings, friends } = after
 
     only_own_name = names.all_changes(before.names, (member_id, _, _) => member_id == tx.user_id)
     tx.guard_rule(
@@ -56,5 +77,19 @@ pub State is saved_state.Stored {
       and outings.all_new_values(before.outings, outing => outing.host_id, id => id == tx.user_id)
     kept_only_host = tx.keeps_rule("only its host can start, change or delete an outing", only_host)
     proved require kept_only_host
+
+    by_choice = friends.all_changes(before.friends, (key, _, membership) => {
+      key.1 == tx.user_id or (membership is none and before.is_hosted_by(key.0, tx.user_id))
+    })
+
+    kept_by_choice = tx.keeps_rule(
+      "you join an outing yourself, and only you or its host can take you out",
+      by_choice,
+    )
+    proved require kept_by_choice
   }
+}
+
+fn State.is_hosted_by(self, outing_id: Str, user_id: Str) -> Bool {
+  @outings.get(outing_id) is some(outing) and outing.host_id == user_id
 }

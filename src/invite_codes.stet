@@ -1,0 +1,16 @@
+// The codes by which friends join an outing. One is short enough to read out across a room.
+
+// This leaves out the letters and digits that are easily mistaken for one another.
+const alphabet = "23456789ABCDEFGHJKMNPQRSTVWXYZ"
+
+// Returns a code such as K7QM-2X9D.
+pub fn draw() -> Text { "{draw_half()}-{draw_half()}" }
+
+fn draw_half() -> Text {
+  List.filled_by(4, _ => "{Char(alphabet[Random.below(alphabet.size)])}").join("")
+}
+
+// What a code is looked up by, so that its case, spaces and hyphen don't matter.
+pub fn key_of(typed: Str) -> Text { typed.upper_ascii().replace("-", "").replace(" ", "") }
+
+expect key_of(" k7qm 2x9d ") == "K7QM2X9D" and key_of("K7QM-2X9D") == "K7QM2X9D"
