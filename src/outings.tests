@@ -35,9 +35,10 @@ test "someone starts outings, and sees only their own, newest first" with test_t
     for name in ["Sunday", "Monday"] {
       tab.type("Outing name", name)
       tab.click("Start an outing")
+      tab.visit("/")
     }
 
-    expect tab.texts(css("main li")) == ["Monday", "Sunday"]
+    expect tab.texts(css(".outings strong")) == ["Monday", "Sunday"]
   })
 }
 

@@ -1,0 +1,14 @@
+.outing { display: grid; grid-template-columns: minmax(0, 1fr) 19rem; gap: 1.5rem; align-items: start }
+@media (width < 60rem) { .outing { grid-template-columns: minmax(0, 1fr) } }
+
+.invite-code {
+  padding: .6rem;
+  border-radius: var(--radius);
+  background: var(--muted);
+  font: 700 1.6rem ui-monospace, monospace;
+  letter-spacing: .08em;
+  text-align: center;
+  user-select: all;
+}
+
+.name { min-width: 0; overflow-wrap: anywhere }

@@ -1,0 +1,122 @@
+// One outing, with its friends and its rides.
+import avatar { Avatar }
+import browser
+import icons { Icon }
+import router
+import widgets/dialog
+import widgets/toasts
+import ../../src/outings { Friend }
+import ./layout { Shell }
+
+view OutingScreen(id: Text) at "/outings/{id}" in Shell {
+  live outing = await Server.outings.one(id)
+
+  <title>{@outing.name}</title>
+  <header>
+    <h1>{@outing.name}</h1>
+  </header>
+  <div class="outing">
+    <aside class="stack">
+      if @outing.code is some(code) { <Invitation code={code}/> }
+      <section class="card stack" aria-label="Friends">
+        <h2>"Who's here"</h2>
+        <ul class="list friends" tabindex="-1">
+          for friend in @outing.friends {
+            <FriendRow
+              outing_id={id}
+              friend={friend}
+              may_remove={@outing.is_hosting and not friend.is_host}
+            />
+          }
+        </ul>
+      </section>
+      if @outing.is_hosting { <DeleteButton id={id}/> } else { <LeaveButton id={id}/> }
+    </aside>
+  </div>
+}
+
+view Invitation(code: Str) {
+  <section class="card stack" aria-label="Invitation">
+    <hgroup><h2>"Invite friends"</h2><p>"Read out this code, or send them the link."</p></hgroup>
+    <p class="invite-code">{code}</p>
+    <button
+      on.click={
+        if await Clipboard.write("{window.origin}/join/{code}") {
+          toasts.show("The link is ready to paste.", kind: :success)
+        } else {
+          toasts.show("The link couldn't be copied. Give them the code instead.", kind: :error)
+        }
+      }
+    >
+      <Icon name={icons.link}/>
+      "Copy the link"
+    </button>
+  </section>
+}
+
+view FriendRow(outing_id: Str, friend: Friend, may_remove: Bool) {
+  <li>
+    <Avatar name={friend.name}/>
+    <div class="name">{friend.name}</div>
+    if friend.is_host { <span class="badge primary">"Host"</span> }
+    if may_remove {
+      <button
+        class="ghost icon small"
+        aria-label="Remove {friend.name}"
+        on.click={
+          detail = "Any ride that they're on is called off, and the outing gets a new code."
+          if await dialog.confirm(
+            "Remove {friend.name}?",
+            detail: detail,
+            accept: "Remove",
+            is_destructive: true,
+          ) {
+            await Server.outings.remove_friend(outing_id, friend.id)
+          }
+        }
+      >
+        <Icon name={icons.x}/>
+      </button>
+    }
+  </li>
+}
+
+view LeaveButton(id: Str) {
+  <button
+    class="ghost"
+    on.click={
+      detail = "Any ride that you're on is called off. You'll need the code to come back."
+      if await dialog.confirm(
+        "Leave this outing?",
+        detail: detail,
+        accept: "Leave",
+        is_destructive: true,
+      ) {
+        await Server.outings.leave(id)
+        router.replace("/")
+      }
+    }
+  >
+    "Leave the outing"
+  </button>
+}
+
+view DeleteButton(id: Str) {
+  <button
+    class="ghost"
+    on.click={
+      detail = "All of its rides and replays go too, for everyone."
+      if await dialog.confirm(
+        "Delete this outing?",
+        detail: detail,
+        accept: "Delete",
+        is_destructive: true,
+      ) {
+        await Server.outings.delete(id)
+        router.replace("/")
+      }
+    }
+  >
+    "Delete the outing"
+  </button>
+}
