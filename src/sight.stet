@@ -1,0 +1,129 @@
+// What each person sees of a game. Nothing else about one is ever sent to a page.
+import ../share/riding { Balance, Bump, Grip, Jolt, Move }
+import ./game { Ending, Game, Turn, alone_count }
+
+pub type Seat = parent | child | onlooker
+
+// A stretch that has been ridden, as everyone sees it. `glimpse` is what the child saw behind them.
+pub data Step { move: Move, glimpse: Grip? }
+
+// `choice` is their own sealed one.
+pub data ParentSight { bumps: List<Bump>, breath: Int, alone: Int, choice: Grip? }
+
+// `balances` has the balance after each stretch so far.
+pub data ChildSight { balances: List<Balance>, choice: Move? }
+
+pub type OwnSight = parent(ParentSight) | child(ChildSight) | onlooker
+
+pub data Sight {
+  steps: List<Step>,
+  has_parent_chosen: Bool,
+  has_child_chosen: Bool,
+  ending: Ending?,
+  own: OwnSight,
+}
+
+pub fn of(game: Game, seat: Seat) -> Sight {
+  // A grip is shown for just the stretches where the child looked back, and it's the true one.
+  claim result.steps.size == game.turns.size
+  claim every i, turn in game.turns {
+    result.steps[i].glimpse == if turn.move is :look_back { some(turn.grip) } else { none }
+  }
+
+  Sight {
+    steps: game.turns.map(step_of),
+    has_parent_chosen: game.sealed is :grip(_),
+    has_child_chosen: game.sealed is :move(_),
+    ending: game.ending(),
+    own: match seat {
+      :parent => :parent(parent_sight(game))
+      :child => :child(child_sight(game))
+      :onlooker => :onlooker
+    },
+  }
+}
+
+fn step_of(turn: Turn) -> Step {
+  Step { move: turn.move, glimpse: if turn.move is :look_back { turn.grip } else { none } }
+}
+
+fn parent_sight(game: Game) -> ParentSight {
+  ParentSight {
+    bumps: game.course.map(stretch => stretch.bump),
+    breath: game.breath(),
+    alone: alone_count(game.turns),
+    choice: if game.sealed is :grip(grip) { grip } else { none },
+  }
+}
+
+fn child_sight(game: Game) -> ChildSight {
+  ChildSight {
+    balances: game.turns.map(turn => turn.balance),
+    choice: if game.sealed is :move(move) { move } else { none },
+  }
+}
+
+// ## The replay
+
+// All that happened on one stretch, with the balance and the count of stretches alone after it.
+pub data Frame { bump: Bump, wobble: Jolt, grip: Grip, move: Move, balance: Balance, alone: Int }
+
+pub data Replay { bumps: List<Bump>, frames: List<Frame>, ending: Ending }
+
+pub fn replay(game: Game, seat: Seat) -> Replay? {
+  // Both riders get the replay once the ride is over, and nobody else ever does.
+  claim (result is not none) == (seat is not :onlooker and game.is_over())
+
+  if seat is :onlooker { return none }
+  Replay {
+    ending: try game.ending(),
+    bumps: game.course.map(stretch => stretch.bump),
+    frames: List.filled_by(game.turns.size, at => frame_at(game, at)),
+  }
+}
+
+fn frame_at(game: Game, at: Int) -> Frame {
+  Turn { grip, move, balance } = game.turns[at]
+  stretch = game.course[at]
+  alone = alone_count(game.turns[..at + 1])
+  Frame { bump: stretch.bump, wobble: stretch.wobble, grip, move, balance, alone }
+}
+
+// ## Secrets
+// Each proof takes any two games that agree on what someone may know, and shows that they look the
+// same to that person. So nothing that's left out here can be told from their sight.
+
+// Everyone may know the child's moves, what they saw on looking back, who has chosen, and how the
+// ride ended.
+spec fn agree_in_public(a: Game, b: Game) -> Bool {
+  a.turns.size == b.turns.size
+    and (every i in 0..a.turns.size {
+      a.turns[i].move == b.turns[i].move
+        and (a.turns[i].move is not :look_back or a.turns[i].grip == b.turns[i].grip)
+    })
+    and (a.sealed is :grip(_)) == (b.sealed is :grip(_))
+    and (a.sealed is :move(_)) == (b.sealed is :move(_))
+    and a.ending() == b.ending()
+}
+
+pub proof fn onlookers_learn_no_secret(a: Game, b: Game) {
+  require agree_in_public(a, b)
+  claim of(a, :onlooker) == of(b, :onlooker)
+}
+
+// The child can't see the bumps, the other holds, or which grip is sealed.
+pub proof fn child_learns_only_their_balance(a: Game, b: Game) {
+  require agree_in_public(a, b)
+  require every i in 0..a.turns.size { a.turns[i].balance == b.turns[i].balance }
+  require a.sealed is not :move(_) or a.sealed == b.sealed
+  claim of(a, :child) == of(b, :child)
+}
+
+// The parent can't see the balance, the wobbles, or which move is sealed.
+pub proof fn parent_learns_only_bumps_and_grips(a: Game, b: Game) {
+  require agree_in_public(a, b)
+  require every i in 0..12 { a.course[i].bump == b.course[i].bump }
+  require every i in 0..a.turns.size { a.turns[i].grip == b.turns[i].grip }
+  require a.sealed is not :grip(_) or a.sealed == b.sealed
+  claim of(a, :parent) == of(b, :parent)
+}
