@@ -2,8 +2,11 @@
 // test the user themselves.
 import calls
 import server/backend { User }
+import server/private_rows { Private }
+import ./game { Game }
 import ./invite_codes
-import ./state { Outing, State }
+import ./sight { Seat, Sight }
+import ./state { Outing, Ride, State }
 
 // ## Outings
 
@@ -51,4 +54,54 @@ pub fn outing_by_code(db: State, code: Str) -> (Text, Outing) {
     "That code doesn't open any outing. Ask your host for the latest one.",
     field: "code",
   )
+}
+
+// ## Rides
+
+// The ids of an outing's rides, newest first.
+pub fn ride_ids(db: State, user: User, outing_id: Str) -> List<Text> {
+  _ = outing(db, user, outing_id)
+  db.rides.all_with_key(it => it.outing, outing_id).reversed().keys()
+}
+
+// Every friend in an outing may watch its rides.
+pub fn ride(db: State, user: User, id: Str) -> Ride {
+  claim if succeeds { db.friends.has((result.outing_id, user.id)) }
+
+  if db.rides.get(id) is some(found) and db.friends.has((found.outing_id, user.id)) { return found }
+  fail calls.not_found("This ride has been deleted, or you aren't in its outing.")
+}
+
+pub fn seat(user: User, found: Ride) -> Seat {
+  claim (result is :parent) == (user.id == found.parent_id)
+  claim (result is :child) == (user.id == found.child_id)
+
+  if user.id == found.parent_id { return :parent }
+  if user.id == found.child_id { :child } else { :onlooker }
+}
+
+pub fn may_call_off(db: State, user: User, found: Ride) -> Bool {
+  seat(user, found) is not :onlooker or db.is_hosted_by(found.outing_id, user.id)
+}
+
+// ## Games
+// A game never leaves this module unwrapped. Callers get what their seat sees of it, or else the
+// ride as it is after their action, to save.
+
+fn game_of(found: Ride) -> Game {
+  found.game.read(private_rows.read_as(found.game.owner)) else panic("that's its owner")
+}
+
+fn with_game(found: Ride, game: Game) -> Ride {
+  Ride { ..found, game: Private(found.outing_id, game) }
+}
+
+pub fn sight_of(user: User, found: Ride) -> Sight { sight.of(game_of(found), seat(user, found)) }
+
+pub fn called_off(db: State, user: User, found: Ride) -> Ride {
+  if not may_call_off(db, user, found) {
+    fail calls.forbidden("Only its riders or the host can call a ride off.")
+  }
+
+  with_game(found, game_of(found).called_off())
 }

@@ -5,6 +5,7 @@ import ./account { joined, signed_in }
 import ./main { play }
 import ./people { invited }
 import ./outings
+import ./rides
 
 // This fails if a user can see or change what's another's, or use what's only for staff. It finds
 // each export by itself.
@@ -66,6 +67,8 @@ fn host_an_outing(host: TestClient, name: Str) -> TestClient {
   friend.send(Server.outings.leave(id))
   _ = friend.send(Server.outings.join(code))
   friend_id = host.send(Server.outings.one(id)).friends[1].id
+  host_id = host.send(Server.outings.one(id)).friends[0].id
+  host.send(Server.rides.call_off(host.send(Server.rides.pair(id, host_id, friend_id, :orchard))))
   host.send(Server.outings.remove_friend(id, friend_id))
   friend
 }

@@ -1,5 +1,6 @@
 // One ride's game, with all of its secrets. Only this module can change one.
 import calls
+import server/store
 import ../share/riding {
   Balance, Grip, Move, Stretch, alone_to_win, balance_after, full_balance, max_holds, stretch_count,
 }
@@ -21,6 +22,8 @@ pub type Game {
   pub readonly sealed: Sealed = :nothing,
   pub readonly is_called_off: Bool = false,
 } where turns.size <= stretch_count and holds_spent(turns, sealed) <= max_holds
+
+pub Game is store.Row
 
 pub fn Game.new(course: Course) -> Game { Game { course } }
 

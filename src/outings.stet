@@ -4,6 +4,7 @@ import server/backend { After, Tx, User }
 import ./access
 import ./account
 import ./invite_codes
+import ./rides
 import ./state { Membership, Outing, State }
 
 pub type OutingName = state.OutingName
@@ -84,6 +85,7 @@ export mutation join(user: User, edit db: State, edit tx: Tx, code: Text) -> Tex
 
 export mutation leave(user: User, edit db: State, id: Text) {
   _ = access.outing_to_leave(db, user, id)
+  rides.call_off_for(edit db, user, id, user.id)
   db.friends.remove((id, user.id))
 }
 
@@ -99,6 +101,7 @@ Removal is backend.Change {
     outing = access.hosted_outing(db, user, @id)
     if @friend_id == outing.host_id { fail calls.invalid("The host can't be removed.") }
     if not db.friends.has((@id, @friend_id)) { fail calls.not_found("They've already left.") }
+    rides.call_off_for(edit db, user, @id, @friend_id)
     db.friends.remove((@id, @friend_id))
     db.outings.put(@id, Outing { ..outing, code: @new_code })
   }
@@ -106,6 +109,7 @@ Removal is backend.Change {
 
 export mutation delete(user: User, edit db: State, id: Text) {
   _ = access.hosted_outing(db, user, id)
+  for ride_id in access.ride_ids(db, user, id) { db.rides.remove(ride_id) }
   for key in db.friends.all().under(id).keys() { db.friends.remove(key) }
   db.outings.remove(id)
 }

@@ -1,8 +1,11 @@
 // What the server saves, and the rules that it follows. Rows are held in memory, and each change is
 // synced to a log on disk before the reply is sent.
 import server/members
+import server/private_rows { Private }
 import server/saved_state
 import server/store
+import ../share/paths { Path }
+import ./game { Game }
 import ./invite_codes
 import ./roles { Role }
 
@@ -32,6 +35,28 @@ pub MembershipIndexes is store.Indexes<(Text, Text), Membership> {
   fn add_keys(edit self, key: (Text, Text), _membership: Membership) { @person.add(key.1) }
 }
 
+// Only access.stet and the rules below can look inside `game`.
+pub data Ride {
+  outing_id: Text,
+  parent_id: Text,
+  child_id: Text,
+  path: Path,
+  started: Moment,
+  game: Private<Game>,
+} where parent_id != child_id
+
+// `under_way` is by outing and rider. Its keys are unique, so nobody is on two rides at once there.
+pub data RideIndexes { outing: store.Index<Text>, under_way: store.Index<(Text, Text)> }
+
+pub RideIndexes is store.Indexes<Text, Ride> {
+  fn add_keys(edit self, _id: Text, ride: Ride) {
+    @outing.add(ride.outing_id)
+    if ride.game.read_for_index(@under_way).is_over() { return }
+    @under_way.add_unique((ride.outing_id, ride.parent_id))
+    @under_way.add_unique((ride.outing_id, ride.child_id))
+  }
+}
+
 pub type State {
   // By user id. Show these to others, and not email addresses.
   pub names: store.Table<Text, UserName> = store.Table(),
@@ -40,9 +65,16 @@ pub type State {
   // By outing and person. The host has a row too.
   pub friends: store.Table<(Text, Text), Membership, store.InMemory, MembershipIndexes> =
     store.Table(),
+
+  pub rides: store.Table<Text, Ride, store.InMemory, RideIndexes> = store.Table(),
 }
 
 pub State is store.Tables
+
+// The id of the ride that this person is on in this outing, if any.
+pub fn State.current_ride(self, outing_id: Str, person_id: Str) -> Text? {
+  @rides.find(it => it.under_way, (outing_id, person_id)).map(((id, _)) => copy id)
+}
 
 pub const database = saved_state.Database<State>.new()
 
@@ -65,7 +97,7 @@ pub State is saved_state.Stored {
   // This runs after every change, whichever mutation, job or sign-up made it. If a rule is broken,
   // nothing is saved. state.tests breaks each of them on purpose.
   fn rules(before: State, after: State, edit tx: saved_state.Tx) {
-    State { names, outings, friends } = after
+    State { names, outings, friends, rides } = after
 
     only_own_name = names.all_changes(before.names, (member_id, _, _) => member_id == tx.user_id)
     tx.guard_rule(
@@ -87,9 +119,31 @@ pub State is saved_state.Stored {
       by_choice,
     )
     proved require kept_by_choice
+
+    host_pairs = rides.all_changes(
+      before.rides,
+      (_, old_ride, new_ride) => match (old_ride, new_ride) {
+        (none, some(ride)) => before.may_pair(tx.user_id, ride)
+        (some(was), some(ride)) => ride == Ride { ..was, game: ride.game }
+        (some(was), none) => before.is_hosted_by(was.outing_id, tx.user_id)
+        (none, none) => true
+      },
+    )
+
+    kept_host_pairs = tx.keeps_rule(
+      "only the host makes or deletes a ride, and its two friends never change",
+      host_pairs,
+    )
+    proved require kept_host_pairs
   }
 }
 
-fn State.is_hosted_by(self, outing_id: Str, user_id: Str) -> Bool {
+pub fn State.is_hosted_by(self, outing_id: Str, user_id: Str) -> Bool {
   @outings.get(outing_id) is some(outing) and outing.host_id == user_id
+}
+
+fn State.may_pair(self, user_id: Str, ride: Ride) -> Bool {
+  @is_hosted_by(ride.outing_id, user_id)
+    and @friends.has((ride.outing_id, ride.parent_id))
+    and @friends.has((ride.outing_id, ride.child_id))
 }

@@ -1,14 +1,28 @@
 // These tests break each rule in `State.rules` on purpose. The mutations never do, so nothing else
 // would notice if a rule were weakened or removed.
 
+import ./game { flat, played }
+
 const membership = Membership { joined: Moment.epoch() }
 
+fn ride_with(game: Game) -> Ride {
+  Ride {
+    outing_id: "park",
+    parent_id: "bo",
+    child_id: "cy",
+    path: :orchard,
+    started: Moment.epoch(),
+    game: Private("park", game),
+  }
+}
+
 // Returns whether the rules let `user_id` make this edit, starting from a State in which Ann hosts
-// an outing that Bo and Cy are in.
+// an outing that Bo and Cy are in. Bo is the parent on a ride there, and Cy the child.
 fn is_allowed(user_id: Str, role: Int = 0, make_edit: fn(edit State)) -> Bool {
   var before = State {}
   before.outings.insert("park", Outing { name: "Park", host_id: "ann", code: "A" })
   for id in ["ann", "bo", "cy"] { before.friends.insert(("park", id), membership) }
+  before.rides.insert("first", ride_with(played(flat, "", "")))
   var after = copy before, tx = saved_state.fake_tx(user_id, Moment.epoch(), role)
   make_edit(edit after)
   saved_state.run_rules(before, after, edit tx)
@@ -39,4 +53,16 @@ test "you join an outing yourself, and only you or its host can take you out" {
   expect not is_allowed("ann", current => current.friends.put(("park", "di"), membership))
   expect is_allowed(each("ann", "bo"), current => current.friends.remove(("park", "bo")))
   expect not is_allowed("cy", current => current.friends.remove(("park", "bo")))
+}
+
+test "only the host makes or deletes a ride, and its two friends never change" {
+  fresh = ride_with(played(flat, "", ""))
+  (swapped, with_stranger) =
+    (Ride { ..fresh, parent_id: "cy", child_id: "bo" }, Ride { ..fresh, child_id: "di" })
+  expect is_allowed("ann", current => current.rides.put("second", fresh))
+  expect not is_allowed("bo", current => current.rides.put("second", fresh))
+  expect not is_allowed("ann", current => current.rides.put("second", with_stranger))
+  expect not is_allowed("ann", current => current.rides.put("first", swapped))
+  expect is_allowed("ann", current => current.rides.remove("first"))
+  expect not is_allowed("bo", current => current.rides.remove("first"))
 }

@@ -1,0 +1,112 @@
+// Pairing friends for a ride, and the lists of rides.
+import calls
+import server/backend { After, Tx, User }
+import server/private_rows { Private }
+import ../share/paths { Path }
+import ./access
+import ./account
+import ./courses
+import ./game { Course, Ending, Game }
+import ./sight { Seat }
+import ./state { Ride, State }
+
+pub data Rider { id: Text, name: Text }
+
+// `seat` is that of the person who asked, and `is_my_turn` says that the ride is waiting for them.
+pub data RideCard {
+  key id: Text,
+  outing_id: Text,
+  outing_name: Text,
+  parent: Rider,
+  child: Rider,
+  path: Path,
+  started: Moment,
+  ridden: Int,
+  ending: Ending?,
+  seat: Seat,
+  is_my_turn: Bool,
+}
+
+pub fn card(db: State, user: User, id: Str) -> RideCard {
+  ride = access.ride(db, user, id)
+  seen = access.sight_of(user, ride)
+  RideCard {
+    id,
+    outing_id: ride.outing_id,
+    outing_name: access.outing(db, user, ride.outing_id).name,
+    parent: Rider { id: ride.parent_id, name: account.name_of(db, ride.parent_id) },
+    child: Rider { id: ride.child_id, name: account.name_of(db, ride.child_id) },
+    path: ride.path,
+    started: ride.started,
+    ridden: seen.steps.size,
+    ending: seen.ending,
+    seat: access.seat(user, ride),
+    is_my_turn: seen.ending is none and match seen.own {
+      :parent(own) => own.choice is none
+      :child(own) => own.choice is none
+      :onlooker => false
+    },
+  }
+}
+
+// All of an outing's rides, newest first.
+export query in_outing(user: User, db: State, outing_id: Text) -> List<RideCard> {
+  access.ride_ids(db, user, outing_id).map(id => card(db, user, id))
+}
+
+// The rides that the user is on now, in any outing.
+export query mine(user: User, db: State) -> List<RideCard> {
+  ids = access.outing_ids(db, user).filter_map(outing_id => db.current_ride(outing_id, user.id))
+  ids.map(id => card(db, user, id))
+}
+
+// Returns the new ride's id.
+export mutation pair(
+  _: User,
+  outing_id: Text,
+  parent_id: Text,
+  child_id: Text,
+  path: Path,
+) -> After<Pairing, Text> {
+  After(Pairing { outing_id, parent_id, child_id, path, course: courses.draw(path) })
+}
+
+data Pairing { outing_id: Text, parent_id: Text, child_id: Text, path: Path, course: Course }
+
+Pairing is backend.Change {
+  fn save(self, user: User, edit db: State, edit tx: Tx) -> Text {
+    Pairing { outing_id, parent_id, child_id, path, course } = self
+    _ = access.hosted_outing(db, user, outing_id)
+    check_free(db, outing_id, parent_id)
+    check_free(db, outing_id, child_id)
+    if parent_id == child_id {
+      fail calls.invalid("The parent and the child have to be two different people.")
+    }
+
+    id = tx.new_id()
+    game = Private(outing_id, Game(course))
+    db.rides.insert(id, Ride { outing_id, parent_id, child_id, path, started: tx.now, game })
+    id
+  }
+}
+
+fn check_free(db: State, outing_id: Str, person_id: Str) {
+  if not db.friends.has((outing_id, person_id)) {
+    fail calls.invalid("One of those two isn't in this outing. Choose again.")
+  }
+
+  if db.current_ride(outing_id, person_id) is not none {
+    fail calls.invalid("{account.name_of(db, person_id)} is already on a ride.")
+  }
+}
+
+export mutation call_off(user: User, edit db: State, id: Text) { end_early(edit db, user, id) }
+
+// Calls off the ride, if any, of someone who is going from an outing.
+pub fn call_off_for(edit db: State, user: User, outing_id: Str, person_id: Str) {
+  if db.current_ride(outing_id, person_id) is some(id) { end_early(edit db, user, id) }
+}
+
+fn end_early(edit db: State, user: User, id: Str) {
+  db.rides.put(id, access.called_off(db, user, access.ride(db, user, id)))
+}

@@ -1,0 +1,91 @@
+import calls { ExportCall }
+import tasks
+import server/scenarios
+import ./account { joined, signed_in }
+import ./main { play }
+import ./outings { Party, party }
+
+with scenarios
+
+fn Party.pairing(self, parent: Str, child: Str) -> ExportCall<Text> {
+  Server.rides.pair(@id, @id_of(parent), @id_of(child), :duck_pond)
+}
+
+// Has Hana pair Pat as the parent with Kit as the child, and returns the ride's id.
+pub fn start_ride(park: Party) -> Text { park.hana.send(park.pairing("Pat", "Kit")) }
+
+fn Party.endings(self) -> List<Ending?> {
+  @hana.send(Server.rides.in_outing(@id)).map(ride => ride.ending)
+}
+
+test "the host pairs two friends, and each finds the ride and their part in it" {
+  play(() => {
+    park = party()
+    id = start_ride(park)
+    expect park.pat.send(Server.rides.mine()).map(ride => (ride.id, ride.seat)) == [(id, :parent)]
+    expect park.kit.send(Server.rides.mine()).map(ride => (ride.id, ride.seat)) == [(id, :child)]
+    expect park.oli.send(Server.rides.mine()).is_empty()
+    expect park.oli.send(Server.rides.in_outing(park.id))[0].seat is :onlooker
+    for outsider in [joined("Zed"), signed_in("admin")] {
+      expect outsider.send(Server.rides.in_outing(park.id)) fails e and e.kind is :not_found
+    }
+  })
+}
+
+test "only the host pairs, and only two different friends who are here and free" {
+  play(() => {
+    park = party()
+    expect park.pat.send(park.pairing("Pat", "Kit")) fails e and e.kind is :forbidden
+    expect park.hana.send(park.pairing("Pat", "Pat")) fails e and e.message.contains("different")
+
+    with_oli = park.pairing("Hana", "Oli")
+    park.oli.send(Server.outings.leave(park.id))
+    expect park.hana.send(with_oli) fails e and e.message.contains("isn't in this outing")
+
+    _ = start_ride(park)
+    expect park.hana.send(park.pairing("Kit", "Hana")) fails e
+      and e.message == "Kit is already on a ride."
+    expect park.hana.send(park.pairing("Hana", "Pat")) fails e
+      and e.message == "Pat is already on a ride."
+  })
+}
+
+test "of three pairings of the same friend at once, just one is made" {
+  play(() => {
+    simulate(only: [], () => {
+      park = party()
+      pairings = ["Hana", "Kit", "Oli"].map(child => park.pairing("Pat", child))
+      replies = tasks.map_index(3, i => park.hana.post_call(pairings[i]))
+      expect replies.count(reply => reply.status() == 200) == 1
+      expect park.endings().size == 1
+    })
+  })
+}
+
+test "a rider or the host can call a ride off, which frees the pair" {
+  play(() => {
+    park = party()
+    for caller in [copy park.pat, copy park.kit, copy park.hana] {
+      calling_off = Server.rides.call_off(start_ride(park))
+      expect park.oli.send(calling_off) fails e and e.kind is :forbidden
+      caller.send(calling_off)
+      expect caller.send(calling_off) fails e and e.message == "This ride is over."
+    }
+
+    expect park.endings() == List.filled(3, some(Ending.called_off))
+  })
+}
+
+test "a ride is called off when a rider leaves or is removed, and goes when the outing does" {
+  play(() => {
+    park = party()
+    (_, last) = (start_ride(park), park.hana.send(park.pairing("Hana", "Oli")))
+    park.kit.send(Server.outings.leave(park.id))
+    expect park.endings() == [none, some(:called_off)]
+    park.hana.send(Server.outings.remove_friend(park.id, park.id_of("Oli")))
+    expect park.endings() == [some(:called_off), some(:called_off)]
+
+    park.hana.send(Server.outings.delete(park.id))
+    expect park.hana.send(Server.rides.call_off(last)) fails e and e.kind is :not_found
+  })
+}
