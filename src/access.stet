@@ -3,9 +3,10 @@
 import calls
 import server/backend { User }
 import server/private_rows { Private }
+import ../share/riding { Grip, Move }
 import ./game { Game }
 import ./invite_codes
-import ./sight { Seat, Sight }
+import ./sight { Replay, Seat, Sight }
 import ./state { Outing, Ride, State }
 
 // ## Outings
@@ -97,6 +98,32 @@ fn with_game(found: Ride, game: Game) -> Ride {
 }
 
 pub fn sight_of(user: User, found: Ride) -> Sight { sight.of(game_of(found), seat(user, found)) }
+
+pub fn replay_of(user: User, found: Ride) -> Replay? {
+  sight.replay(game_of(found), seat(user, found))
+}
+
+pub fn after_grip(user: User, found: Ride, stretch: Int, grip: Grip) -> Ride {
+  if seat(user, found) is not :parent {
+    fail calls.forbidden("Only the parent can hold on or let go.")
+  }
+
+  with_game(found, game_on(found, stretch).after_grip(grip))
+}
+
+pub fn after_move(user: User, found: Ride, stretch: Int, move: Move) -> Ride {
+  if seat(user, found) is not :child {
+    fail calls.forbidden("Only the child can ride the bicycle.")
+  }
+
+  with_game(found, game_on(found, stretch).after_move(move))
+}
+
+fn game_on(found: Ride, stretch: Int) -> Game {
+  game = game_of(found)
+  game.check_on(stretch)
+  game
+}
 
 pub fn called_off(db: State, user: User, found: Ride) -> Ride {
   if not may_call_off(db, user, found) {

@@ -6,6 +6,7 @@ import ./main { play }
 import ./people { invited }
 import ./outings
 import ./rides
+import ./playing
 
 // This fails if a user can see or change what's another's, or use what's only for staff. It finds
 // each export by itself.
@@ -68,7 +69,10 @@ fn host_an_outing(host: TestClient, name: Str) -> TestClient {
   _ = friend.send(Server.outings.join(code))
   friend_id = host.send(Server.outings.one(id)).friends[1].id
   host_id = host.send(Server.outings.one(id)).friends[0].id
-  host.send(Server.rides.call_off(host.send(Server.rides.pair(id, host_id, friend_id, :orchard))))
+  ride = host.send(Server.rides.pair(id, host_id, friend_id, :orchard))
+  host.send(Server.playing.choose_grip(ride, 1, :hold))
+  friend.send(Server.playing.choose_move(ride, 1, :pedal))
+  host.send(Server.rides.call_off(ride))
   host.send(Server.outings.remove_friend(id, friend_id))
   friend
 }

@@ -129,6 +129,19 @@ spec fn Game.has_ridden(self, earlier: Game, grip: Grip, move: Move) -> Bool {
     and not @is_called_off
 }
 
+// Fails unless `stretch`, counted from 1, is the one that's about to be ridden.
+pub fn Game.check_on(self, stretch: Int) {
+  claim succeeds == (not @is_over() and stretch == @turns.size + 1)
+
+  @check_under_way()
+  current = @turns.size + 1
+  if stretch != current {
+    fail calls.invalid(
+      "The ride is on stretch {current} now, so that didn't count. Take another look."
+    )
+  }
+}
+
 fn Game.check_under_way(self) {
   if @is_over() { fail calls.invalid("This ride is over.") }
 }

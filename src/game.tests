@@ -77,3 +77,10 @@ test "calling a ride off ends it, but can't undo a win" {
   expect stopped.after_move(:pedal) fails _
   expect played(flat, "------------", pedalling).called_off() fails _
 }
+
+// Cheats, so that state.tests can check that the rules notice.
+pub fn with_last_balance(game: Game, balance: Balance) -> Game {
+  var turns = copy game.turns
+  turns[turns.size - 1].balance = balance
+  Game { ..game, turns }
+}

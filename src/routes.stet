@@ -5,6 +5,7 @@ import ./account
 import ./account_mail
 import ./outings
 import ./people
+import ./playing
 import ./reset
 import ./rides
 import ./state { database }
@@ -21,6 +22,7 @@ pub fn add(edit router: backend.Router) {
   account.add_routes(edit router)
   outings.add_routes(edit router)
   people.add_routes(edit router)
+  playing.add_routes(edit router)
   reset.add_routes(edit router)
   rides.add_routes(edit router)
   backend.add_sign_out(edit router, database)

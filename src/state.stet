@@ -5,6 +5,7 @@ import server/private_rows { Private }
 import server/saved_state
 import server/store
 import ../share/paths { Path }
+import ./fair_play
 import ./game { Game }
 import ./invite_codes
 import ./roles { Role }
@@ -135,6 +136,21 @@ pub State is saved_state.Stored {
       host_pairs,
     )
     proved require kept_host_pairs
+
+    is_fair = rides.all_changes(before.rides, (_, old_ride, new_ride) => {
+      ride = new_ride else return true
+      now = ride.game.read(private_rows.read_as(ride.game.owner)) else return false
+      previous = old_ride else return fair_play.is_fresh(now)
+      was = previous.game.read(private_rows.read_as(previous.game.owner)) else return false
+      (by_parent, by_child) = (tx.user_id == ride.parent_id, tx.user_id == ride.child_id)
+      (by_parent or by_child or before.is_hosted_by(ride.outing_id, tx.user_id))
+        and fair_play.keeps_history(was, now)
+        and fair_play.rides_by_the_rules(was, now)
+        and fair_play.respects_choices(was, now, by_parent, by_child)
+    })
+
+    kept_fair = tx.keeps_rule("a game only goes forward, by its own riders' choices", is_fair)
+    proved require kept_fair
   }
 }
 

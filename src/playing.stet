@@ -1,0 +1,30 @@
+// Playing a ride, and watching its replay.
+import server/backend { User }
+import ../share/riding { Grip, Move }
+import ./access
+import ./rides { RideCard }
+import ./sight { Replay, Sight }
+import ./state { State }
+
+// `replay` is there for the two riders, once the ride is over.
+pub data RidePage { card: RideCard, sight: Sight, replay: Replay?, may_call_off: Bool }
+
+export query ride(user: User, db: State, id: Text) -> RidePage {
+  found = access.ride(db, user, id)
+  RidePage {
+    card: rides.card(db, user, id),
+    sight: access.sight_of(user, found),
+    replay: access.replay_of(user, found),
+    may_call_off: access.may_call_off(db, user, found),
+  }
+}
+
+// `stretch` is the one on the player's screen, counted from 1. A choice that arrives late, or from
+// a screen that's out of date, is refused rather than spent on a later stretch.
+export mutation choose_grip(user: User, edit db: State, id: Text, stretch: Int, grip: Grip) {
+  db.rides.put(id, access.after_grip(user, access.ride(db, user, id), stretch, grip))
+}
+
+export mutation choose_move(user: User, edit db: State, id: Text, stretch: Int, move: Move) {
+  db.rides.put(id, access.after_move(user, access.ride(db, user, id), stretch, move))
+}
