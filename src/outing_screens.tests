@@ -3,6 +3,8 @@ import server/scenarios { wait }
 import ./account { join_by_form, joined }
 import ./main { play }
 import ./outings { party }
+import ./playing { finished_ride, ride_on, ride_to_a_fall }
+import ./rides { start_ride }
 
 with scenarios, test_tabs
 
@@ -58,5 +60,46 @@ test "one friend leaves, another is removed, and then the host deletes the outin
     host.click("Delete the outing")
     host.click("Delete")
     expect host.address() == "/" and host.count(css(".outings li")) == 0
+  })
+}
+
+test "the host pairs everyone up, and is only offered the friends who are free" {
+  play(() => {
+    park = party()
+    (host, pat) = (park.hana.open_tab("/outings/{park.id}"), park.pat.open_tab("/"))
+    host.type("Parent", "Kit")
+    host.type("Child", "Pat")
+    host.click("Swap them")
+    host.click("Orchard Lane")
+    host.click("Start the ride")
+    expect host.texts(css(".who small")) == ["Orchard Lane · Stretch 1 of 12"]
+    expect host.texts(css("option")) == ["Hana", "Oli", "Oli"]
+
+    host.click("Start the ride")
+    expect host.texts(css(".who strong")) == ["Hana is teaching Oli", "Pat is teaching Kit"]
+    expect not host.is_visible("Start the ride")
+
+    wait(2s)
+    expect pat.texts(css(".who strong")) == ["Pat is teaching Kit"]
+    expect pat.is_visible("Your turn") and pat.is_visible("Ride as the parent")
+  })
+}
+
+test "an outing shows how far each ride has got, how the others ended, and how many were won" {
+  play(() => {
+    park = party()
+    _ = finished_ride(park, last_grips: "---")
+    _ = finished_ride(park, last_grips: "H--")
+    fall = ride_to_a_fall(park, start_ride(park))
+    park.hana.send(Server.rides.call_off(start_ride(park)))
+    ride_on(park, start_ride(park), "HH", "pp")
+
+    tab = park.oli.open_tab("/outings/{park.id}")
+    results = tab.texts(css(".row-link"))
+    expect results[..3] == ["Called off", "Fell on stretch {fall}", "Held too long"]
+    expect results[3..].filter(result => not result.starts_with("Fell")) == ["Won"]
+    expect tab.is_visible("1 of {results.size - 1} rides won.")
+    expect tab.texts(css(".who small")) == ["Duck Pond Loop · Stretch 3 of 12"]
+    expect tab.is_visible("Watch Pat and Kit") and not tab.is_visible("Start the ride")
   })
 }

@@ -28,6 +28,45 @@ pub fn ride_on(park: Party, id: Str, grips: Str, moves: Str) {
   }
 }
 
+// Returns a new ride that has reached the finish. Bad wobbles can beat the best of play, so after a
+// fall they ride again.
+pub fn finished_ride(park: Party, last_grips: Str) -> Text {
+  loop {
+    id = start_ride(park)
+    ride_carefully(park, id, last_grips)
+    if sight_of(park.kit, id).ending != some(:fell) { return id }
+  }
+}
+
+// Pat holds on over the four worst bumps before the last three stretches, and Kit steadies wherever
+// no bump can be felt.
+fn ride_carefully(park: Party, id: Str, last_grips: Str) {
+  bumps = parent_sight(park, id).bumps
+  worst = List.filled_by(9, at => at).sorted_by(at => -bumps[at].jolt)[..4]
+  grips = List.filled_by(9, at => if worst.has(at) { "H" } else { "-" }).join("") + last_grips
+  for at, bump in bumps {
+    if sight_of(park.kit, id).ending is not none { return }
+    ride_on(
+      park,
+      id,
+      grips[at..at + 1],
+      if grips[at] == 'H' or bump is :smooth { "s" } else { "p" },
+    )
+  }
+}
+
+// Kit looks back until that's too much, which takes ten stretches at most. Returns how many it
+// took.
+pub fn ride_to_a_fall(park: Party, id: Str) -> Int {
+  var stretches = 0
+  while sight_of(park.kit, id).ending is none {
+    ride_on(park, id, "-", "b")
+    stretches += 1
+  }
+
+  stretches
+}
+
 test "a stretch is ridden once both have chosen, and a look back shows the truth to all" {
   play(() => {
     park = party()

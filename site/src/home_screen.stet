@@ -2,12 +2,16 @@
 import icons { Icon }
 import router
 import ../../src/outings { OutingCard }
+import ../../src/rides
 import ./layout { Field, Shell }
+import ./ride_lists { RidesUnderWay }
 
 view HomeScreen() at "/" in Shell {
   live my_outings = await Server.outings.mine()
+  live my_rides = await Server.rides.mine()
 
   <h1>"Your outings"</h1>
+  if not @my_rides.is_empty() { <RidesUnderWay rides={@my_rides} names_outing={true}/> }
   if @my_outings.is_empty() {
     <p class="empty">
       "It takes two to ride. Start an outing and invite a friend, or join one with its code."

@@ -11,4 +11,5 @@
   user-select: all;
 }
 
+.friends li { align-items: center; gap: .6rem }
 .name { min-width: 0; overflow-wrap: anywhere }

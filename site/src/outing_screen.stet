@@ -6,16 +6,39 @@ import router
 import widgets/dialog
 import widgets/toasts
 import ../../src/outings { Friend }
+import ../../src/rides { RideCard }
 import ./layout { Shell }
+import ./pairing_form { PairingForm }
+import ./ride_lists { PastRides, RidesUnderWay }
 
 view OutingScreen(id: Text) at "/outings/{id}" in Shell {
   live outing = await Server.outings.one(id)
+  live all_rides = await Server.rides.in_outing(id)
+  live under_way = @all_rides.filter(ride => ride.ending is none)
+  live past = @all_rides.filter(ride => ride.ending is not none)
+  live free = @outing.friends.filter(friend => not @under_way.any(ride => is_on(ride, friend)))
 
   <title>{@outing.name}</title>
   <header>
-    <h1>{@outing.name}</h1>
+    <hgroup><h1>{@outing.name}</h1><p class="tally">{tally(@past)}</p></hgroup>
   </header>
   <div class="outing">
+    <div class="stack">
+      if not @under_way.is_empty() { <RidesUnderWay rides={@under_way}/> }
+      if @outing.is_hosting {
+        <PairingForm outing_id={id} free={@free}/>
+      } else if @under_way.all(ride => ride.seat is :onlooker) {
+        <p class="empty">
+          "Your ride will appear here as soon as the host pairs you with someone."
+        </p>
+      }
+      if not @past.is_empty() {
+        <section class="card stack">
+          <h2>"Past rides"</h2>
+          <PastRides rides={@past}/>
+        </section>
+      }
+    </div>
     <aside class="stack">
       if @outing.code is some(code) { <Invitation code={code}/> }
       <section class="card stack" aria-label="Friends">
@@ -33,6 +56,17 @@ view OutingScreen(id: Text) at "/outings/{id}" in Shell {
       if @outing.is_hosting { <DeleteButton id={id}/> } else { <LeaveButton id={id}/> }
     </aside>
   </div>
+}
+
+fn is_on(ride: RideCard, friend: Friend) -> Bool {
+  friend.id == ride.parent.id or friend.id == ride.child.id
+}
+
+// A ride that was called off doesn't count against anyone.
+fn tally(past: [RideCard]) -> Text {
+  played = past.count(ride => ride.ending != some(:called_off))
+  if played == 0 { return "Nobody has finished a ride yet." }
+  "{past.count(ride => ride.ending == some(:won))} of {played.with_noun("ride", "rides")} won."
 }
 
 view Invitation(code: Str) {

@@ -1,0 +1,16 @@
+.pair { display: grid; grid-template-columns: minmax(0, 1fr) auto minmax(0, 1fr); gap: .5rem; align-items: end }
+.paths { display: grid; grid-template-columns: repeat(auto-fit, minmax(11.5rem, 1fr)); gap: .5rem }
+
+.paths label {
+  display: flex;
+  gap: .6rem;
+  align-items: center;
+  padding: .6rem .8rem;
+  border: 1px solid var(--border);
+  border-radius: var(--radius);
+  cursor: pointer;
+}
+
+.paths label:has(:checked) { border-color: var(--primary); background: var(--accent) }
+.paths span { display: grid }
+.paths small { color: var(--muted-foreground) }

@@ -1,0 +1,79 @@
+// Rides as they're listed: a card for each that's under way, and a table of those that are over.
+import fields
+import icons { Icon }
+import extra/data_table
+import widgets/relative_time { RelativeTime }
+import ../../share/riding { stretch_count }
+import ../../src/rides { RideCard }
+
+pub fn pair_name(ride: RideCard) -> Text { "{ride.parent.name} and {ride.child.name}" }
+
+pub view RidesUnderWay(rides: List<RideCard>, names_outing: Bool = false) {
+  <ul class="rides">
+    for ride in rides.sorted_by(it => it.seat is :onlooker) {
+      is_mine = ride.seat is not :onlooker
+      <li class="card" class.mine={is_mine}>
+        <div class="who">
+          <strong>"{ride.parent.name} is teaching {ride.child.name}"</strong>
+          <small>
+            if names_outing { "{ride.outing_name} · " }
+            "{ride.path.label} · Stretch {ride.ridden + 1} of {stretch_count}"
+          </small>
+        </div>
+        if ride.is_my_turn { <span class="badge warning">"Your turn"</span> }
+        if is_mine {
+          <a class="button primary" href="/rides/{ride.id}">"Ride as the {ride.seat.name}"</a>
+        } else {
+          <a class="button" href="/rides/{ride.id}" aria-label="Watch {pair_name(ride)}">"Watch"</a>
+        }
+        <div class="track" aria-hidden="true">
+          <span style.width="{ride.ridden * 100 / stretch_count}%"><Icon name={icons.bike}/></span>
+        </div>
+      </li>
+    }
+  </ul>
+}
+
+data PastRide { id: Text, parent: Text, child: Text, path: Text, result: Text, started: Moment }
+
+PastRide is fields.Fields
+
+fn past_ride(ride: RideCard) -> PastRide {
+  PastRide {
+    id: ride.id,
+    parent: ride.parent.name,
+    child: ride.child.name,
+    path: ride.path.label,
+    result: match ride.ending else :called_off {
+      :won => "Won"
+      :fell => "Fell on stretch {ride.ridden}"
+      :not_alone => "Held too long"
+      :called_off => "Called off"
+    },
+    started: ride.started,
+  }
+}
+
+pub view PastRides(rides: List<RideCard>) {
+  live columns = [
+    data_table.column("result", "Result"),
+    data_table.column("parent", "Parent"),
+    data_table.column("child", "Child"),
+    data_table.column("path", "Path"),
+    data_table.column("started", "Started"),
+  ]
+  live table = data_table.table(rides.map(past_ride), row => row.id, @columns)
+
+  <data_table.Table table={@table} label="Past rides">
+    view cell(row, field) {
+      match field {
+        "result" => <a class="row-link" class.won={row.result == "Won"} href="/rides/{row.id}">
+          {row.result}
+        </a>
+        "started" => <RelativeTime at={row.started} is_past={true}/>
+        else => "{@table.cell_text(row, field)}"
+      }
+    }
+  </data_table.Table>
+  if @table.page_count > 1 { <data_table.Footer table={@table}/> }
+}
