@@ -3,7 +3,7 @@ import server/scenarios { wait }
 import ./account { join_by_form, joined }
 import ./main { play }
 import ./outings { party }
-import ./playing { finished_ride, ride_on, ride_to_a_fall }
+import ./playing { careful_ride, ride_on, ride_to_a_fall }
 import ./rides { start_ride }
 
 with scenarios, test_tabs
@@ -88,8 +88,8 @@ test "the host pairs everyone up, and is only offered the friends who are free" 
 test "an outing shows how far each ride has got, how the others ended, and how many were won" {
   play(() => {
     park = party()
-    _ = finished_ride(park, last_grips: "---")
-    _ = finished_ride(park, last_grips: "H--")
+    _ = careful_ride(park, last_grips: "---")
+    _ = careful_ride(park, last_grips: "H--")
     fall = ride_to_a_fall(park, start_ride(park))
     park.hana.send(Server.rides.call_off(start_ride(park)))
     ride_on(park, start_ride(park), "HH", "pp")

@@ -7,7 +7,13 @@ import ./sight { Replay, Sight }
 import ./state { State }
 
 // `replay` is there for the two riders, once the ride is over.
-pub data RidePage { card: RideCard, sight: Sight, replay: Replay?, may_call_off: Bool }
+pub data RidePage {
+  card: RideCard,
+  sight: Sight,
+  replay: Replay?,
+  may_call_off: Bool,
+  may_pair: Bool,
+}
 
 export query ride(user: User, db: State, id: Text) -> RidePage {
   found = access.ride(db, user, id)
@@ -16,6 +22,7 @@ export query ride(user: User, db: State, id: Text) -> RidePage {
     sight: access.sight_of(user, found),
     replay: access.replay_of(user, found),
     may_call_off: access.may_call_off(db, user, found),
+    may_pair: access.is_host(user, access.outing(db, user, found.outing_id)),
   }
 }
 

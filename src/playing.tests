@@ -28,9 +28,9 @@ pub fn ride_on(park: Party, id: Str, grips: Str, moves: Str) {
   }
 }
 
-// Returns a new ride that has reached the finish. Bad wobbles can beat the best of play, so after a
-// fall they ride again.
-pub fn finished_ride(park: Party, last_grips: Str) -> Text {
+// Returns a new ride that has come safely through nine stretches, and one more for each of
+// `last_grips`. Bad wobbles can beat the best of play, so after a fall they ride again.
+pub fn careful_ride(park: Party, last_grips: Str) -> Text {
   loop {
     id = start_ride(park)
     ride_carefully(park, id, last_grips)
@@ -44,7 +44,7 @@ fn ride_carefully(park: Party, id: Str, last_grips: Str) {
   bumps = parent_sight(park, id).bumps
   worst = List.filled_by(9, at => at).sorted_by(at => -bumps[at].jolt)[..4]
   grips = List.filled_by(9, at => if worst.has(at) { "H" } else { "-" }).join("") + last_grips
-  for at, bump in bumps {
+  for at, bump in bumps[..grips.size] {
     if sight_of(park.kit, id).ending is not none { return }
     ride_on(
       park,

@@ -7,6 +7,7 @@ import ./home_screen
 import ./outing_screen
 import ./people_screen
 import ./reset_screens
+import ./ride_screen
 import ./sign_in { SignInForm }
 
 // The page's settings, which an ordinary app leaves as they are.

@@ -1,0 +1,86 @@
+// Puts a ride into words, for whoever is looking at it.
+import ../../share/riding { Bump, Grip, full_balance }
+import ../../src/game { Ending }
+import ../../src/rides { RideCard }
+import ../../src/sight { Sight }
+
+// What the ride is waiting for.
+pub fn waiting_for(card: RideCard, seen: Sight) -> Text {
+  (parent, child) = (card.parent.name[..], card.child.name[..])
+  match (card.seat, seen.has_parent_chosen, seen.has_child_chosen) {
+    (:parent, true, _) => "Your choice is sealed. Waiting for {child}…"
+    (:child, _, true) => "Your choice is sealed. Waiting for {parent}…"
+    (:parent, _, true) => "{child} has chosen, and is waiting for you."
+    (:child, true, _) => "{parent} has chosen, and is waiting for you."
+    (:onlooker, true, _) => "{parent} has chosen. Waiting for {child}…"
+    (:onlooker, _, true) => "{child} has chosen. Waiting for {parent}…"
+    (:onlooker, _, _) => "They're both making up their minds."
+    else => "Your choice stays sealed until you have both chosen."
+  }
+}
+
+// What happened on the stretch that was ridden last.
+pub fn last_stretch(card: RideCard, seen: Sight) -> Text {
+  step = seen.steps.last() else return opening(card)
+  child = if card.seat is :child { "You" } else { card.child.name[..] }
+  var told = "{child} {step.move.past.lower_ascii()}."
+  if step.glimpse is some(grip) { told.add(" {truth(card, grip)}") }
+  if seen.own is :child(own) {
+    told.add(" {balance_change(own.balances.map(it => Int(it)))}")
+  }
+
+  told
+}
+
+fn opening(card: RideCard) -> Text {
+  match card.seat {
+    :parent => "Only you can see the bumps. {card.child.name} can't see your hands."
+    :child => "Only you can feel your balance. {card.parent.name} is somewhere behind you."
+    :onlooker => "You'll see what {card.child.name} does, and what they see if they look back."
+  }
+}
+
+fn truth(card: RideCard, grip: Grip) -> Text {
+  match (card.seat is :parent, grip) {
+    (true, :hold) => "You were holding on."
+    (true, :let_go) => "You were caught letting go!"
+    (false, :hold) => "{card.parent.name} was holding on."
+    (false, :let_go) => "{card.parent.name} had let go!"
+  }
+}
+
+fn balance_change(balances: [Int]) -> Text {
+  change = (balances.last() else full_balance) - (balances.get(balances.size - 2) else full_balance)
+  if change > 0 { return "You won back {change} balance." }
+  if change < 0 { "You lost {-change} balance." } else { "You kept your balance." }
+}
+
+pub table bump_ahead(bump: Bump) -> Str {
+  :smooth  => "Smooth ground ahead"
+  :pebbles => "Pebbles ahead"
+  :root    => "A tree root ahead"
+  :pothole => "A pothole ahead"
+}
+
+// A headline and a sentence.
+pub fn ending(card: RideCard, how: Ending) -> (Text, Text) {
+  (parent, child) = (card.parent.name[..], card.child.name[..])
+  match how {
+    :won => (
+      "{child} can ride a bike!",
+      "Upright at the finish, and the last three stretches alone. {parent} and {child} win.",
+    )
+    :fell => (
+      "{child} took a tumble",
+      "It happened on stretch {card.ridden}. Nothing worse than a grazed knee.",
+    )
+    :not_alone => (
+      "{parent} held on too long",
+      "{child} finished upright, but didn't ride the last three stretches alone.",
+    )
+    :called_off => (
+      "This ride was called off",
+      "{parent} and {child} had ridden {card.ridden.with_noun("stretch", "stretches")}.",
+    )
+  }
+}

@@ -1,0 +1,176 @@
+// A ride, as its parent, its child or an onlooker sees it.
+import icons { Icon }
+import router
+import widgets/dialog
+import ../../share/riding { full_balance, stretch_count }
+import ../../src/game { Ending }
+import ../../src/playing { RidePage }
+import ../../src/rides { RideCard }
+import ../../src/sight { Sight }
+import ./choices { ChildChoices, ParentChoices }
+import ./layout { Shell }
+import ./meters { AloneMeter, BalanceMeter, BreathMeter }
+import ./narration
+import ./trail { Mark, Trail }
+
+// How long the bicycle takes to cover a stretch.
+const rolling_time = 900ms
+
+view RideScreen(id: Text) at "/rides/{id}" in Shell {
+  live ride = await Server.playing.ride(id)
+  live my_rides = await Server.rides.mine()
+  live card = @ride.card
+  live seen = @ride.sight
+  live prompt = if @card.is_my_turn { "Your turn · " } else { "" }
+
+  <title>"{@prompt}{@card.parent.name} is teaching {@card.child.name}"</title>
+  <div class="ride">
+    <RideHeader card={@card}>
+      if @ride.may_call_off and @seen.ending is none { <CallOffButton id={id}/> }
+    </RideHeader>
+    <div class="card stage">
+      <Trail
+        marks={marks_of(@seen)}
+        current={if @seen.ending is none { @seen.steps.size } else { none }}
+        has_bumps={@card.seat is :parent}
+        has_balance={@card.seat is :child}
+      />
+    </div>
+    if @seen.ending is some(ending) {
+      next = @my_rides.first_where(other => other.outing_id == @card.outing_id)
+      <Outcome ride={@ride} ending={ending} next={next}/>
+    } else {
+      <Turn card={@card} seen={@seen}/>
+    }
+  </div>
+}
+
+pub view RideHeader(card: RideCard, children: view()) {
+  <header class="ride-header">
+    <a
+      class="button ghost icon"
+      href="/outings/{card.outing_id}"
+      aria-label="Back to {card.outing_name}"
+    >
+      <Icon name={icons.arrow_left}/>
+    </a>
+    <hgroup>
+      <h1>"{card.parent.name} is teaching {card.child.name}"</h1>
+      <p>
+        "{card.path.label} · "
+        if card.seat is :onlooker { "You're watching" } else { "You're the {card.seat.name}" }
+      </p>
+    </hgroup>
+    children()
+  </header>
+}
+
+fn marks_of(seen: Sight) -> List<Mark> {
+  List.filled_by(stretch_count, at => Mark {
+    bump: if seen.own is :parent(own) { own.bumps.get(at) } else { none },
+    move: seen.steps.get(at)?.move,
+    grip: seen.steps.get(at)?.glimpse,
+    balance: if seen.own is :child(own) { own.balances.get(at).map(it => Int(it)) } else { none },
+  })
+}
+
+// The stretch that's about to be ridden.
+view Turn(card: RideCard, seen: Sight) {
+  live stretch = seen.steps.size + 1
+  var arrived_at = seen.steps.size + 1
+
+  task roll {
+    restart on @stretch
+
+    await sleep(rolling_time)
+    @arrived_at = @stretch
+  }
+
+  <div class="turn">
+    <section class="card stack" aria-label="So far">
+      <p class="story" role="status">{narration.last_stretch(card, seen)}</p>
+      match seen.own {
+        :parent(own) => <div class="row">
+          <BreathMeter breath={own.breath}/><AloneMeter alone={own.alone}/>
+        </div>
+        :child(own) => <BalanceMeter balance={own.balances.last() else full_balance}/>
+        :onlooker => {}
+      }
+    </section>
+    <section class="card stack" aria-label="This stretch">
+      <hgroup>
+        <h2>
+          "Stretch {@stretch} of {stretch_count}"
+          if seen.own is :parent(own) and own.bumps.get(@stretch - 1) is some(bump) {
+            " · {narration.bump_ahead(bump)}"
+          }
+        </h2>
+        <p class="waiting" role="status">{narration.waiting_for(card, seen)}</p>
+      </hgroup>
+      is_rolling = @arrived_at != @stretch
+      match seen.own {
+        :parent(own) => <ParentChoices
+          id={card.id}
+          stretch={@stretch}
+          own={own}
+          is_rolling={is_rolling}
+        />
+        :child(own) => <ChildChoices
+          id={card.id}
+          stretch={@stretch}
+          own={own}
+          is_rolling={is_rolling}
+        />
+        :onlooker => {}
+      }
+    </section>
+  </div>
+}
+
+// `next` is the ride that the viewer has since been paired for, if any.
+view Outcome(ride: RidePage, ending: Ending, next: RideCard?) {
+  live card = ride.card
+  live words = narration.ending(@card, ending)
+
+  <section class="card outcome" class.won={ending is :won} role="status">
+    <hgroup><h2>{@words.0}</h2><p>{@words.1}</p></hgroup>
+    <div class="row">
+      if next is some(other) {
+        <a class="button" href="/rides/{other.id}">"Go to your next ride"</a>
+      } else if ride.may_pair {
+        <button
+          on.click={
+            id = await Server.rides.pair(
+              @card.outing_id, @card.child.id, @card.parent.id, @card.path,
+            )
+            router.push("/rides/{id}")
+          }
+        >
+          "Swap places and ride again"
+        </button>
+      } else {
+        <a class="button" href="/outings/{@card.outing_id}">"Back to the outing"</a>
+      }
+    </div>
+  </section>
+}
+
+view CallOffButton(id: Str) {
+  <button
+    class="ghost small"
+    on.click={
+      detail = "It ends for both riders, and can't be picked up again."
+      if await dialog.confirm(
+        "Call off this ride?",
+        detail: detail,
+        accept: "Call it off",
+        decline: "Keep riding",
+        is_destructive: true,
+      ) {
+        await Server.rides.call_off(id)
+      }
+    }
+  >
+    "Call off"
+  </button>
+}

@@ -1,0 +1,181 @@
+// Rides played through the page, with a tab for each person.
+import test_tabs { BrowserTab, css }
+import server/scenarios { wait }
+import ./main { play }
+import ./outings { Party, party }
+import ./playing { child_sight, careful_ride, parent_sight, ride_on, ride_to_a_fall, sight_of }
+import ./rides { start_ride }
+
+with scenarios, test_tabs
+
+// Returns the parent's tab, the child's and an onlooker's.
+pub fn open_ride(park: Party, id: Str) -> (BrowserTab, BrowserTab, BrowserTab) {
+  address: Text = "/rides/{id}"
+  (park.pat.open_tab(address), park.kit.open_tab(address), park.oli.open_tab(address))
+}
+
+pub fn trail(tab: BrowserTab) -> List<Text> { tab.texts(css(".trail .sr-only")) }
+pub fn gauges(tab: BrowserTab) -> List<Text> { tab.texts(css(".gauge p")) }
+
+test "each choice is sealed until both are in, and then a look back shows the truth" {
+  play(() => {
+    park = party()
+    id = start_ride(park)
+    (pat, kit, oli) = open_ride(park, id)
+    pat.click("Hold on")
+    wait(2s)
+    expect pat.is_visible("Your choice is sealed. Waiting for Kit…") and pat.is_disabled("Let go")
+    expect kit.is_visible("Pat has chosen, and is waiting for you.")
+    expect oli.is_visible("Pat has chosen. Waiting for Kit…")
+    expect kit.title().starts_with("Your turn") and not pat.title().starts_with("Your turn")
+
+    kit.click("Look back")
+    wait(2s)
+    lost = 10 - child_sight(park, id).balances[0]
+    expect kit.is_visible("You looked back. Pat was holding on. You lost {lost} balance.")
+    expect pat.is_visible("Kit looked back. You were holding on.")
+    expect oli.is_visible("Kit looked back. Pat was holding on.")
+
+    kit.click("Look back")
+    wait(2s)
+    expect pat.is_visible("Kit has chosen, and is waiting for you.")
+    pat.click("Let go")
+    wait(2s)
+    expect pat.is_visible("Kit looked back. You were caught letting go!")
+    expect oli.is_visible("Kit looked back. Pat had let go!")
+  })
+}
+
+test "each screen has just that person's figures, and grips only where the child looked back" {
+  play(() => {
+    park = party()
+    id = start_ride(park)
+    ride_on(park, id, "HH-", "bpp")
+    (pat, kit, oli) = open_ride(park, id)
+    (bumps, balances) = (parent_sight(park, id).bumps, child_sight(park, id).balances)
+
+    expect trail(oli)[..4] == [
+      "Stretch 1 · Looked back · Held on",
+      "Stretch 2 · Pedalled",
+      "Stretch 3 · Pedalled",
+      "Stretch 4",
+    ]
+    expect gauges(oli).is_empty()
+      and oli.count(css(".choice")) == 0
+      and not oli.is_visible("Call off")
+
+    expect trail(kit)[1] == "Stretch 2 · Pedalled · Balance {balances[1]}"
+    expect trail(kit)[3] == "Stretch 4"
+    expect gauges(kit) == ["Balance: {balances[2]} of 10"]
+    expect kit.count(css(".pips .filled")) == balances[2]
+
+    expect trail(pat)[1] == "Stretch 2 · {bumps[1].label} · Pedalled"
+    expect trail(pat)[3..] == List.filled_by(9, i => "Stretch {i + 4} · {bumps[i + 3].label}")
+    expect gauges(pat) == ["Breath: 3 holds left", "Ridden alone: 1 in a row"]
+    expect pat.texts(css(".trail [aria-current] .sr-only")) == [copy trail(pat)[3]]
+    for tab in [pat, kit, oli] {
+      expect tab.count(css(".grip")) == 1 and tab.count(css(".grip-hold")) == 1
+    }
+  })
+}
+
+test "a parent who is out of breath can only let go" {
+  play(() => {
+    park = party()
+    id = start_ride(park)
+    ride_on(park, id, "HHHHH", "ppppp")
+    pat = park.pat.open_tab("/rides/{id}")
+    expect pat.is_disabled("Hold on") and pat.is_visible("You're out of breath.")
+    expect pat.is_enabled("Let go")
+  })
+}
+
+test "the buttons wait for the bicycle, so that a double click can't choose for two stretches" {
+  play(() => {
+    park = party()
+    id = start_ride(park)
+    park.pat.send(Server.playing.choose_grip(id, 1, :hold))
+    kit = park.kit.open_tab("/rides/{id}")
+    kit.click("Pedal")
+    expect kit.is_visible("Stretch 2 of 12") and kit.is_disabled("Pedal")
+    wait(1s)
+    expect kit.is_enabled("Pedal")
+  })
+}
+
+test "a choice counts once, whatever the network does" {
+  play(() => {
+    park = party()
+    id = start_ride(park)
+    park.kit.send(Server.playing.choose_move(id, 1, :pedal))
+    pat = park.pat.open_tab("/rides/{id}")
+    pat.set_network(each(:lost_request(1), :lost_reply(1), :repeat(5s)))
+    pat.click("Hold on")
+    wait(45s)
+    expect gauges(pat)[0] == "Breath: 4 holds left" and pat.is_enabled("Hold on")
+    expect sight_of(park.pat, id).steps.size == 1
+  })
+}
+
+test "a choice that arrives after its stretch was ridden is refused, and the player is told" {
+  play(() => {
+    park = party()
+    id = start_ride(park)
+    pat = park.pat.open_tab("/rides/{id}")
+    pat.set_network(:late_request(5s))
+    pat.click("Hold on")
+    ride_on(park, id, "-", "p")
+    wait(10s)
+    expect pat.screen().contains("The ride is on stretch 2 now, so that didn't count.")
+    expect parent_sight(park, id).breath == 5
+  })
+}
+
+test "everyone is told how a ride ended" {
+  play(() => {
+    park = party()
+    fallen = start_ride(park)
+    stretch = ride_to_a_fall(park, fallen)
+    endings = [
+      (careful_ride(park, "---"), "Kit can ride a bike!"),
+      (careful_ride(park, "--H"), "Pat held on too long"),
+      (fallen, "It happened on stretch {stretch}. Nothing worse than a grazed knee."),
+    ]
+    for (id, words) in endings {
+      (pat, kit, oli) = open_ride(park, id)
+      expect [pat, kit, oli].all(tab => tab.is_visible(words) and tab.count(css(".choice")) == 0)
+    }
+  })
+}
+
+test "the child calls a ride off, and the host has them swap places" {
+  play(() => {
+    park = party()
+    id = start_ride(park)
+    (kit, hana) = (park.kit.open_tab("/rides/{id}"), park.hana.open_tab("/rides/{id}"))
+    kit.click("Call off")
+    kit.click("Call it off")
+    expect kit.is_visible("This ride was called off")
+      and not kit.is_visible("Swap places and ride again")
+    wait(2s)
+    hana.click("Swap places and ride again")
+    wait(2s)
+    kit.click("Go to your next ride")
+    expect kit.is_visible("Kit is teaching Pat") and kit.is_enabled("Hold on")
+  })
+}
+
+test "a parent is asked before a hold that gives up the win" {
+  play(() => {
+    park = party()
+    id = careful_ride(park, last_grips: "")
+    pat = park.pat.open_tab("/rides/{id}")
+    pat.click("Hold on")
+    expect pat.is_visible("Hold on, and give up the win?")
+    pat.click("Cancel")
+    expect parent_sight(park, id).choice is none
+    pat.click("Hold on")
+    pat.click("Hold on anyway")
+    expect parent_sight(park, id).choice == some(:hold)
+  })
+}
