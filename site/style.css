@@ -6,7 +6,7 @@
   --radius: .8rem;
   --font-size: 1rem;
   --font-heading: "Iowan Old Style", "Palatino Linotype", Palatino, Georgia, serif;
-  --background: light-dark(#fbf7ee, #161a19);
+  --background: light-dark(#fbf7ee, #12100e);
   --sunny: light-dark(#fdf1c7, #3a3420);
   --holding: #3d6fb4;
   --alone: #cf6a12;
@@ -18,7 +18,7 @@ h2 { font-size: 1.3rem }
 .account-link { display: flex; gap: .5rem; align-items: center; color: inherit; text-decoration: none }
 
 /* A ride and its replay have the same frame. */
-.ride { display: grid; grid-template-columns: minmax(0, 1fr); gap: .9rem; margin-top: -1rem }
+.ride { display: grid; grid-template-columns: minmax(0, 1fr); gap: .9rem; margin-top: -.6rem }
 .stage { padding: 0; overflow: hidden }
 
 .sign-in { width: 100%; max-width: 24rem; margin-inline: auto }

@@ -16,6 +16,7 @@ pub fn open_ride(park: Party, id: Str) -> (BrowserTab, BrowserTab, BrowserTab) {
 
 pub fn trail(tab: BrowserTab) -> List<Text> { tab.texts(css(".trail .sr-only")) }
 pub fn gauges(tab: BrowserTab) -> List<Text> { tab.texts(css(".gauge p")) }
+pub fn picture(tab: BrowserTab) -> Text { tab.attribute(css(".scene svg"), "aria-label") else "" }
 
 test "each choice is sealed until both are in, and then a look back shows the truth" {
   play(() => {
@@ -177,5 +178,35 @@ test "a parent is asked before a hold that gives up the win" {
     pat.click("Hold on")
     pat.click("Hold on anyway")
     expect parent_sight(park, id).choice == some(:hold)
+  })
+}
+
+test "the picture has the bumps for the parent alone, and hides the parent until a look back" {
+  play(() => {
+    park = party()
+    id = start_ride(park)
+    (pat, kit, oli) = open_ride(park, id)
+    shapes = [".shape-pebbles", ".shape-root", ".shape-pothole"]
+    expect shapes.map(shape => pat.count(css(shape))) == [3, 3, 1]
+    expect shapes.all(shape => kit.count(css(shape)) == 0 and oli.count(css(shape)) == 0)
+
+    pat.click("Hold on")
+    wait(2s)
+    expect picture(pat) == "The child looks ahead, with the parent holding on."
+    expect picture(kit) == "The child looks ahead, with the parent out of sight."
+    kit.click("Look back")
+    wait(2s)
+    expect [picture(kit), picture(oli)].all(
+      it => it == "The child looks back, with the parent holding on."
+    )
+
+    ride_on(park, id, "-", "b")
+    wait(2s)
+    expect picture(kit) == "The child looks back, with the parent standing back."
+    ride_on(park, id, "H", "p")
+    wait(2s)
+    expect [picture(kit), picture(oli)].all(
+      it => it == "The child looks ahead, with the parent out of sight."
+    )
   })
 }

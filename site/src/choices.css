@@ -26,3 +26,11 @@
 .choice[aria-disabled=true] { border-color: var(--border); background: var(--card); box-shadow: none; opacity: .55; cursor: default }
 .choice[aria-pressed=true] { border-color: var(--primary); background: var(--primary); opacity: 1; translate: 0 3px }
 .choice[aria-pressed=true] * { color: var(--primary-foreground) }
+
+@media (width < 44rem) {
+  .choices { grid-template-columns: none; grid-auto-flow: column; grid-auto-columns: minmax(0, 1fr); gap: .4rem }
+  .choice { grid-template: auto auto 1fr / minmax(0, 1fr); gap: .15rem; justify-items: center; padding: .5rem .35rem; text-align: center }
+  .choice strong { font-size: .95rem; line-height: 1.15 }
+  .choice small { font-size: .74rem }
+  .picture { grid-row: auto }
+}

@@ -2,7 +2,7 @@
 import icons { Icon }
 import router
 import widgets/dialog
-import ../../share/riding { full_balance, stretch_count }
+import ../../share/riding { alone_to_win, full_balance, stretch_count }
 import ../../src/game { Ending }
 import ../../src/playing { RidePage }
 import ../../src/rides { RideCard }
@@ -11,6 +11,7 @@ import ./choices { ChildChoices, ParentChoices }
 import ./layout { Shell }
 import ./meters { AloneMeter, BalanceMeter, BreathMeter }
 import ./narration
+import ./scene { Behind, Picture, Scene }
 import ./trail { Mark, Trail }
 
 // How long the bicycle takes to cover a stretch.
@@ -29,9 +30,11 @@ view RideScreen(id: Text) at "/rides/{id}" in Shell {
       if @ride.may_call_off and @seen.ending is none { <CallOffButton id={id}/> }
     </RideHeader>
     <div class="card stage">
+      <Scene picture={picture_of(@card, @seen)}/>
       <Trail
         marks={marks_of(@seen)}
         current={if @seen.ending is none { @seen.steps.size } else { none }}
+        grip_label="Glimpse"
         has_bumps={@card.seat is :parent}
         has_balance={@card.seat is :child}
       />
@@ -65,6 +68,37 @@ pub view RideHeader(card: RideCard, children: view()) {
   </header>
 }
 
+fn picture_of(card: RideCard, seen: Sight) -> Picture {
+  Picture {
+    path: card.path,
+    ridden: seen.steps.size,
+    behind: who_is_behind(seen),
+    bumps: if seen.own is :parent(own) { own.bumps } else { [] },
+    last_move: seen.steps.last()?.move,
+    balance: if seen.own is :child(own) {
+      Int(own.balances.last() else full_balance)
+    } else {
+      none
+    },
+    fate: scene.fate_of(seen.ending),
+  }
+}
+
+// The parent sees where they are now. Everyone else sees them only while the child looks back.
+fn who_is_behind(seen: Sight) -> Behind {
+  if seen.ending == some(:won) { return :away(alone_to_win) }
+  if seen.own is :parent(own) {
+    if own.choice == some(:hold) { return :holding }
+    return if own.alone == 0 and own.choice is none { :ready } else { :away(own.alone) }
+  }
+
+  match seen.steps.last()?.glimpse {
+    some(:hold) => :holding
+    some(:let_go) => :away(1)
+    none => :unseen
+  }
+}
+
 fn marks_of(seen: Sight) -> List<Mark> {
   List.filled_by(stretch_count, at => Mark {
     bump: if seen.own is :parent(own) { own.bumps.get(at) } else { none },
@@ -93,7 +127,9 @@ view Turn(card: RideCard, seen: Sight) {
         :parent(own) => <div class="row">
           <BreathMeter breath={own.breath}/><AloneMeter alone={own.alone}/>
         </div>
-        :child(own) => <BalanceMeter balance={own.balances.last() else full_balance}/>
+        :child(own) => <div class="row">
+          <BalanceMeter balance={own.balances.last() else full_balance}/>
+        </div>
         :onlooker => {}
       }
     </section>

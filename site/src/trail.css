@@ -13,7 +13,7 @@ li :global(svg) { width: 1.1rem; height: 1.1rem }
 li[aria-current] { z-index: 1; border-radius: .6rem; outline: 2px solid var(--primary); outline-offset: -1px }
 li[aria-current] .count { color: var(--primary-text); font-weight: 700 }
 
-.ground { align-self: end }
+.ground { align-self: end; padding-bottom: .1rem }
 
 .bump {
   display: grid;
@@ -29,7 +29,7 @@ li[aria-current] .count { color: var(--primary-text); font-weight: 700 }
 .bump-smooth { height: 2px; background: var(--input) }
 .bump-pebbles { height: .9rem; background: #f0d79a }
 .bump-root { height: 1.2rem; background: #f2ae63 }
-.bump-pothole { height: 1.5rem; background: #f08a72 }
+.bump-pothole { height: 1.4rem; background: #f08a72 }
 
 .grip { display: grid; place-items: center; width: 1.45rem; height: 1.45rem; border-radius: 50%; color: white }
 .grip-hold { background: var(--holding) }

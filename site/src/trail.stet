@@ -5,13 +5,19 @@ import ../../share/riding { Bump, Grip, Move, alone_to_win, stretch_count }
 // A part is none if it's hidden from the viewer, or hasn't happened yet.
 pub data Mark { bump: Bump? = none, move: Move? = none, grip: Grip? = none, balance: Int? = none }
 
-pub view Trail(marks: List<Mark>, current: Int?, has_bumps: Bool, has_balance: Bool) {
+pub view Trail(
+  marks: List<Mark>,
+  current: Int?,
+  grip_label: Str,
+  has_bumps: Bool,
+  has_balance: Bool,
+) {
   <div class="trail">
     <div class="legend" aria-hidden="true">
       <span>"Stretch"</span>
       if has_bumps { <span>"Bump"</span> }
       <span>"Child"</span>
-      <span>"Parent"</span>
+      <span>{grip_label}</span>
       if has_balance { <span>"Balance"</span> }
     </div>
     <ol aria-label="The path">
@@ -74,6 +80,6 @@ pub view MoveIcon(move: Move) {
 pub view GripIcon(grip: Grip) {
   match grip {
     :hold => <Icon name={icons.hand_grab}/>
-    :let_go => <Icon name={icons.bird}/>
+    :let_go => <Icon name={icons.hand}/>
   }
 }
