@@ -6,7 +6,7 @@ import ../share/riding {
 }
 import ./game { Course }
 
-// About one draw in sixteen on the roughest path can't be won, and is thrown away.
+// A few draws can't be won however well they're ridden, and those are thrown away.
 pub fn draw(path: Path) -> Course {
   loop {
     course = shuffled(bumps_of(path)).map(bump => Stretch { bump, wobble: draw_wobble() })
@@ -30,10 +30,10 @@ fn shuffled(take bumps: List<Bump>) -> List<Bump> {
 
 // A wobble can be as bad as any bump, which is what keeps a child guessing.
 fn draw_wobble() -> Jolt {
-  match Random.below(20) {
+  match Random.below(40) {
     0 => 3
-    1 => 2
-    2..=4 => 1
+    1..=2 => 2
+    3..=9 => 1
     else => 0
   }
 }
