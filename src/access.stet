@@ -4,6 +4,7 @@ import calls
 import server/backend { User }
 import server/private_rows { Private }
 import ../share/riding { Grip, Move }
+import ../share/shouts { Shout }
 import ./game { Game }
 import ./invite_codes
 import ./sight { Replay, Seat, Sight }
@@ -117,6 +118,14 @@ pub fn after_move(user: User, found: Ride, stretch: Int, move: Move) -> Ride {
   }
 
   with_game(found, game_on(found, stretch).after_move(move))
+}
+
+pub fn check_may_shout(user: User, found: Ride, stretch: Int, shout: Shout) {
+  if seat(user, found) != if shout.is_parents { Seat.parent } else { Seat.child } {
+    fail calls.forbidden("That isn't yours to say on this ride.")
+  }
+
+  game_of(found).check_on(stretch)
 }
 
 fn game_on(found: Ride, stretch: Int) -> Game {

@@ -70,6 +70,7 @@ fn host_an_outing(host: TestClient, name: Str) -> TestClient {
   friend_id = host.send(Server.outings.one(id)).friends[1].id
   host_id = host.send(Server.outings.one(id)).friends[0].id
   ride = host.send(Server.rides.pair(id, host_id, friend_id, :orchard))
+  host.send(Server.playing.call_out(ride, 1, :got_you))
   host.send(Server.playing.choose_grip(ride, 1, :hold))
   friend.send(Server.playing.choose_move(ride, 1, :pedal))
   host.send(Server.rides.call_off(ride))

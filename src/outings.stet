@@ -109,7 +109,11 @@ Removal is backend.Change {
 
 export mutation delete(user: User, edit db: State, id: Text) {
   _ = access.hosted_outing(db, user, id)
-  for ride_id in access.ride_ids(db, user, id) { db.rides.remove(ride_id) }
+  for ride_id in access.ride_ids(db, user, id) {
+    for key in db.call_outs.all().under(ride_id).keys() { db.call_outs.remove(key) }
+    db.rides.remove(ride_id)
+  }
+
   for key in db.friends.all().under(id).keys() { db.friends.remove(key) }
   db.outings.remove(id)
 }

@@ -1,6 +1,8 @@
 // Playing a ride, and watching its replay.
+import calls
 import server/backend { User }
 import ../share/riding { Grip, Move }
+import ../share/shouts { Shout, Shouted }
 import ./access
 import ./rides { RideCard }
 import ./sight { Replay, Sight }
@@ -10,6 +12,7 @@ import ./state { State }
 pub data RidePage {
   card: RideCard,
   sight: Sight,
+  heard: List<Shouted>,
   replay: Replay?,
   may_call_off: Bool,
   may_pair: Bool,
@@ -20,6 +23,9 @@ export query ride(user: User, db: State, id: Text) -> RidePage {
   RidePage {
     card: rides.card(db, user, id),
     sight: access.sight_of(user, found),
+    heard: db.call_outs.all()
+      .under(id)
+      .map(row => Shouted { stretch: row.key().1, shout: row.value() }),
     replay: access.replay_of(user, found),
     may_call_off: access.may_call_off(db, user, found),
     may_pair: access.is_host(user, access.outing(db, user, found.outing_id)),
@@ -34,4 +40,14 @@ export mutation choose_grip(user: User, edit db: State, id: Text, stretch: Int, 
 
 export mutation choose_move(user: User, edit db: State, id: Text, stretch: Int, move: Move) {
   db.rides.put(id, access.after_move(user, access.ride(db, user, id), stretch, move))
+}
+
+// Unlike a choice, a call is heard at once, by everyone who is watching.
+export mutation call_out(user: User, edit db: State, id: Text, stretch: Int, shout: Shout) {
+  access.check_may_shout(user, access.ride(db, user, id), stretch, shout)
+  if db.call_outs.has((id, stretch, user.id)) {
+    fail calls.invalid("You've already called out on this stretch.")
+  }
+
+  db.call_outs.insert((id, stretch, user.id), shout)
 }

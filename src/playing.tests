@@ -197,3 +197,29 @@ test "a hold takes one breath, even if the server crashes or its disk fails" {
     expect parent_sight(park, id).breath == 4 and sight_of(park.kit, id).steps.size == 1
   })
 }
+
+test "each rider can call out one of their own lines on the stretch that they're on" {
+  play(() => {
+    park = party()
+    id = start_ride(park)
+    for (speaker, shout) in [
+      (copy park.kit, Shout.got_you),
+      (copy park.pat, Shout.wobbling),
+      (copy park.hana, Shout.wobbling),
+    ] {
+      expect speaker.send(Server.playing.call_out(id, 1, shout)) fails e and e.kind is :forbidden
+    }
+
+    park.pat.send(Server.playing.call_out(id, 1, :got_you))
+    expect park.pat.send(Server.playing.call_out(id, 1, :doing_it)) fails e
+      and e.message.contains("already called out")
+    expect park.pat.send(Server.playing.call_out(id, 2, :doing_it)) fails _
+    park.hana.send(Server.rides.call_off(id))
+    expect park.kit.send(Server.playing.call_out(id, 1, :wobbling)) fails e
+      and e.message == "This ride is over."
+
+    expect park.oli.send(Server.playing.ride(id)).heard == [Shouted { stretch: 1, shout: :got_you }]
+    expect park.oli.send(Server.playing.ride(start_ride(park))).heard.is_empty()
+    park.hana.send(Server.outings.delete(park.id))
+  })
+}

@@ -210,3 +210,26 @@ test "the picture has the bumps for the parent alone, and hides the parent until
     )
   })
 }
+
+test "a call is heard at once, lingers for a stretch, and is then gone" {
+  play(() => {
+    park = party()
+    id = start_ride(park)
+    (pat, kit, oli) = open_ride(park, id)
+    kit.click("Are you still holding on?")
+    pat.click("I've got you!")
+    wait(2s)
+    expect pat.is_disabled("Keep pedalling!") and oli.count(css(".shouts")) == 0
+    expect [pat, kit, oli].all(
+      tab => tab.texts(css(".bubble")) == ["I've got you!", "Are you still holding on?"]
+    )
+
+    ride_on(park, id, "H", "p")
+    wait(2s)
+    pat.click("Keep pedalling!")
+    expect pat.texts(css(".bubble.fading")) == ["Are you still holding on?"]
+    ride_on(park, id, "H", "p")
+    wait(2s)
+    expect kit.texts(css(".bubble")) == ["Keep pedalling!"]
+  })
+}

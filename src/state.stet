@@ -5,6 +5,7 @@ import server/private_rows { Private }
 import server/saved_state
 import server/store
 import ../share/paths { Path }
+import ../share/shouts { Shout }
 import ./fair_play
 import ./game { Game }
 import ./invite_codes
@@ -68,6 +69,9 @@ pub type State {
     store.Table(),
 
   pub rides: store.Table<Text, Ride, store.InMemory, RideIndexes> = store.Table(),
+
+  // By ride, stretch and speaker.
+  pub call_outs: store.Table<(Text, Int, Text), Shout> = store.Table(),
 }
 
 pub State is store.Tables
@@ -98,7 +102,7 @@ pub State is saved_state.Stored {
   // This runs after every change, whichever mutation, job or sign-up made it. If a rule is broken,
   // nothing is saved. state.tests breaks each of them on purpose.
   fn rules(before: State, after: State, edit tx: saved_state.Tx) {
-    State { names, outings, friends, rides } = after
+    State { names, outings, friends, rides, call_outs } = after
 
     only_own_name = names.all_changes(before.names, (member_id, _, _) => member_id == tx.user_id)
     tx.guard_rule(
@@ -151,6 +155,13 @@ pub State is saved_state.Stored {
 
     kept_fair = tx.keeps_rule("a game only goes forward, by its own riders' choices", is_fair)
     proved require kept_fair
+
+    own_words = call_outs.all_changes(before.call_outs, (key, old_shout, new_shout) => {
+      new_shout is none or (old_shout is none and key.2 == tx.user_id)
+    })
+
+    kept_own_words = tx.keeps_rule("nobody's words are made up or changed", own_words)
+    proved require kept_own_words
   }
 }
 

@@ -115,3 +115,26 @@ test "nobody takes back a choice, rewrites the past, or restarts a ride that's o
   )
   expect who_may_change(was, now).is_empty()
 }
+
+test "nobody's words are made up or changed" {
+  var before = sample_state()
+  before.call_outs.insert(("first", 1, "bo"), :got_you)
+  expect passes_rules(
+    before,
+    "bo",
+    0,
+    current => current.call_outs.put(("first", 2, "bo"), :doing_it),
+  )
+  expect not passes_rules(
+    before,
+    "cy",
+    0,
+    current => current.call_outs.put(("first", 2, "bo"), :doing_it),
+  )
+  expect not passes_rules(
+    before,
+    "bo",
+    0,
+    current => current.call_outs.put(("first", 1, "bo"), :doing_it),
+  )
+}

@@ -3,6 +3,7 @@ import icons { Icon }
 import router
 import widgets/dialog
 import ../../share/riding { alone_to_win, full_balance, stretch_count }
+import ../../share/shouts { Shouted }
 import ../../src/game { Ending }
 import ../../src/playing { RidePage }
 import ../../src/rides { RideCard }
@@ -12,6 +13,7 @@ import ./layout { Shell }
 import ./meters { AloneMeter, BalanceMeter, BreathMeter }
 import ./narration
 import ./scene { Behind, Picture, Scene }
+import ./shouting { Bubbles, ShoutButtons }
 import ./trail { Mark, Trail }
 
 // How long the bicycle takes to cover a stretch.
@@ -30,7 +32,11 @@ view RideScreen(id: Text) at "/rides/{id}" in Shell {
       if @ride.may_call_off and @seen.ending is none { <CallOffButton id={id}/> }
     </RideHeader>
     <div class="card stage">
-      <Scene picture={picture_of(@card, @seen)}/>
+      <Scene picture={picture_of(@card, @seen)}>
+        if @seen.ending is none {
+          <Bubbles heard={@ride.heard} stretch={@seen.steps.size + 1} lingers={true}/>
+        }
+      </Scene>
       <Trail
         marks={marks_of(@seen)}
         current={if @seen.ending is none { @seen.steps.size } else { none }}
@@ -43,7 +49,7 @@ view RideScreen(id: Text) at "/rides/{id}" in Shell {
       next = @my_rides.first_where(other => other.outing_id == @card.outing_id)
       <Outcome ride={@ride} ending={ending} next={next}/>
     } else {
-      <Turn card={@card} seen={@seen}/>
+      <Turn card={@card} seen={@seen} heard={@ride.heard}/>
     }
   </div>
 }
@@ -109,7 +115,7 @@ fn marks_of(seen: Sight) -> List<Mark> {
 }
 
 // The stretch that's about to be ridden.
-view Turn(card: RideCard, seen: Sight) {
+view Turn(card: RideCard, seen: Sight, heard: List<Shouted>) {
   live stretch = seen.steps.size + 1
   var arrived_at = seen.steps.size + 1
 
@@ -143,6 +149,14 @@ view Turn(card: RideCard, seen: Sight) {
         </h2>
         <p class="waiting" role="status">{narration.waiting_for(card, seen)}</p>
       </hgroup>
+      if card.seat is not :onlooker {
+        <ShoutButtons
+          id={card.id}
+          stretch={@stretch}
+          is_parent={card.seat is :parent}
+          heard={heard}
+        />
+      }
       is_rolling = @arrived_at != @stretch
       match seen.own {
         :parent(own) => <ParentChoices

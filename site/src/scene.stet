@@ -27,7 +27,7 @@ pub data Picture {
   fate: Fate = :riding,
 }
 
-pub view Scene(picture: Picture) {
+pub view Scene(picture: Picture, children: view()) {
   <div class="scene path-{picture.path.name}">
     <svg
       viewBox="-500 -240 1000 280"
@@ -53,6 +53,7 @@ pub view Scene(picture: Picture) {
       }
       if picture.fate is :triumphant { <Confetti/> }
     </svg>
+    children()
   </div>
 }
 

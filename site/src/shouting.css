@@ -1,0 +1,23 @@
+.shouts { display: flex; flex-wrap: wrap; gap: .4rem; align-items: center; font-size: .9rem }
+.shouts button { border-radius: 1rem 1rem 1rem .2rem }
+.shouts [aria-pressed=true] { background: var(--primary); color: var(--primary-foreground); opacity: 1 }
+
+.bubbles { position: absolute; inset: 0; pointer-events: none }
+
+.bubble {
+  position: absolute;
+  margin: 0;
+  padding: .35em .8em;
+  border-radius: 1em;
+  background: #fffdf7;
+  box-shadow: 0 2px 8px #0003;
+  color: #2c2823;
+  font: 600 clamp(.8rem, 1.7vw, 1.15rem) / 1.2 var(--font-heading);
+  transition: opacity .9s;
+  animation: pop .25s ease-out;
+}
+
+.from-parent { top: 3%; right: 56%; border-bottom-right-radius: .1em; color: #2b548f }
+.from-child { bottom: 68%; left: 53%; max-width: 44%; border-bottom-left-radius: .1em }
+.fading { opacity: .6 }
+@keyframes pop { from { scale: .6; opacity: 0 } }
