@@ -1,17 +1,22 @@
 .scene {
-  --sky-top: light-dark(#a9daf0, #1c2748);
-  --sky-low: light-dark(#f4f3d9, #8a5f6b);
-  --far-hill: light-dark(#b9dcb0, #3c4b5e);
-  --grass: light-dark(#8cc47a, #35573f);
-  --leaves: light-dark(#4f9a5c, #24452f);
-  --track: light-dark(#ecd9ac, #8b7c62);
-  --ink: light-dark(#34302c, #17140f);
+  --sky-top: #a9daf0; --sky-low: #f4f3d9; --sun: #ffe28a; --cloud: white; --far-hill: #b9dcb0;
+  --grass: #8cc47a; --leaves: #4f9a5c; --wood: #7a4f2d; --stone: #8d867c; --water: #8fcbe6;
+  --track: #ecd9ac; --ink: #34302c; --mist: white; --mist-mark: #8aa3b5;
   position: relative;
   background: linear-gradient(var(--sky-top), var(--sky-low) 75%);
 }
 
-.path-orchard { --sky-top: light-dark(#fbd9a8, #2e2244); --far-hill: light-dark(#d5dc9a, #4e4a58); --grass: light-dark(#a9c66c, #46552f) }
-.path-quarry { --sky-top: light-dark(#c3c9e8, #1d2136); --far-hill: light-dark(#c4bfb8, #4b4a56); --grass: light-dark(#adba86, #474f38); --track: light-dark(#ddd3c2, #837b6e) }
+.path-orchard { --sky-top: #fbd9a8; --far-hill: #d5dc9a; --grass: #a9c66c }
+.path-quarry { --sky-top: #c3c9e8; --far-hill: #c4bfb8; --grass: #adba86; --track: #ddd3c2 }
+
+/* In dark mode, every path is ridden at dusk. */
+@media (prefers-color-scheme: dark) {
+  .scene {
+    --sky-top: #1c2748; --sky-low: #8a5f6b; --sun: #f3ead0; --cloud: #5d5c80; --far-hill: #3c4b5e;
+    --grass: #35573f; --leaves: #24452f; --wood: #3d2614; --stone: #524e4c; --water: #41628a;
+    --track: #8b7c62; --ink: #17140f; --mist: #aaa7c4; --mist-mark: #55527a;
+  }
+}
 
 svg { display: block; width: 100%; height: clamp(10.5rem, 24vw, 17rem); font-family: var(--font-heading) }
 .follower { transition: translate .9s ease-in-out }

@@ -1,21 +1,21 @@
 .layer { transition: translate .9s ease-in-out }
-.sun { fill: light-dark(#ffe28a, #f3ead0) }
-.cloud { fill: light-dark(white, #5d5c80); opacity: .75 }
+.sun { fill: var(--sun) }
+.cloud { fill: var(--cloud); opacity: .75 }
 .hill { fill: var(--far-hill) }
 .grass { fill: var(--grass) }
 .way { fill: var(--track) }
-.trunk { fill: light-dark(#8a6242, #33261c) }
+.trunk { fill: var(--wood) }
 .leaves { fill: var(--leaves) }
 .apples { stroke: #e0523c; stroke-width: 10; stroke-linecap: round }
-.rock { fill: light-dark(#9b9892, #5d5c63) }
-.water { fill: light-dark(#8fcbe6, #41628a) }
+.rock { fill: var(--stone) }
+.water { fill: var(--water) }
 .duck { fill: #fffaf0 }
 .beak { fill: #f29a2e }
 
 .milestone { fill: #fffaf0; opacity: .85 }
 .numeral { fill: var(--ink); font-size: 14px; font-weight: 700; text-anchor: middle }
-.shape-pebbles { stroke: light-dark(#8d867c, #4c4740); stroke-width: 9; stroke-linecap: round }
-.shape-root { fill: light-dark(#7a4f2d, #462b16) }
+.shape-pebbles { stroke: var(--stone); stroke-width: 9; stroke-linecap: round }
+.shape-root { fill: var(--wood) }
 .shape-pothole { fill: #40342a; stroke: #a08a63; stroke-width: 3; stroke-linejoin: round }
 
 .tape { stroke: white; stroke-width: 12; stroke-dasharray: 7 }
