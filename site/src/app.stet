@@ -6,6 +6,7 @@ import ./account_screen
 import ./home_screen
 import ./outing_screen
 import ./people_screen
+import ./replay_screen
 import ./reset_screens
 import ./ride_screen
 import ./sign_in { SignInForm }

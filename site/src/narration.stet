@@ -26,7 +26,7 @@ pub fn last_stretch(card: RideCard, seen: Sight) -> Text {
   var told = "{child} {step.move.past.lower_ascii()}."
   if step.glimpse is some(grip) { told.add(" {truth(card, grip)}") }
   if seen.own is :child(own) {
-    told.add(" {balance_change(own.balances.map(it => Int(it)))}")
+    told.add(" You {balance_change(own.balances.map(it => Int(it)))}.")
   }
 
   told
@@ -49,10 +49,11 @@ fn truth(card: RideCard, grip: Grip) -> Text {
   }
 }
 
-fn balance_change(balances: [Int]) -> Text {
+// Says what the last of these stretches did, as in "lost 2 balance".
+pub fn balance_change(balances: [Int]) -> Text {
   change = (balances.last() else full_balance) - (balances.get(balances.size - 2) else full_balance)
-  if change > 0 { return "You won back {change} balance." }
-  if change < 0 { "You lost {-change} balance." } else { "You kept your balance." }
+  if change > 0 { return "won back {change} balance" }
+  if change < 0 { "lost {-change} balance" } else { "lost no balance" }
 }
 
 pub table bump_ahead(bump: Bump) -> Str {

@@ -185,6 +185,11 @@ view Outcome(ride: RidePage, ending: Ending, next: RideCard?) {
   <section class="card outcome" class.won={ending is :won} role="status">
     <hgroup><h2>{@words.0}</h2><p>{@words.1}</p></hgroup>
     <div class="row">
+      if ride.replay is not none {
+        <a class="button primary" href="/rides/{@card.id}/replay">
+          <Icon name={icons.play}/>"Watch the replay"
+        </a>
+      }
       if next is some(other) {
         <a class="button" href="/rides/{other.id}">"Go to your next ride"</a>
       } else if ride.may_pair {
