@@ -15,6 +15,7 @@
 h1, h2, .brand { font-family: var(--font-heading) }
 h1 { font-size: clamp(1.6rem, 4vw, 2.2rem); overflow-wrap: anywhere }
 h2 { font-size: 1.3rem }
+.shell > header > .row { flex-wrap: nowrap; gap: clamp(0rem, 2vw - .5rem, .5rem) }
 .account-link { display: flex; gap: .5rem; align-items: center; color: inherit; text-decoration: none }
 
 /* A ride and its replay have the same frame. */

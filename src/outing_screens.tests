@@ -18,6 +18,7 @@ test "a newcomer follows the host's link, makes an account, and shows up on the 
     expect host.copied()?.ends_with("/join/{code}") == true
 
     guest = open_tab("/join/{code}", browser: "guest")
+    expect guest.screen().contains("You've been invited to an outing.")
     join_by_form(guest, "Pat")
     expect guest.is_visible("Hosted by Hana · 1 person")
     guest.click("Join the outing")
@@ -101,5 +102,23 @@ test "an outing shows how far each ride has got, how the others ended, and how m
     expect tab.is_visible("1 of {results.size - 1} rides won.")
     expect tab.texts(css(".who small")) == ["Duck Pond Loop · Stretch 3 of 12"]
     expect tab.is_visible("Watch Pat and Kit") and not tab.is_visible("Start the ride")
+  })
+}
+
+test "a visitor can read the rules, and a player can look them up" {
+  play(() => {
+    expect open_tab("/", browser: "visitor").is_visible("The parent")
+    tab = joined("Pat").open_tab("/")
+    tab.click("How to play")
+    expect tab.is_visible("The parent")
+    tab.click("Got it")
+    expect not tab.is_visible("The parent")
+  })
+}
+
+test "a link that's out of date says so" {
+  play(() => {
+    tab = joined("Pat").open_tab("/join/ABCD-2345")
+    expect tab.is_visible("That code doesn't open any outing. Ask your host for the latest one.")
   })
 }

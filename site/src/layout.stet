@@ -4,6 +4,7 @@ import icons { Icon }
 import widgets/dialog
 import widgets/toasts
 import ../../src/account
+import ./how_to_play { RulesButton }
 import ./sign_in { SignInAgain }
 
 // Goes around every screen.
@@ -31,11 +32,15 @@ pub view Shell(children: view()) in Layout {
     <header>
       <a class="brand" href="/"><Icon name={icons.bike}/>"Are You Still Holding On"</a>
       <div class="row end">
+        <RulesButton/>
         <a class="account-link" href="/account" aria-label="Your account">
           <Avatar name={@name}/>
           <span class="wide-only">{@name}</span>
         </a>
-        <button class="ghost small" on.click={Server.sign_out("/")}>"Sign out"</button>
+        <button class="ghost small" aria-label="Sign out" on.click={Server.sign_out("/")}>
+          <Icon name={icons.log_out}/>
+          <span class="wide-only">"Sign out"</span>
+        </button>
       </div>
     </header>
     <main class="flow">children()</main>
