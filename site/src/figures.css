@@ -27,6 +27,6 @@ path { fill: none; stroke-linecap: round; stroke-linejoin: round }
 @keyframes swing { 25% { rotate: 16deg } 75% { rotate: -16deg } }
 
 .mist { animation: drift 3s ease-in-out infinite alternate }
-.mist path { fill: var(--mist); opacity: .92 }
+.mist path { fill: var(--mist) }
 .mist text { fill: var(--mist-mark); font-size: 76px; font-weight: 700; text-anchor: middle }
 @keyframes drift { to { translate: -5px -4px } }

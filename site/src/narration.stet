@@ -15,7 +15,7 @@ pub fn waiting_for(card: RideCard, seen: Sight) -> Text {
     (:onlooker, true, _) => "{parent} has chosen. Waiting for {child}…"
     (:onlooker, _, true) => "{child} has chosen. Waiting for {parent}…"
     (:onlooker, _, _) => "They're both making up their minds."
-    else => "Your choice stays sealed until you have both chosen."
+    else => "Choices stay sealed until you both make one."
   }
 }
 
@@ -34,8 +34,9 @@ pub fn last_stretch(card: RideCard, seen: Sight) -> Text {
 
 fn opening(card: RideCard) -> Text {
   match card.seat {
-    :parent => "Only you can see the bumps. {card.child.name} can't see your hands."
-    :child => "Only you can feel your balance. {card.parent.name} is somewhere behind you."
+    :parent => "Only you can see the bumps. To win, {card.child.name} has to ride the last three stretches alone."
+    :child =>
+      "Only you can feel your balance. Stay upright to the finish, and trust {card.parent.name}."
     :onlooker => "You'll see what {card.child.name} does, and what they see if they look back."
   }
 }

@@ -7,7 +7,7 @@ import ../../src/sight { Frame, Replay }
 import ./layout { Shell }
 import ./meters { AloneMeter, BalanceMeter, BreathMeter }
 import ./replay_story
-import ./ride_screen { RideHeader }
+import ./ride_header { RideHeader }
 import ./scene { Picture, Scene }
 import ./shouting { Bubbles }
 import ./trail { Mark, Trail }

@@ -3,7 +3,6 @@ import icons { Icon }
 import router
 import widgets/dialog
 import ../../share/riding { alone_to_win, full_balance, stretch_count }
-import ../../share/shouts { Shouted }
 import ../../src/game { Ending }
 import ../../src/playing { RidePage }
 import ../../src/rides { RideCard }
@@ -12,12 +11,11 @@ import ./choices { ChildChoices, ParentChoices }
 import ./layout { Shell }
 import ./meters { AloneMeter, BalanceMeter, BreathMeter }
 import ./narration
+import ./ride_header { RideHeader }
 import ./scene { Behind, Picture, Scene }
-import ./shouting { Bubbles, ShoutButtons }
+import ./shouting { Bubbles }
 import ./trail { Mark, Trail }
-
-// How long the bicycle takes to cover a stretch.
-const rolling_time = 900ms
+import ./turn_panel { TurnPanel }
 
 view RideScreen(id: Text) at "/rides/{id}" in Shell {
   live ride = await Server.playing.ride(id)
@@ -26,7 +24,7 @@ view RideScreen(id: Text) at "/rides/{id}" in Shell {
   live seen = @ride.sight
   live prompt = if @card.is_my_turn { "Your turn · " } else { "" }
 
-  <title>"{@prompt}{@card.parent.name} is teaching {@card.child.name}"</title>
+  <title>"{@prompt}{ride_header.title_of(@card)}"</title>
   <div class="ride">
     <RideHeader card={@card}>
       if @ride.may_call_off and @seen.ending is none { <CallOffButton id={id}/> }
@@ -49,29 +47,9 @@ view RideScreen(id: Text) at "/rides/{id}" in Shell {
       next = @my_rides.first_where(other => other.outing_id == @card.outing_id)
       <Outcome ride={@ride} ending={ending} next={next}/>
     } else {
-      <Turn card={@card} seen={@seen} heard={@ride.heard}/>
+      <TurnPanel card={@card} seen={@seen} heard={@ride.heard}/>
     }
   </div>
-}
-
-pub view RideHeader(card: RideCard, children: view()) {
-  <header class="ride-header">
-    <a
-      class="button ghost icon"
-      href="/outings/{card.outing_id}"
-      aria-label="Back to {card.outing_name}"
-    >
-      <Icon name={icons.arrow_left}/>
-    </a>
-    <hgroup>
-      <h1>"{card.parent.name} is teaching {card.child.name}"</h1>
-      <p>
-        "{card.path.label} · "
-        if card.seat is :onlooker { "You're watching" } else { "You're the {card.seat.name}" }
-      </p>
-    </hgroup>
-    children()
-  </header>
 }
 
 fn picture_of(card: RideCard, seen: Sight) -> Picture {
@@ -112,69 +90,6 @@ fn marks_of(seen: Sight) -> List<Mark> {
     grip: seen.steps.get(at)?.glimpse,
     balance: if seen.own is :child(own) { own.balances.get(at).map(it => Int(it)) } else { none },
   })
-}
-
-// The stretch that's about to be ridden.
-view Turn(card: RideCard, seen: Sight, heard: List<Shouted>) {
-  live stretch = seen.steps.size + 1
-  var arrived_at = seen.steps.size + 1
-
-  task roll {
-    restart on @stretch
-
-    await sleep(rolling_time)
-    @arrived_at = @stretch
-  }
-
-  <div class="turn">
-    <section class="card stack" aria-label="So far">
-      <p class="story" role="status">{narration.last_stretch(card, seen)}</p>
-      match seen.own {
-        :parent(own) => <div class="row">
-          <BreathMeter breath={own.breath}/><AloneMeter alone={own.alone}/>
-        </div>
-        :child(own) => <div class="row">
-          <BalanceMeter balance={own.balances.last() else full_balance}/>
-        </div>
-        :onlooker => {}
-      }
-    </section>
-    <section class="card stack" aria-label="This stretch">
-      <hgroup>
-        <h2>
-          "Stretch {@stretch} of {stretch_count}"
-          if seen.own is :parent(own) and own.bumps.get(@stretch - 1) is some(bump) {
-            " · {narration.bump_ahead(bump)}"
-          }
-        </h2>
-        <p class="waiting" role="status">{narration.waiting_for(card, seen)}</p>
-      </hgroup>
-      if card.seat is not :onlooker {
-        <ShoutButtons
-          id={card.id}
-          stretch={@stretch}
-          is_parent={card.seat is :parent}
-          heard={heard}
-        />
-      }
-      is_rolling = @arrived_at != @stretch
-      match seen.own {
-        :parent(own) => <ParentChoices
-          id={card.id}
-          stretch={@stretch}
-          own={own}
-          is_rolling={is_rolling}
-        />
-        :child(own) => <ChildChoices
-          id={card.id}
-          stretch={@stretch}
-          own={own}
-          is_rolling={is_rolling}
-        />
-        :onlooker => {}
-      }
-    </section>
-  </div>
 }
 
 // `next` is the ride that the viewer has since been paired for, if any.

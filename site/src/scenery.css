@@ -12,8 +12,7 @@
 .duck { fill: #fffaf0 }
 .beak { fill: #f29a2e }
 
-.milestone { fill: #fffaf0; opacity: .85 }
-.numeral { fill: var(--ink); font-size: 14px; font-weight: 700; text-anchor: middle }
+.numeral { fill: #fffaf0; font-size: 19px; font-weight: 700; text-anchor: middle }
 .shape-pebbles { stroke: var(--stone); stroke-width: 9; stroke-linecap: round }
 .shape-root { fill: var(--wood) }
 .shape-pothole { fill: #40342a; stroke: #a08a63; stroke-width: 3; stroke-linejoin: round }

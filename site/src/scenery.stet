@@ -60,7 +60,6 @@ pub view Ground(ridden: Int, bumps: List<Bump>) {
     for at in 0..stretch_count {
       <g transform="translate({at * stretch_length + 115} 0)">
         if bumps.get(at) is some(bump) { <BumpShape bump={bump}/> }
-        <path class="milestone" d="M-14 38v-8a14 13 0 0 1 28 0v8z"/>
         <text class="numeral" y="34">"{at + 1}"</text>
       </g>
     }

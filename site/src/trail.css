@@ -10,7 +10,7 @@ li :global(svg) { width: 1.1rem; height: 1.1rem }
 .home-straight { background: var(--sunny) }
 .home-straight:nth-child(10) { border-radius: .6rem 0 0 .6rem }
 .home-straight:last-child { border-radius: 0 .6rem .6rem 0 }
-li[aria-current] { z-index: 1; border-radius: .6rem; outline: 2px solid var(--primary); outline-offset: -1px }
+.trail li[aria-current] { z-index: 1; border-radius: .6rem; outline: 2px solid var(--primary); outline-offset: -1px }
 li[aria-current] .count { color: var(--primary-text); font-weight: 700 }
 
 .ground { align-self: end; padding-bottom: .1rem }
