@@ -1,4 +1,6 @@
 // One ride's game, with all of its secrets. Only this module can change one.
+must not panic
+
 import calls
 import server/store
 import ../share/riding {
@@ -111,6 +113,8 @@ pub fn Game.called_off(self) -> Game {
 }
 
 fn Game.ride(self, grip: Grip, move: Move) -> Game {
+  require @turns.size < stretch_count and holds_spent(@turns, :grip(grip)) <= max_holds
+
   balance = balance_after(@balance(), @course[@turns.size], grip, move)
   Game { ..self, turns: @turns + [Turn { grip, move, balance }], sealed: :nothing }
 }

@@ -84,3 +84,45 @@ pub fn with_last_balance(game: Game, balance: Balance) -> Game {
   turns[turns.size - 1].balance = balance
   Game { ..game, turns }
 }
+
+type Action = grip(Grip) | move(Move)
+
+// The model follows the rules as they're told to players, with counters in place of a history.
+test "any run of choices, allowed or not, goes as it does in a plain model" (
+  stretches: [Stretch; 12],
+  actions: [Action; 80],
+) {
+  // Most generated wobbles are dropped, or hardly a ride would reach the finish.
+  course = stretches.map(it => Stretch { ..it, wobble: if it.wobble == 1 { 1 } else { 0 } })
+  var game = Game(course), balance = 10, breath = 5, alone = 0, at = 0
+  var grip: Grip? = none, move: Move? = none
+  for action in actions {
+    is_on = balance > 0 and at < 12
+    match action {
+      :grip(chosen) if is_on and grip is none and (chosen is :let_go or breath > 0) => {
+        (game, grip) = (game.after_grip(chosen), chosen)
+        if chosen is :hold { breath -= 1 }
+      }
+      :move(chosen) if is_on and move is none => (game, move) = (game.after_move(chosen), chosen)
+      :grip(chosen) => expect game.after_grip(chosen) fails _
+      :move(chosen) => expect game.after_move(chosen) fails _
+    }
+
+    if grip is some(gripped) and move is some(moved) {
+      jolt = max(Int(course[at].wobble), if gripped is :hold { 0 } else { Int(course[at].bump) })
+      balance -= jolt
+      if moved is :look_back { balance -= 1 }
+      if moved is :steady {
+        balance += if jolt == 0 { 2 } else { -jolt }
+      }
+
+      (balance, alone) = (balance.clamp(0, 10), if gripped is :hold { 0 } else { alone + 1 })
+      (grip, move, at) = (none, none, at + 1)
+    }
+
+    expect game.balance() == balance
+      and game.breath() == breath
+      and alone_count(game.turns) == alone
+    expect (game.ending() == some(:won)) == (at == 12 and balance > 0 and alone >= 3)
+  }
+}

@@ -1,6 +1,7 @@
 // Rides played through the page, with a tab for each person.
 import test_tabs { BrowserTab, css }
 import server/scenarios { wait }
+import ../share/riding { Grip, Move }
 import ./main { play }
 import ./outings { Party, party }
 import ./playing { child_sight, careful_ride, parent_sight, ride_on, ride_to_a_fall, sight_of }
@@ -231,5 +232,32 @@ test "a call is heard at once, lingers for a stretch, and is then gone" {
     ride_on(park, id, "H", "p")
     wait(2s)
     expect kit.texts(css(".bubble")) == ["Keep pedalling!"]
+  })
+}
+
+test "two people play a whole ride by its buttons, and all that they chose is in the replay" {
+  play(() => {
+    park = party()
+    id = start_ride(park)
+    (pat, kit, _) = open_ride(park, id)
+    var chosen = List<(Grip, Move)>()
+    while kit.count(css(".choice")) > 0 {
+      is_bumpy = pat.count(css(".trail [aria-current] .bump-smooth")) == 0
+      grip: Grip = if is_bumpy and chosen.size < 9 and pat.is_enabled("Hold on") {
+        :hold
+      } else {
+        :let_go
+      }
+
+      move: Move = if is_bumpy and grip is :let_go { :pedal } else { :steady }
+      pat.click(grip.label)
+      kit.click(move.label)
+      chosen.push((grip, move))
+      wait(3s)
+    }
+
+    replay = park.kit.send(Server.playing.ride(id)).replay else panic("the ride is over")
+    expect replay.frames.map(frame => (frame.grip, frame.move)) == chosen
+    expect pat.is_visible("Watch the replay") and kit.is_visible("Watch the replay")
   })
 }
