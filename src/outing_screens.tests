@@ -87,6 +87,7 @@ test "the host pairs everyone up, and is only offered the friends who are free" 
 }
 
 test "an outing shows how far each ride has got, how the others ended, and how many were won" {
+  set_time_limit(3m)
   play(() => {
     park = party()
     _ = careful_ride(park, last_grips: "---")
@@ -101,6 +102,8 @@ test "an outing shows how far each ride has got, how the others ended, and how m
     expect results[3..].filter(result => not result.starts_with("Fell")) == ["Won"]
     expect tab.is_visible("1 of {results.size - 1} rides won.")
     expect tab.texts(css(".who small")) == ["Duck Pond Loop · Stretch 3 of 12"]
+    expect tab.attribute(css(".track span"), "style")?.contains("width: 16%") == true
+    expect tab.texts(css("tbody td"))[..4] == ["Called off", "Pat", "Kit", "Duck Pond Loop"]
     expect tab.is_visible("Watch Pat and Kit") and not tab.is_visible("Start the ride")
   })
 }

@@ -30,21 +30,21 @@ pub fn ride_on(park: Party, id: Str, grips: Str, moves: Str) {
 
 // Returns a new ride that has come safely through nine stretches, and one more for each of
 // `last_grips`. Bad wobbles can beat the best of play, so after a fall they ride again.
-pub fn careful_ride(park: Party, last_grips: Str) -> Text {
+pub fn careful_ride(park: Party, last_grips: Str, stop_after: Int = 12) -> Text {
   loop {
     id = start_ride(park)
-    ride_carefully(park, id, last_grips)
+    ride_carefully(park, id, last_grips, stop_after)
     if sight_of(park.kit, id).ending != some(:fell) { return id }
   }
 }
 
 // Pat holds on over the four worst bumps before the last three stretches, and Kit steadies wherever
 // no bump can be felt.
-fn ride_carefully(park: Party, id: Str, last_grips: Str) {
+fn ride_carefully(park: Party, id: Str, last_grips: Str, stop_after: Int) {
   bumps = parent_sight(park, id).bumps
   worst = List.filled_by(9, at => at).sorted_by(at => -bumps[at].jolt)[..4]
   grips = List.filled_by(9, at => if worst.has(at) { "H" } else { "-" }).join("") + last_grips
-  for at, bump in bumps[..grips.size] {
+  for at, bump in bumps[..min(grips.size, stop_after)] {
     if sight_of(park.kit, id).ending is not none { return }
     ride_on(
       park,

@@ -1,7 +1,7 @@
 // Rides played through the page, with a tab for each person.
 import test_tabs { BrowserTab, css }
 import server/scenarios { wait }
-import ../share/riding { Grip, Move }
+import ../share/riding { Bump, Grip, Move }
 import ./main { play }
 import ./outings { Party, party }
 import ./playing { child_sight, careful_ride, parent_sight, ride_on, ride_to_a_fall, sight_of }
@@ -235,14 +235,35 @@ test "a call is heard at once, lingers for a stretch, and is then gone" {
   })
 }
 
+// Checks that the parent's heading, hints, trail and picture are all about the stretch at this
+// index.
+fn expect_shown_next(tab: BrowserTab, at: Int, bump: Bump) {
+  (ahead, hint) = match bump {
+    :smooth => ("Smooth ground", "on smooth ground")
+    :pebbles => ("Pebbles", "with a jolt of 1")
+    :root => ("A tree root", "with a jolt of 2")
+    :pothole => ("A pothole", "with a jolt of 3")
+  }
+
+  expect tab.is_visible("Stretch {at + 1} of 12 · {ahead} ahead")
+  expect tab.is_visible("One more stretch alone, {hint}.")
+  expect tab.count(css(".trail [aria-current] .bump-{bump.name}")) == 1
+  expect tab.attribute(css(".stretches"), "style")?.contains("translate: {-200 * at}px") == true
+  expect tab.is_visible("Resets the count, too late to win.")
+    == (at >= 9 and not tab.is_visible("You're out of breath."))
+}
+
 test "two people play a whole ride by its buttons, and all that they chose is in the replay" {
+  set_time_limit(3m)
   play(() => {
     park = party()
     id = start_ride(park)
     (pat, kit, _) = open_ride(park, id)
+    bumps = parent_sight(park, id).bumps
     var chosen = List<(Grip, Move)>()
     while kit.count(css(".choice")) > 0 {
-      is_bumpy = pat.count(css(".trail [aria-current] .bump-smooth")) == 0
+      expect_shown_next(pat, chosen.size, bumps[chosen.size])
+      is_bumpy = bumps[chosen.size] is not :smooth
       grip: Grip = if is_bumpy and chosen.size < 9 and pat.is_enabled("Hold on") {
         :hold
       } else {
@@ -259,5 +280,15 @@ test "two people play a whole ride by its buttons, and all that they chose is in
     replay = park.kit.send(Server.playing.ride(id)).replay else panic("the ride is over")
     expect replay.frames.map(frame => (frame.grip, frame.move)) == chosen
     expect pat.is_visible("Watch the replay") and kit.is_visible("Watch the replay")
+  })
+}
+
+test "a hold on the ninth stretch needs no warning" {
+  play(() => {
+    park = party()
+    id = careful_ride(park, last_grips: "", stop_after: 8)
+    pat = park.pat.open_tab("/rides/{id}")
+    pat.click("Hold on")
+    expect parent_sight(park, id).choice == some(:hold)
   })
 }

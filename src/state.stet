@@ -162,6 +162,16 @@ pub State is saved_state.Stored {
 
     kept_own_words = tx.keeps_rule("nobody's words are made up or changed", own_words)
     proved require kept_own_words
+
+    leaves_nothing = outings.all_changes(before.outings, (id, _, outing) => {
+      outing is not none
+        or (friends.count_under(id) == 0 and rides.count_by(it => it.outing, id) == 0)
+    })
+      and rides.all_changes(
+        before.rides,
+        (id, _, ride) => ride is not none or call_outs.count_under(id) == 0,
+      )
+    tx.guard_rule("what's deleted leaves no rows behind", leaves_nothing)
   }
 }
 

@@ -138,3 +138,20 @@ test "nobody's words are made up or changed" {
     current => current.call_outs.put(("first", 1, "bo"), :doing_it),
   )
 }
+
+test "what's deleted leaves no rows behind" {
+  var before = sample_state()
+  before.call_outs.insert(("first", 1, "bo"), :got_you)
+  forgotten = each("", "friends", "rides", "call_outs")
+  is_accepted = passes_rules(before, "ann", 0, current => {
+    current.outings.remove("park")
+    if forgotten != "friends" {
+      for id in ["ann", "bo", "cy"] { current.friends.remove(("park", id)) }
+    }
+
+    if forgotten != "rides" { current.rides.remove("first") }
+    if forgotten != "call_outs" { current.call_outs.remove(("first", 1, "bo")) }
+  })
+
+  expect is_accepted == forgotten.is_empty()
+}

@@ -56,7 +56,7 @@ view Pond() {
 
 pub view Ground(ridden: Int, bumps: List<Bump>) {
   <rect class="way" x="-700" y="-20" width="1400" height="34"/>
-  <g class="layer" style.translate="{-ridden * stretch_length}px">
+  <g class="layer stretches" style.translate="{-ridden * stretch_length}px">
     for at in 0..stretch_count {
       <g transform="translate({at * stretch_length + 115} 0)">
         if bumps.get(at) is some(bump) { <BumpShape bump={bump}/> }
