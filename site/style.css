@@ -16,6 +16,9 @@ h1, h2, .brand { font-family: var(--font-heading) }
 h1 { font-size: clamp(1.6rem, 4vw, 2.2rem); overflow-wrap: anywhere }
 h2 { font-size: 1.3rem }
 .shell > header > .row { flex-wrap: nowrap; gap: clamp(0rem, 2vw - .5rem, .5rem) }
+.brand { font-size: clamp(.9rem, 4.1vw, 1.05rem); line-height: 1.1 }
+.columns > form { align-content: start }
+.account-link .wide-only { max-width: 10rem; overflow: hidden; text-overflow: ellipsis; white-space: nowrap }
 .account-link { display: flex; gap: .5rem; align-items: center; color: inherit; text-decoration: none }
 
 /* A ride and its replay have the same frame. */

@@ -6,7 +6,7 @@ import widgets/relative_time { RelativeTime }
 import ../../share/riding { stretch_count }
 import ../../src/rides { RideCard }
 
-pub fn pair_name(ride: RideCard) -> Text { "{ride.parent.name} and {ride.child.name}" }
+fn pair_name(ride: RideCard) -> Text { "{ride.parent.name} and {ride.child.name}" }
 
 pub view RidesUnderWay(rides: List<RideCard>, names_outing: Bool = false) {
   <ul class="rides">

@@ -23,7 +23,7 @@ pub view Trail(
     <ol aria-label="The path">
       for at, mark in marks key at {
         <li
-          title={describe(at, mark)}
+          data-tip={describe(at, mark)}
           aria-current={if current == some(at) { "step" }}
           class.home-straight={at >= stretch_count - alone_to_win}
         >
