@@ -125,22 +125,15 @@ pub State is saved_state.Stored {
     )
     proved require kept_by_choice
 
-    host_pairs = rides.all_changes(
-      before.rides,
-      (_, old_ride, new_ride) => match (old_ride, new_ride) {
-        (none, some(ride)) => before.may_pair(tx.user_id, ride)
-        (some(was), some(ride)) => ride == Ride { ..was, game: ride.game }
-        (some(was), none) => before.is_hosted_by(was.outing_id, tx.user_id)
-        (none, none) => true
-      },
-    )
-
+    host_pairs =
+      rides.all_changes(before.rides, (_, was, now) => before.may_arrange(tx.user_id, was, now))
     kept_host_pairs = tx.keeps_rule(
       "only the host makes or deletes a ride, and its two friends never change",
       host_pairs,
     )
     proved require kept_host_pairs
 
+    // This can look inside a game, which a helper of its own may not (see main.stet).
     is_fair = rides.all_changes(before.rides, (_, old_ride, new_ride) => {
       ride = new_ride else return true
       now = ride.game.read(private_rows.read_as(ride.game.owner)) else return false
@@ -163,15 +156,15 @@ pub State is saved_state.Stored {
     kept_own_words = tx.keeps_rule("nobody's words are made up or changed", own_words)
     proved require kept_own_words
 
-    leaves_nothing = outings.all_changes(before.outings, (id, _, outing) => {
-      outing is not none
-        or (friends.count_under(id) == 0 and rides.count_by(it => it.outing, id) == 0)
+    outings_emptied = outings.all_changes(before.outings, (id, _, outing) => {
+      outing is not none or friends.count_under(id) + rides.count_by(it => it.outing, id) == 0
     })
-      and rides.all_changes(
-        before.rides,
-        (id, _, ride) => ride is not none or call_outs.count_under(id) == 0,
-      )
-    tx.guard_rule("what's deleted leaves no rows behind", leaves_nothing)
+
+    rides_emptied = rides.all_changes(before.rides, (id, _, ride) => {
+      ride is not none or call_outs.count_under(id) == 0
+    })
+
+    tx.guard_rule("what's deleted leaves no rows behind", outings_emptied and rides_emptied)
   }
 }
 
@@ -179,8 +172,14 @@ pub fn State.is_hosted_by(self, outing_id: Str, user_id: Str) -> Bool {
   @outings.get(outing_id) is some(outing) and outing.host_id == user_id
 }
 
-fn State.may_pair(self, user_id: Str, ride: Ride) -> Bool {
-  @is_hosted_by(ride.outing_id, user_id)
-    and @friends.has((ride.outing_id, ride.parent_id))
-    and @friends.has((ride.outing_id, ride.child_id))
+// A ride is none before it's made, and after it's deleted.
+fn State.may_arrange(self, user_id: Str, old_ride: Ride?, new_ride: Ride?) -> Bool {
+  match (old_ride, new_ride) {
+    (none, some(ride)) => @is_hosted_by(ride.outing_id, user_id)
+      and @friends.has((ride.outing_id, ride.parent_id))
+      and @friends.has((ride.outing_id, ride.child_id))
+    (some(was), some(ride)) => ride == Ride { ..was, game: ride.game }
+    (some(was), none) => @is_hosted_by(was.outing_id, user_id)
+    (none, none) => true
+  }
 }
