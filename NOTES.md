@@ -23,10 +23,23 @@
 - Nobody is on two rides at once in the same outing.
 - Nobody else learns what you chose until you have both chosen, and you can't take a choice back.
 - A stretch is ridden only when both have chosen, and what happened on it is never rewritten.
-- During a ride, a past hold or letting go is displayed only if the child looked back on that stretch. That goes for the parent's screen too.
+- During a ride, a past hold or letting go is displayed only if the child looked back on that stretch. That goes for the parent's trail too, though they have their breath and their count to go by.
 - Looking back always costs balance, and always shows the truth.
 - The parent never holds on more than five times.
 - A bump never costs balance while the parent holds on.
 - Any hold resets the count of stretches ridden alone.
 - The pair win exactly when they finish all twelve stretches upright, with a count of three or more.
 - Nothing more happens on a ride that's over.
+
+## Other rules
+- Balance starts at 10, which is also its most, and the child falls at 0. A fall ends the ride, even on the last stretch.
+- Every move covers one stretch.
+- Pebbles jolt by 1, a tree root by 2 and a pothole by 3. About one stretch in four also has a wobble of the child's own, of 1 to 3, which nobody sees coming. The child feels the larger of the two. A hold stops only the bump, so a child can fall while held.
+- Pedalling costs the jolt. Steadying wins back 2 if there's no jolt, and otherwise costs twice the jolt. Looking back costs the jolt and 1 more, and shows the parent's grip on that same stretch.
+- Each ride has its path's bumps in a new order, and can be won by perfect play.
+- A parent who is out of breath still has to choose to let go, so the child can't tell. A hold on the last three stretches is allowed, after a warning, and the ride goes on to its end.
+- Each rider can call out one of four fixed lines on each stretch, which everyone hears at once. The replay counts "I've got you!" on a stretch where the parent let go as a white lie.
+- There's no time limit on a choice.
+- A ride that's called off still has a replay, without any choice that was still sealed, and doesn't count in the outing's tally.
+- Leaving an outing, or being removed, calls off your ride there, and you no longer see its replays. A removal also changes the code.
+- The host can't leave. Deleting an outing deletes its rides for everyone.
