@@ -53,6 +53,18 @@ pub fn balance_after(balance: Balance, stretch: Stretch, grip: Grip, move: Move)
   // Only steadying wins any back.
   claim if move is not :steady { result <= balance }
 
+  // Each move costs what NOTES.md says.
+  spec felt = if grip is :hold {
+    Int(stretch.wobble)
+  } else {
+    max(Int(stretch.bump), Int(stretch.wobble))
+  }
+
+  claim if move is :pedal { result == max(balance - felt, 0) }
+  claim if move is :look_back { result == max(balance - felt - 1, 0) }
+  claim if move is :steady and felt == 0 { result == min(balance + 2, 10) }
+  claim if move is :steady and felt > 0 { result == max(balance - 2 * felt, 0) }
+
   jolt = jolt_felt(stretch, grip)
   change: Int = match move {
     :pedal => -jolt

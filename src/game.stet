@@ -35,7 +35,11 @@ fn holds_spent(turns: [Turn], sealed: Sealed) -> Int {
 
 // ## How it stands
 
-pub fn Game.balance(self) -> Balance { @turns.last()?.balance else full_balance }
+pub fn Game.balance(self) -> Balance {
+  claim result == if @turns.is_empty() { 10 } else { Int(@turns[@turns.size - 1].balance) }
+
+  @turns.last()?.balance else full_balance
+}
 
 // How many more times the parent can hold on.
 pub fn Game.breath(self) -> Int { max_holds - holds_spent(@turns, @sealed) }
@@ -59,6 +63,8 @@ pub fn Game.ending(self) -> Ending? {
       and @turns[11].balance > 0
       and every i in 9..12 { @turns[i].grip is :let_go })
   claim (result is none) == (not @is_called_off and @turns.size < 12 and @balance() > 0)
+  claim (result == some(:fell)) == (not @is_called_off and @balance() == 0)
+  claim (result == some(:called_off)) == @is_called_off
 
   if @is_called_off { return :called_off }
   if @balance() == 0 { return :fell }
@@ -66,7 +72,12 @@ pub fn Game.ending(self) -> Ending? {
   if alone_count(@turns) >= alone_to_win { :won } else { :not_alone }
 }
 
-pub fn Game.is_over(self) -> Bool { @ending() is not none }
+pub fn Game.is_over(self) -> Bool {
+  // The store's rules and many claims call this, so they would all share a mistake in it.
+  claim result == (@is_called_off or @turns.size == 12 or @balance() == 0)
+
+  @ending() is not none
+}
 
 // ## Playing
 
@@ -108,6 +119,11 @@ pub fn Game.after_move(self, move: Move) -> Game {
 
 // A choice that was still sealed is thrown away, and never shown.
 pub fn Game.called_off(self) -> Game {
+  claim succeeds == not @is_over()
+  claim if succeeds {
+    result == Game { ..self, sealed: :nothing, is_called_off: true }
+  }
+
   @check_under_way()
   Game { ..self, sealed: :nothing, is_called_off: true }
 }

@@ -30,6 +30,17 @@ pub fn of(game: Game, seat: Seat) -> Sight {
     result.steps[i].glimpse == if turn.move is :look_back { some(turn.grip) } else { none }
   }
 
+  // The rest is true as well, and each seat gets its own part.
+  claim every i, turn in game.turns { result.steps[i].move == turn.move }
+  claim result.has_parent_chosen == (game.sealed is :grip(_))
+  claim result.has_child_chosen == (game.sealed is :move(_))
+  claim result.ending == game.ending()
+  claim match result.own {
+    :parent(own) => seat is :parent and own.is_true_of(game)
+    :child(own) => seat is :child and own.is_true_of(game)
+    :onlooker => seat is :onlooker
+  }
+
   Sight {
     steps: game.turns.map(step_of),
     has_parent_chosen: game.sealed is :grip(_),
@@ -73,6 +84,7 @@ pub data Replay { bumps: List<Bump>, frames: List<Frame>, ending: Ending }
 pub fn replay(game: Game, seat: Seat) -> Replay? {
   // Both riders get the replay once the ride is over, and nobody else ever does.
   claim (result is not none) == (seat is not :onlooker and game.is_over())
+  claim if result is some(shown) { shown.is_true_of(game) }
 
   if seat is :onlooker { return none }
   Replay {
@@ -87,6 +99,55 @@ fn frame_at(game: Game, at: Int) -> Frame {
   stretch = game.course[at]
   alone = alone_count(game.turns[..at + 1])
   Frame { bump: stretch.bump, wobble: stretch.wobble, grip, move, balance, alone }
+}
+
+// ## The truth
+// What each figure has to be, worked out from the course and the turns alone.
+
+// The breath is five, less one for each hold, counting one that's sealed.
+spec fn ParentSight.is_true_of(self, game: Game) -> Bool {
+  holds = game.turns.count(turn => turn.grip is :hold)
+    + if game.sealed is :grip(:hold) { 1 } else { 0 }
+  are_bumps_of(@bumps, game)
+    and @breath == 5 - holds
+    and @breath >= 0
+    and is_run_since_last_hold(@alone, game.turns, game.turns.size)
+    and every grip: Grip { (@choice == some(grip)) == (game.sealed == :grip(grip)) }
+}
+
+spec fn ChildSight.is_true_of(self, game: Game) -> Bool {
+  @balances.size == game.turns.size
+    and (every i, turn in game.turns { @balances[i] == turn.balance })
+    and every move: Move { (@choice == some(move)) == (game.sealed == :move(move)) }
+}
+
+// There's a frame for each stretch that was ridden, and so none for a choice that was still sealed.
+spec fn Replay.is_true_of(self, game: Game) -> Bool {
+  some(@ending) == game.ending()
+    and are_bumps_of(@bumps, game)
+    and @frames.size == game.turns.size
+    and every i, frame in @frames { frame.is_true_of(game, i) }
+}
+
+spec fn Frame.is_true_of(self, game: Game, at: Int) -> Bool {
+  0 <= at < game.turns.size
+    and @bump == game.course[at].bump
+    and @wobble == game.course[at].wobble
+    and @grip == game.turns[at].grip
+    and @move == game.turns[at].move
+    and @balance == game.turns[at].balance
+    and is_run_since_last_hold(@alone, game.turns, at + 1)
+}
+
+spec fn are_bumps_of(bumps: [Bump], game: Game) -> Bool {
+  bumps.size == 12 and every i in 0..12 { bumps[i] == game.course[i].bump }
+}
+
+// Whether `alone` is the count of stretches ridden alone once `ridden` of these turns were over.
+spec fn is_run_since_last_hold(alone: Int, turns: [Turn], ridden: Int) -> Bool {
+  0 <= alone <= ridden <= turns.size
+    and (every i in ridden - alone..ridden { turns[i].grip is :let_go })
+    and (alone == ridden or turns[ridden - alone - 1].grip is :hold)
 }
 
 // ## Secrets
