@@ -135,6 +135,8 @@ fn game_on(found: Ride, stretch: Int) -> Game {
 }
 
 pub fn called_off(db: State, user: User, found: Ride) -> Ride {
+  claim if succeeds { result.true_game().is_over() }
+
   if not may_call_off(db, user, found) {
     fail calls.forbidden("Only its riders or the host can call a ride off.")
   }

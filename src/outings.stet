@@ -109,11 +109,21 @@ Removal is backend.Change {
 
 export mutation delete(user: User, edit db: State, id: Text) {
   _ = access.hosted_outing(db, user, id)
-  for ride_id in access.ride_ids(db, user, id) {
-    for key in db.call_outs.all().under(ride_id).keys() { db.call_outs.remove(key) }
+  ride_ids = access.ride_ids(db, user, id)
+  for done, ride_id in ride_ids {
+    invariant every i in 0..done { db.rides.row(ride_ids[i]) is none }
+    invariant every key: (Text, Int, Text) {
+      if db.call_outs.row(key) is not none {
+        identical(db.rides.row(key.0), (old db).rides.row(key.0))
+      }
+    }
+
+    _ = db.call_outs.remove_range(:under(ride_id))
     db.rides.remove(ride_id)
   }
 
-  for key in db.friends.all().under(id).keys() { db.friends.remove(key) }
+  _ = db.friends.remove_range(:under(id))
   db.outings.remove(id)
+  prove db.friends.count_under(id) == 0
+  prove db.rides.count_by(it => it.outing, id) == 0
 }

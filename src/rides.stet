@@ -104,7 +104,16 @@ export mutation call_off(user: User, edit db: State, id: Text) { end_early(edit 
 
 // Calls off the ride, if any, of someone who is going from an outing.
 pub fn call_off_for(edit db: State, user: User, outing_id: Str, person_id: Str) {
-  if db.current_ride(outing_id, person_id) is some(id) { end_early(edit db, user, id) }
+  claim if succeeds {
+    db.rides.count_by(it => it.under_way, (outing_id, person_id)) == 0
+  }
+
+  id = db.current_ride(outing_id, person_id) else return
+  prove db.rides.count_by(it => it.under_way, (outing_id, person_id)) == 1
+  prove db.rides.rows_with(it => it.under_way, (outing_id, person_id)).get(id) is not none
+  end_early(edit db, user, id)
+  prove db.rides.row(id) is some(ended) and ended.true_game().is_over()
+  prove db.rides.rows_with(it => it.under_way, (outing_id, person_id)).get(id) is none
 }
 
 fn end_early(edit db: State, user: User, id: Str) {

@@ -47,6 +47,11 @@ pub data Ride {
   game: Private<Game>,
 } where parent_id != child_id
 
+// What's inside `game`, for claims. Code can't call this.
+pub spec fn Ride.true_game(self) -> Game {
+  @game.read(private_rows.read_as(@game.owner)) else never
+}
+
 // `under_way` is by outing and rider. Its keys are unique, so nobody is on two rides at once there.
 pub data RideIndexes { outing: store.Index<Text>, under_way: store.Index<(Text, Text)> }
 
@@ -156,6 +161,41 @@ pub State is saved_state.Stored {
     kept_own_words = tx.keeps_rule("nobody's words are made up or changed", own_words)
     proved require kept_own_words
 
+    rides_last = rides.all_changes(before.rides, (_, was, now) => {
+      now is not none or (was is some(ride) and not outings.has(ride.outing_id))
+    })
+
+    calls_last = call_outs.all_changes(before.call_outs, (key, _, shout) => {
+      shout is not none or not rides.has(key.0)
+    })
+
+    kept_until_deleted = tx.keeps_rule(
+      "a ride is only deleted with its outing, and a call with its ride",
+      rides_last and calls_last,
+    )
+    proved require kept_until_deleted
+
+    host_stays = friends.all_changes(before.friends, (key, _, membership) => {
+      membership is not none or not after.is_hosted_by(key.0, key.1)
+    })
+
+    host_joins = outings.all_changes(before.outings, (id, _, outing) => {
+      outing is not some(kept) or friends.has((id, kept.host_id))
+    })
+
+    kept_host_in = tx.keeps_rule("the host is always in their outing", host_stays and host_joins)
+    proved require kept_host_in
+
+    // If the whole outing goes, the next rule has its rides go too.
+    ride_ended = friends.all_changes(before.friends, (key, _, membership) => {
+      membership is not none
+        or not outings.has(key.0)
+        or rides.count_by(it => it.under_way, key) == 0
+    })
+
+    kept_ride_ended = tx.keeps_rule("nobody goes from an outing with a ride under way", ride_ended)
+    proved require kept_ride_ended
+
     outings_emptied = outings.all_changes(before.outings, (id, _, outing) => {
       outing is not none or friends.count_under(id) + rides.count_by(it => it.outing, id) == 0
     })
@@ -164,7 +204,9 @@ pub State is saved_state.Stored {
       ride is not none or call_outs.count_under(id) == 0
     })
 
-    tx.guard_rule("what's deleted leaves no rows behind", outings_emptied and rides_emptied)
+    kept_emptied =
+      tx.keeps_rule("what's deleted leaves no rows behind", outings_emptied and rides_emptied)
+    proved require kept_emptied
   }
 }
 

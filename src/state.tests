@@ -16,69 +16,113 @@ fn ride_with(game: Game) -> Ride {
   }
 }
 
-// Ann hosts an outing that Bo and Cy are in. Bo is the parent on a ride there, and Cy the child.
+// Ann hosts an outing with Bo, Cy and Ed. Bo is the parent on a ride there, and Cy the child.
 fn sample_state() -> State {
   var sample = State {}
   sample.outings.insert("park", Outing { name: "Park", host_id: "ann", code: "A" })
-  for id in ["ann", "bo", "cy"] { sample.friends.insert(("park", id), membership) }
+  for id in ["ann", "bo", "cy", "ed"] { sample.friends.insert(("park", id), membership) }
   sample.rides.insert("first", ride_with(played(flat, "", "")))
   sample
 }
 
-fn is_allowed(user_id: Str, role: Int = 0, make_edit: fn(edit State)) -> Bool {
-  passes_rules(sample_state(), user_id, role, make_edit)
-}
-
-fn passes_rules(before: State, user_id: Str, role: Int, make_edit: fn(edit State)) -> Bool {
+// Returns the name of the first rule that this change breaks. The tests compare that, so that a
+// change which some other rule refuses too can't hide the loss of the one that it's meant for.
+fn broken_by(
+  user_id: Str,
+  role: Int = 0,
+  before: State = sample_state(),
+  make_edit: fn(edit State),
+) -> Text? {
   var after = copy before, tx = saved_state.fake_tx(user_id, Moment.epoch(), role)
   make_edit(edit after)
   saved_state.run_rules(before, after, edit tx)
-  tx.broken_rule is none  // It's an Error, whose text() is the rule's message, or else its name.
+  tx.broken_rule.map(error => "{error.text()}")
 }
 
 test "only staff can set someone else's name" {
-  expect is_allowed("ann", current => current.names.put("ann", "Ann"))
-  expect not is_allowed("bo", current => current.names.put("ann", "Ann"))
-  expect is_allowed("bo", Role.staff.rank(), current => current.names.put("ann", "Ann"))
+  rule = "only staff can set someone else's name"
+  expect broken_by("ann", current => current.names.put("ann", "Ann")) is none
+  expect broken_by("bo", current => current.names.put("ann", "Ann")) == rule
+  expect broken_by("bo", role: Role.staff.rank(), current => current.names.put("ann", "Ann"))
+    is none
 }
 
 test "only its host can start, change or delete an outing" {
+  rule = "only its host can start, change or delete an outing"
   anns = Outing { name: "Pier", host_id: "ann", code: "B" }
   id = each("park", "pier")
-  expect is_allowed("ann", current => current.outings.put(id, anns))
-  expect not is_allowed("bo", current => current.outings.put(id, anns))
-  expect not is_allowed("bo", current => current.outings.put("park", Outing {
-    ..anns,
-    host_id: "bo",
-  }))
+  expect broken_by("ann", current => {
+    current.outings.put(id, anns)
+    current.friends.put((id, "ann"), membership)
+  }) is none
 
-  expect not is_allowed("bo", current => current.outings.remove("park"))
+  bos = Outing { ..anns, host_id: "bo" }
+  expect broken_by("bo", current => current.outings.put(id, anns)) == rule
+  expect broken_by("bo", current => current.outings.put("park", bos)) == rule
+  expect broken_by("bo", current => current.outings.remove("park")) == rule
 }
 
 test "you join an outing yourself, and only you or its host can take you out" {
-  expect is_allowed("di", current => current.friends.put(("park", "di"), membership))
-  expect not is_allowed("ann", current => current.friends.put(("park", "di"), membership))
-  expect is_allowed(each("ann", "bo"), current => current.friends.remove(("park", "bo")))
-  expect not is_allowed("cy", current => current.friends.remove(("park", "bo")))
+  rule = "you join an outing yourself, and only you or its host can take you out"
+  expect broken_by("di", current => current.friends.put(("park", "di"), membership)) is none
+  expect broken_by("ann", current => current.friends.put(("park", "di"), membership)) == rule
+  expect broken_by(each("ann", "ed"), current => current.friends.remove(("park", "ed"))) is none
+  expect broken_by("cy", current => current.friends.remove(("park", "ed"))) == rule
+}
+
+test "the host is always in their outing" {
+  rule = "the host is always in their outing"
+  pier = Outing { name: "Pier", host_id: "ann", code: "B" }
+  expect broken_by("ann", current => current.friends.remove(("park", "ann"))) == rule
+  expect broken_by("ann", current => current.outings.put("pier", pier)) == rule
+}
+
+test "nobody goes from an outing with a ride under way" {
+  rule = "nobody goes from an outing with a ride under way"
+  rider = each("bo", "cy")
+  user_id = each(copy rider, "ann")
+  expect broken_by(user_id, current => current.friends.remove(("park", rider))) == rule
+  expect broken_by(user_id, current => {
+    current.rides.put("first", ride_with(played(flat, "", "").called_off()))
+    current.friends.remove(("park", rider))
+  }) is none
+
+  with_ed = Ride { ..ride_with(played(flat, "", "")), parent_id: "ann", child_id: "ed" }
+  expect broken_by("ann", current => {
+    current.rides.put("second", with_ed)
+    current.friends.remove(("park", "ed"))
+  }) == rule
 }
 
 test "only the host makes or deletes a ride, and its two friends never change" {
+  rule = "only the host makes or deletes a ride, and its two friends never change"
   fresh = ride_with(played(flat, "", ""))
   (swapped, with_stranger) =
     (Ride { ..fresh, parent_id: "cy", child_id: "bo" }, Ride { ..fresh, child_id: "di" })
-  expect is_allowed("ann", current => current.rides.put("second", fresh))
-  expect not is_allowed("bo", current => current.rides.put("second", fresh))
-  expect not is_allowed("ann", current => current.rides.put("second", with_stranger))
-  expect not is_allowed("ann", current => current.rides.put("first", swapped))
-  expect is_allowed("ann", current => current.rides.remove("first"))
-  expect not is_allowed("bo", current => current.rides.remove("first"))
+  expect broken_by("ann", current => current.rides.put("second", fresh)) is none
+  expect broken_by("bo", current => current.rides.put("second", fresh)) == rule
+  expect broken_by("ann", current => current.rides.put("second", with_stranger)) == rule
+  expect broken_by("ann", current => current.rides.put("first", swapped)) == rule
+  expect broken_by("bo", current => current.rides.remove("first")) == rule
+}
+
+test "a ride is only deleted with its outing, and a call with its ride" {
+  rule = "a ride is only deleted with its outing, and a call with its ride"
+  game = each(played(flat, "", ""), played(flat, "H", "p").called_off())
+  var before = sample_state()
+  before.rides.put("first", ride_with(game))
+  expect broken_by("ann", before: before, current => current.rides.remove("first")) == rule
+
+  call = ("first", 1, "bo")
+  before.call_outs.insert(call, :got_you)
+  user_id = each("ann", "bo", "di")
+  expect broken_by(user_id, before: before, current => current.call_outs.remove(call)) == rule
 }
 
 test "a ride begins at the start of its path" {
-  expect not is_allowed(
-    "ann",
-    current => current.rides.put("second", ride_with(played(flat, "-", "p"))),
-  )
+  begun = ride_with(played(flat, "-", "p"))
+  expect broken_by("ann", current => current.rides.put("second", begun))
+    == "a game only goes forward, by its own riders' choices"
 }
 
 // Returns who the rules would let change the ride's game like this.
@@ -86,7 +130,8 @@ fn who_may_change(was: Game, now: Game) -> List<Str> {
   ["ann", "bo", "cy", "di"].filter(user_id => {
     var before = sample_state()
     before.rides.put("first", ride_with(was))
-    passes_rules(before, user_id, 0, current => current.rides.put("first", ride_with(now)))
+    broken_by(user_id, before: before, current => current.rides.put("first", ride_with(now)))
+      is none
   })
 }
 
@@ -117,41 +162,31 @@ test "nobody takes back a choice, rewrites the past, or restarts a ride that's o
 }
 
 test "nobody's words are made up or changed" {
+  rule = "nobody's words are made up or changed"
   var before = sample_state()
   before.call_outs.insert(("first", 1, "bo"), :got_you)
-  expect passes_rules(
-    before,
-    "bo",
-    0,
-    current => current.call_outs.put(("first", 2, "bo"), :doing_it),
-  )
-  expect not passes_rules(
-    before,
-    "cy",
-    0,
-    current => current.call_outs.put(("first", 2, "bo"), :doing_it),
-  )
-  expect not passes_rules(
-    before,
-    "bo",
-    0,
-    current => current.call_outs.put(("first", 1, "bo"), :doing_it),
-  )
+  said = ("first", 1, "bo")
+  next = ("first", 2, "bo")
+  expect broken_by("bo", before: before, current => current.call_outs.put(next, :doing_it)) is none
+  expect broken_by("cy", before: before, current => current.call_outs.put(next, :doing_it)) == rule
+  expect broken_by("bo", before: before, current => current.call_outs.put(said, :doing_it)) == rule
 }
 
 test "what's deleted leaves no rows behind" {
   var before = sample_state()
   before.call_outs.insert(("first", 1, "bo"), :got_you)
   forgotten = each("", "friends", "rides", "call_outs")
-  is_accepted = passes_rules(before, "ann", 0, current => {
+  broken = broken_by("ann", before: before, current => {
     current.outings.remove("park")
     if forgotten != "friends" {
-      for id in ["ann", "bo", "cy"] { current.friends.remove(("park", id)) }
+      for id in ["ann", "bo", "cy", "ed"] { current.friends.remove(("park", id)) }
     }
 
-    if forgotten != "rides" { current.rides.remove("first") }
+    if forgotten == "rides" { return }  // Its call stays too, or another rule would object first.
+    current.rides.remove("first")
     if forgotten != "call_outs" { current.call_outs.remove(("first", 1, "bo")) }
   })
 
-  expect is_accepted == forgotten.is_empty()
+  expect broken
+    == if forgotten.is_empty() { none } else { some("what's deleted leaves no rows behind") }
 }
