@@ -3,7 +3,9 @@
 import ../share/riding { Grip, Move, balance_after }
 import ./game { Game }
 
-pub fn is_fresh(game: Game) -> Bool { game.turns.is_empty() and game.sealed is :nothing }
+pub fn is_fresh(game: Game) -> Bool {
+  game.turns.is_empty() and game.sealed is :nothing and not game.is_called_off
+}
 
 // The course and the stretches so far stay as they were, and a ride that's over stays over.
 pub fn keeps_history(was: Game, now: Game) -> Bool {
@@ -23,10 +25,14 @@ pub fn rides_by_the_rules(was: Game, now: Game) -> Bool {
     and turn.balance == balance_after(was.balance(), was.course[at], turn.grip, turn.move)
 }
 
-// Only the parent chooses a grip and only the child a move, and neither can take one back.
+// Only the parent chooses a grip and only the child a move, and neither can take one back. Calling
+// the ride off throws a sealed choice away, and rides no stretch.
 pub fn respects_choices(was: Game, now: Game, by_parent: Bool, by_child: Bool) -> Bool {
   at = was.turns.size
-  if now.is_called_off and now.turns.size == at { return true }
+  if now.is_called_off and not was.is_called_off {
+    return now.turns.size == at and now.sealed is :nothing
+  }
+
   (old_grip, old_move) = (grip_at(was, at), move_at(was, at))
   (grip_at(now, at) == old_grip or (by_parent and old_grip is none))
     and (move_at(now, at) == old_move or (by_child and old_move is none))

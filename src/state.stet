@@ -161,6 +161,18 @@ pub State is saved_state.Stored {
     kept_own_words = tx.keeps_rule("nobody's words are made up or changed", own_words)
     proved require kept_own_words
 
+    in_turn = call_outs.all_changes(before.call_outs, (key, _, new_shout) => {
+      shout = new_shout else return true
+      ride = before.rides.get(key.0) else return false
+      game = ride.game.read(private_rows.read_as(ride.game.owner)) else return false
+      speaker_id = if shout.is_parents { ride.parent_id } else { ride.child_id }
+      key.2 == speaker_id and not game.is_over() and key.1 == game.turns.size + 1
+    })
+
+    kept_in_turn =
+      tx.keeps_rule("a call is a rider's own line, on the stretch that they're on", in_turn)
+    proved require kept_in_turn
+
     rides_last = rides.all_changes(before.rides, (_, was, now) => {
       now is not none or (was is some(ride) and not outings.has(ride.outing_id))
     })
@@ -174,6 +186,13 @@ pub State is saved_state.Stored {
       rides_last and calls_last,
     )
     proved require kept_until_deleted
+
+    outing_exists = friends.all_changes(before.friends, (key, _, membership) => {
+      membership is none or outings.has(key.0)
+    })
+
+    kept_outing_exists = tx.keeps_rule("nobody joins an outing that doesn't exist", outing_exists)
+    proved require kept_outing_exists
 
     host_stays = friends.all_changes(before.friends, (key, _, membership) => {
       membership is not none or not after.is_hosted_by(key.0, key.1)

@@ -1,7 +1,7 @@
 // These tests break each rule in `State.rules` on purpose. The mutations never do, so nothing else
 // would notice if a rule were weakened or removed.
 
-import ./game { flat, played, with_last_balance }
+import ./game { flat, marked_called_off, played, with_last_balance }
 
 const membership = Membership { joined: Moment.epoch() }
 
@@ -70,6 +70,11 @@ test "you join an outing yourself, and only you or its host can take you out" {
   expect broken_by("cy", current => current.friends.remove(("park", "ed"))) == rule
 }
 
+test "nobody joins an outing that doesn't exist" {
+  expect broken_by("di", current => current.friends.put(("pier", "di"), membership))
+    == "nobody joins an outing that doesn't exist"
+}
+
 test "the host is always in their outing" {
   rule = "the host is always in their outing"
   pier = Outing { name: "Pier", host_id: "ann", code: "B" }
@@ -120,7 +125,8 @@ test "a ride is only deleted with its outing, and a call with its ride" {
 }
 
 test "a ride begins at the start of its path" {
-  begun = ride_with(played(flat, "-", "p"))
+  fresh = played(flat, "", "")
+  begun = ride_with(each(played(flat, "-", "p"), fresh.after_grip(:hold), fresh.called_off()))
   expect broken_by("ann", current => current.rides.put("second", begun))
     == "a game only goes forward, by its own riders' choices"
 }
@@ -157,6 +163,8 @@ test "nobody takes back a choice, rewrites the past, or restarts a ride that's o
     (game.after_grip(:hold), played(flat, "HH-", "ppp")),
     (game.after_grip(:hold), played(flat, "HH", "pp").after_grip(:hold)),
     (game.after_grip(:hold), with_last_balance(played(flat, "HH", "pp"), 3)),
+    (copy game, marked_called_off(game.after_grip(:hold))),
+    (game.after_grip(:hold), played(flat, "HH", "pp").called_off()),
   )
   expect who_may_change(was, now).is_empty()
 }
@@ -164,12 +172,32 @@ test "nobody takes back a choice, rewrites the past, or restarts a ride that's o
 test "nobody's words are made up or changed" {
   rule = "nobody's words are made up or changed"
   var before = sample_state()
+  before.rides.put("first", ride_with(played(flat, "H", "p")))
   before.call_outs.insert(("first", 1, "bo"), :got_you)
   said = ("first", 1, "bo")
   next = ("first", 2, "bo")
   expect broken_by("bo", before: before, current => current.call_outs.put(next, :doing_it)) is none
   expect broken_by("cy", before: before, current => current.call_outs.put(next, :doing_it)) == rule
   expect broken_by("bo", before: before, current => current.call_outs.put(said, :doing_it)) == rule
+}
+
+test "a call is a rider's own line, on the stretch that they're on" {
+  rule = "a call is a rider's own line, on the stretch that they're on"
+  var before = sample_state()
+  before.rides.put("over", ride_with(played(flat, "", "").called_off()))
+  expect broken_by("cy", current => current.call_outs.put(("first", 1, "cy"), :wobbling)) is none
+
+  (ride_id, stretch, speaker_id, shout) = each(
+    ("first", 1, "cy", Shout.got_you),
+    ("first", 1, "bo", Shout.wobbling),
+    ("first", 1, "ann", Shout.wobbling),
+    ("first", 2, "cy", Shout.wobbling),
+    ("over", 1, "cy", Shout.wobbling),
+    ("missing", 1, "cy", Shout.wobbling),
+  )
+  call = (Text(ride_id), stretch, Text(speaker_id))
+  expect broken_by(speaker_id, before: before, current => current.call_outs.put(call, shout))
+    == rule
 }
 
 test "what's deleted leaves no rows behind" {
