@@ -14,11 +14,19 @@ import server/private_rows
 import server/saved_state
 import ./access
 import ./people
+import ./playing
+import ./rides
 import ./routes
 import ./state { database }
 
 // No query or mutation can look inside a saved game, except by way of access.stet.
 claim never uses private_rows.read_as except [access.game_of, state.State.rules]
+claim never uses private_rows.Private.read_for_index except [state.RideIndexes.add_keys]
+
+// What access.stet makes of a game only reaches a page by way of these, whose claims say who gets
+// it.
+claim never uses access.sight_of except [playing.ride, rides.card]
+claim never uses access.replay_of except [playing.ride]
 
 fn main() {
   system.private_file_modes()  // so that this machine's other users can't read what it saves

@@ -29,10 +29,20 @@ fn card(db: State, id: Str, outing: Outing) -> OutingCard {
 }
 
 export query mine(user: User, db: State) -> List<OutingCard> {
+  claim if succeeds {
+    every listed in result { db.is_in(user.id, listed.id) }
+  }
+
   access.outing_ids(db, user).map(id => card(db, id, access.outing(db, user, id)))
 }
 
 export query one(user: User, db: State, id: Text) -> OutingPage {
+  // Just its friends see an outing, and just its host sees the code.
+  claim succeeds == db.is_in(user.id, id)
+  claim if succeeds and db.outings.row(id) is some(saved) {
+    result.code == if saved.host_id == user.id { some(saved.code) } else { none }
+  }
+
   outing = access.outing(db, user, id)
   by_arrival =
     db.friends.all().under(id).to_list().sorted_by(((_, membership)) => membership.joined)

@@ -19,6 +19,13 @@ pub data RidePage {
 }
 
 export query ride(user: User, db: State, id: Text) -> RidePage {
+  // Just the outing's friends get the page, and it has what their own seat sees of the saved game.
+  claim succeeds == db.may_watch(user.id, id)
+  claim if succeeds and db.rides.row(id) is some(saved) {
+    result.sight == sight.of(saved.true_game(), saved.true_seat(user.id))
+      and result.replay == sight.replay(saved.true_game(), saved.true_seat(user.id))
+  }
+
   found = access.ride(db, user, id)
   RidePage {
     card: rides.card(db, user, id),

@@ -28,6 +28,9 @@ pub data RideCard {
 }
 
 pub fn card(db: State, user: User, id: Str) -> RideCard {
+  claim succeeds == db.may_watch(user.id, id)
+  claim if succeeds { result.id == id and result.is_true_for(db, user.id) }
+
   ride = access.ride(db, user, id)
   seen = access.sight_of(user, ride)
   RideCard {
@@ -49,13 +52,42 @@ pub fn card(db: State, user: User, id: Str) -> RideCard {
   }
 }
 
+// Whether this person may watch the card's ride, and the card tells them the truth about its game.
+spec fn RideCard.is_true_for(self, db: State, user_id: Str) -> Bool {
+  ride = db.rides.row(@id) else return false
+  (game, seat) = (ride.true_game(), ride.true_seat(user_id))
+  is_waited_for = match seat {
+    :parent => game.sealed is not :grip(_)
+    :child => game.sealed is not :move(_)
+    :onlooker => false
+  }
+
+  db.may_watch(user_id, @id)
+    and @outing_id == ride.outing_id
+    and @seat == seat
+    and @ridden == game.turns.size
+    and @ending == game.ending()
+    and @is_my_turn == (is_waited_for and not game.is_over())
+}
+
 // All of an outing's rides, newest first.
 export query in_outing(user: User, db: State, outing_id: Text) -> List<RideCard> {
+  claim succeeds == db.is_in(user.id, outing_id)
+  claim if succeeds {
+    every listed in result {
+      listed == card(db, user, listed.id) and listed.outing_id == outing_id
+    }
+  }
+
   access.ride_ids(db, user, outing_id).map(id => card(db, user, id))
 }
 
 // The rides that the user is on now, in any outing.
 export query mine(user: User, db: State) -> List<RideCard> {
+  claim if succeeds {
+    every listed in result { listed == card(db, user, listed.id) }
+  }
+
   ids = access.outing_ids(db, user).filter_map(outing_id => db.current_ride(outing_id, user.id))
   ids.map(id => card(db, user, id))
 }

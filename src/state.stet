@@ -10,6 +10,7 @@ import ./fair_play
 import ./game { Game }
 import ./invite_codes
 import ./roles { Role }
+import ./sight { Seat }
 
 // A form shows the message that follows each `where`.
 pub type UserName = Text
@@ -52,6 +53,10 @@ pub spec fn Ride.true_game(self) -> Game {
   @game.read(private_rows.read_as(@game.owner)) else never
 }
 
+pub spec fn Ride.true_seat(self, user_id: Str) -> Seat {
+  if user_id == @parent_id { :parent } else if user_id == @child_id { :child } else { :onlooker }
+}
+
 // `under_way` is by outing and rider. Its keys are unique, so nobody is on two rides at once there.
 pub data RideIndexes { outing: store.Index<Text>, under_way: store.Index<(Text, Text)> }
 
@@ -80,6 +85,15 @@ pub type State {
 }
 
 pub State is store.Tables
+
+// Whether this ride exists, in an outing that this person is in. Their role makes no difference.
+pub spec fn State.may_watch(self, user_id: Str, ride_id: Str) -> Bool {
+  @rides.row(ride_id) is some(ride) and @is_in(user_id, ride.outing_id)
+}
+
+pub spec fn State.is_in(self, user_id: Str, outing_id: Str) -> Bool {
+  @outings.row(outing_id) is not none and @friends.row((outing_id, user_id)) is not none
+}
 
 // The id of the ride that this person is on in this outing, if any.
 pub fn State.current_ride(self, outing_id: Str, person_id: Str) -> Text? {
