@@ -14,6 +14,10 @@ import ./state { Outing, Ride, State }
 
 // The ids of the outings that the user is in, newest first.
 pub fn outing_ids(db: State, user: User) -> List<Text> {
+  claim every id: Text {
+    if db.is_in(user.id, id) { result.has(id) }
+  }
+
   db.friends.all_with_key(it => it.person, user.id).keys().map(key => key.0).sorted().reversed()
 }
 

@@ -17,6 +17,7 @@ import ./people
 import ./playing
 import ./rides
 import ./routes
+import ./secrecy
 import ./state { database }
 
 // No query or mutation can look inside a saved game, except by way of access.stet.

@@ -1,6 +1,7 @@
 // Playing a ride, and watching its replay.
 import calls
 import server/backend { User }
+import server/store
 import ../share/riding { Grip, Move }
 import ../share/shouts { Shout, Shouted }
 import ./access
@@ -30,13 +31,16 @@ export query ride(user: User, db: State, id: Text) -> RidePage {
   RidePage {
     card: rides.card(db, user, id),
     sight: access.sight_of(user, found),
-    heard: db.call_outs.all()
-      .under(id)
-      .map(row => Shouted { stretch: row.key().1, shout: row.value() }),
+    heard: heard_on(db.call_outs, id),
     replay: access.replay_of(user, found),
     may_call_off: access.may_call_off(db, user, found),
     may_pair: access.is_host(user, access.outing(db, user, found.outing_id)),
   }
+}
+
+// This is given only the calls, so that secrecy.stet can tell that it doesn't depend on a game.
+fn heard_on(call_outs: store.Table<(Text, Int, Text), Shout>, id: Str) -> List<Shouted> {
+  call_outs.all().under(id).map(row => Shouted { stretch: row.key().1, shout: row.value() })
 }
 
 // `stretch` is the one on the player's screen, counted from 1. A choice that arrives late, or from

@@ -73,10 +73,13 @@ spec fn RideCard.is_true_for(self, db: State, user_id: Str) -> Bool {
 // All of an outing's rides, newest first.
 export query in_outing(user: User, db: State, outing_id: Text) -> List<RideCard> {
   claim succeeds == db.is_in(user.id, outing_id)
+  claim if fails { access.sight_of never called }
   claim if succeeds {
-    every listed in result {
-      listed == card(db, user, listed.id) and listed.outing_id == outing_id
-    }
+    (every listed in result { listed == card(db, user, listed.id) })
+      and (every id: Text {
+        result.any(listed => listed.id == id) == (db.rides.row(id)?.outing_id == outing_id)
+      })
+      and every i in 1..result.size { result[i - 1].id > result[i].id }
   }
 
   access.ride_ids(db, user, outing_id).map(id => card(db, user, id))
@@ -85,7 +88,19 @@ export query in_outing(user: User, db: State, outing_id: Text) -> List<RideCard>
 // The rides that the user is on now, in any outing.
 export query mine(user: User, db: State) -> List<RideCard> {
   claim if succeeds {
-    every listed in result { listed == card(db, user, listed.id) }
+    every listed in result {
+      listed == card(db, user, listed.id) and db.is_riding(user.id, listed.outing_id, listed.id)
+    }
+  }
+
+  claim if succeeds {
+    every id: Text {
+      if db.rides.row(id) is some(ride)
+          and db.is_in(user.id, ride.outing_id)
+          and db.is_riding(user.id, ride.outing_id, id) {
+        result.any(listed => listed.id == id)
+      }
+    }
   }
 
   ids = access.outing_ids(db, user).filter_map(outing_id => db.current_ride(outing_id, user.id))

@@ -151,7 +151,7 @@ spec fn is_run_since_last_hold(alone: Int, turns: [Turn], ridden: Int) -> Bool {
 }
 
 // ## Secrets
-// Each proof takes any two games that agree on what someone may know, and shows that they look the
+// The proof takes any two games that agree on what someone may know, and shows that they look the
 // same to that person. So nothing that's left out here can be told from their sight.
 
 // Everyone may know the child's moves, what they saw on looking back, who has chosen, and how the
@@ -167,24 +167,22 @@ spec fn agree_in_public(a: Game, b: Game) -> Bool {
     and a.ending() == b.ending()
 }
 
-pub proof fn onlookers_learn_no_secret(a: Game, b: Game) {
-  require agree_in_public(a, b)
-  claim of(a, :onlooker) == of(b, :onlooker)
+// Whether two games differ only in what's hidden from this seat.
+pub spec fn agree_for(seat: Seat, a: Game, b: Game) -> Bool {
+  agree_in_public(a, b) and match seat {
+    // The parent can't see the balance, the wobbles, or which move is sealed.
+    :parent => (every i in 0..12 { a.course[i].bump == b.course[i].bump })
+      and (every i in 0..a.turns.size { a.turns[i].grip == b.turns[i].grip })
+      and (a.sealed is not :grip(_) or a.sealed == b.sealed)
+
+    // The child can't see the bumps, the wobbles, the other holds, or which grip is sealed.
+    :child => (every i in 0..a.turns.size { a.turns[i].balance == b.turns[i].balance })
+      and (a.sealed is not :move(_) or a.sealed == b.sealed)
+    :onlooker => true
+  }
 }
 
-// The child can't see the bumps, the other holds, or which grip is sealed.
-pub proof fn child_learns_only_their_balance(a: Game, b: Game) {
-  require agree_in_public(a, b)
-  require every i in 0..a.turns.size { a.turns[i].balance == b.turns[i].balance }
-  require a.sealed is not :move(_) or a.sealed == b.sealed
-  claim of(a, :child) == of(b, :child)
-}
-
-// The parent can't see the balance, the wobbles, or which move is sealed.
-pub proof fn parent_learns_only_bumps_and_grips(a: Game, b: Game) {
-  require agree_in_public(a, b)
-  require every i in 0..12 { a.course[i].bump == b.course[i].bump }
-  require every i in 0..a.turns.size { a.turns[i].grip == b.turns[i].grip }
-  require a.sealed is not :grip(_) or a.sealed == b.sealed
-  claim of(a, :parent) == of(b, :parent)
+pub proof fn sight_keeps_secrets(seat: Seat, a: Game, b: Game) {
+  require agree_for(seat, a, b)
+  claim of(a, seat) == of(b, seat)
 }

@@ -95,8 +95,18 @@ pub spec fn State.is_in(self, user_id: Str, outing_id: Str) -> Bool {
   @outings.row(outing_id) is not none and @friends.row((outing_id, user_id)) is not none
 }
 
+// Whether this ride is under way in this outing, with this person as its parent or its child.
+pub spec fn State.is_riding(self, user_id: Str, outing_id: Str, ride_id: Str) -> Bool {
+  @rides.row(ride_id) is some(ride)
+    and ride.outing_id == outing_id
+    and ride.true_seat(user_id) is not :onlooker
+    and not ride.true_game().is_over()
+}
+
 // The id of the ride that this person is on in this outing, if any.
 pub fn State.current_ride(self, outing_id: Str, person_id: Str) -> Text? {
+  claim every id: Text { (result == some(id)) == @is_riding(person_id, outing_id, id) }
+
   @rides.find(it => it.under_way, (outing_id, person_id)).map(((id, _)) => copy id)
 }
 

@@ -1,0 +1,150 @@
+// Proves that the routes give away no secret of a game. Nothing calls this code.
+//
+// Each proof calls an export on any two states that differ only in what's hidden from the user, and
+// shows that they get the same reply or the same refusal. Add one for each new export that opens a
+// game.
+import server/backend { User }
+import ../share/riding { Grip, Move }
+import ../share/shouts { Shout }
+import ./playing
+import ./rides
+import ./sight
+import ./state { Ride, State }
+
+// The two states are the same but for their games, and those agree on all that the user may know.
+spec fn differ_only_in_secrets(user: User, a: State, b: State) -> Bool {
+  identical(a, State { ..b, rides: a.rides }) and every id: Text {
+    match (a.rides.row(id), b.rides.row(id)) {
+      (some(one), some(other)) =>
+        identical(one, Ride { ..other, game: one.game }) and games_agree(user, a, one, other)
+      (one, other) => one is none and other is none
+    }
+  }
+}
+
+// The whole game is hidden from someone outside its outing, and none of it from its riders once
+// it's over.
+spec fn games_agree(user: User, db: State, one: Ride, other: Ride) -> Bool {
+  (seat, a, b) = (one.true_seat(user.id), one.true_game(), other.true_game())
+  if db.friends.row((one.outing_id, user.id)) is none { return true }
+  if seat is not :onlooker and a.is_over() { identical(a, b) } else { sight.agree_for(seat, a, b) }
+}
+
+proof fn sights_agree(user: User, a: State, b: State, id: Str) {
+  require differ_only_in_secrets(user, a, b)
+  claim if a.rides.row(id) is some(one)
+      and b.rides.row(id) is some(other)
+      and a.friends.row((one.outing_id, user.id)) is not none {
+    seat = one.true_seat(user.id)
+    sight.of(one.true_game(), seat) == sight.of(other.true_game(), seat)
+  }
+
+  if a.rides.row(id) is some(one) and b.rides.row(id) is some(other) {
+    seat = one.true_seat(user.id)
+    if sight.agree_for(seat, one.true_game(), other.true_game()) {
+      sight.sight_keeps_secrets(seat, one.true_game(), other.true_game())
+    }
+  }
+}
+
+type Outcome<T, E> = replied(T) | refused(E)
+
+fn outcome<T, E>(call: fn() -> T fails E) -> Outcome<T, E> {
+  :replied(call() catch refusal { return :refused(refusal) })
+}
+
+// ## Queries
+
+// The lists of rides claim that each of their items is this card, and say which cards they have.
+pub fn card_keeps_secrets(user: User, a: State, b: State, id: Text) -> ProofOnly<Bool>
+    fails nothing {
+  proved require differ_only_in_secrets(user, a, b)
+  claim result
+
+  proof sights_agree(user, a, b, id)
+  one = outcome(() => rides.card(a, user, id))
+  other = outcome(() => rides.card(b, user, id))
+  proof_only(identical(one, other))
+}
+
+pub fn ride_page_keeps_secrets(user: User, a: State, b: State, id: Text) -> ProofOnly<Bool>
+    fails nothing {
+  proved require differ_only_in_secrets(user, a, b)
+  claim result
+
+  proof sights_agree(user, a, b, id)
+  _ = card_keeps_secrets(user, a, b, id)
+  one = outcome(() => playing.ride(user, a, id))
+  other = outcome(() => playing.ride(user, b, id))
+  proof_only(identical(one, other))
+}
+
+// ## Mutations
+
+// Nobody can probe for a secret by seeing whether an action is refused, or how.
+
+pub fn grip_keeps_secrets(
+  user: User,
+  edit a: State,
+  edit b: State,
+  id: Text,
+  stretch: Int,
+  grip: Grip,
+) -> ProofOnly<Bool> fails nothing {
+  proved require differ_only_in_secrets(user, a, b)
+  claim result
+
+  proof sights_agree(user, a, b, id)
+  one = outcome(() => playing.choose_grip(user, edit a, id, stretch, grip))
+  other = outcome(() => playing.choose_grip(user, edit b, id, stretch, grip))
+  proof_only(identical(one, other))
+}
+
+pub fn move_keeps_secrets(
+  user: User,
+  edit a: State,
+  edit b: State,
+  id: Text,
+  stretch: Int,
+  move: Move,
+) -> ProofOnly<Bool> fails nothing {
+  proved require differ_only_in_secrets(user, a, b)
+  claim result
+
+  proof sights_agree(user, a, b, id)
+  one = outcome(() => playing.choose_move(user, edit a, id, stretch, move))
+  other = outcome(() => playing.choose_move(user, edit b, id, stretch, move))
+  proof_only(identical(one, other))
+}
+
+pub fn call_keeps_secrets(
+  user: User,
+  edit a: State,
+  edit b: State,
+  id: Text,
+  stretch: Int,
+  shout: Shout,
+) -> ProofOnly<Bool> fails nothing {
+  proved require differ_only_in_secrets(user, a, b)
+  claim result
+
+  proof sights_agree(user, a, b, id)
+  one = outcome(() => playing.call_out(user, edit a, id, stretch, shout))
+  other = outcome(() => playing.call_out(user, edit b, id, stretch, shout))
+  proof_only(identical(one, other))
+}
+
+pub fn calling_off_keeps_secrets(
+  user: User,
+  edit a: State,
+  edit b: State,
+  id: Text,
+) -> ProofOnly<Bool> fails nothing {
+  proved require differ_only_in_secrets(user, a, b)
+  claim result
+
+  proof sights_agree(user, a, b, id)
+  one = outcome(() => rides.call_off(user, edit a, id))
+  other = outcome(() => rides.call_off(user, edit b, id))
+  proof_only(identical(one, other))
+}
