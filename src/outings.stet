@@ -83,6 +83,13 @@ export query invitation(_: User, db: State, code: Text) -> OutingCard {
 
 // Returns the outing's id. Joining again changes nothing.
 export mutation join(user: User, edit db: State, edit tx: Tx, code: Text) -> Text {
+  claim if succeeds {
+    db.is_in(user.id, result)
+      and db.friends.differs_only_at((old db).friends, (result, user.id))
+      and db.outings.row(result) is some(opened)
+      and invite_codes.key_of(opened.code) == invite_codes.key_of(code)
+  }
+
   (id, _) = access.outing_by_code(db, code)
   if not db.friends.has((id, user.id)) {
     db.friends.insert((id, user.id), Membership { joined: tx.now })

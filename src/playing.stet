@@ -5,8 +5,9 @@ import server/store
 import ../share/riding { Grip, Move }
 import ../share/shouts { Shout, Shouted }
 import ./access
+import ./game { Game }
 import ./rides { RideCard }
-import ./sight { Replay, Sight }
+import ./sight { Replay, Seat, Sight }
 import ./state { State }
 
 // `replay` is there for the two riders, once the ride is over.
@@ -43,18 +44,41 @@ fn heard_on(call_outs: store.Table<(Text, Int, Text), Shout>, id: Str) -> List<S
   call_outs.all().under(id).map(row => Shouted { stretch: row.key().1, shout: row.value() })
 }
 
+// The ride's game, if the user is in its outing and has this seat, and it's on this stretch.
+spec fn turn_of(db: State, user: User, seat: Seat, id: Str, stretch: Int) -> Game? {
+  saved = try db.rides.row(id)
+  game = saved.true_game()
+  is_seated =
+    db.friends.row((saved.outing_id, user.id)) is not none and saved.true_seat(user.id) == seat
+  if is_seated and not game.is_over() and stretch == game.turns.size + 1 { game } else { none }
+}
+
 // `stretch` is the one on the player's screen, counted from 1. A choice that arrives late, or from
 // a screen that's out of date, is refused rather than spent on a later stretch.
 export mutation choose_grip(user: User, edit db: State, id: Text, stretch: Int, grip: Grip) {
+  spec was = turn_of(old db, user, :parent, id, stretch)
+  claim succeeds == (was is some(game) and game.after_grip(grip) succeeds)
+  claim if succeeds and was is some(game) { db.rides.row(id)?.true_game() == game.after_grip(grip) }
+
   db.rides.put(id, access.after_grip(user, access.ride(db, user, id), stretch, grip))
 }
 
 export mutation choose_move(user: User, edit db: State, id: Text, stretch: Int, move: Move) {
+  spec was = turn_of(old db, user, :child, id, stretch)
+  claim succeeds == (was is some(game) and game.after_move(move) succeeds)
+  claim if succeeds and was is some(game) { db.rides.row(id)?.true_game() == game.after_move(move) }
+
   db.rides.put(id, access.after_move(user, access.ride(db, user, id), stretch, move))
 }
 
 // Unlike a choice, a call is heard at once, by everyone who is watching.
 export mutation call_out(user: User, edit db: State, id: Text, stretch: Int, shout: Shout) {
+  spec seat = if shout.is_parents { Seat.parent } else { Seat.child }
+  claim succeeds
+    == (turn_of(old db, user, seat, id, stretch) is not none
+      and (old db).call_outs.row((id, stretch, user.id)) is none)
+  claim if succeeds { db.call_outs.row((id, stretch, user.id)) == shout }
+
   access.check_may_shout(user, access.ride(db, user, id), stretch, shout)
   if db.call_outs.has((id, stretch, user.id)) {
     fail calls.invalid("You've already called out on this stretch.")

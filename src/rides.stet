@@ -147,7 +147,17 @@ fn check_free(db: State, outing_id: Str, person_id: Str) {
   }
 }
 
-export mutation call_off(user: User, edit db: State, id: Text) { end_early(edit db, user, id) }
+export mutation call_off(user: User, edit db: State, id: Text) {
+  claim succeeds
+    == ((old db).rides.row(id) is some(ride)
+      and (old db).friends.row((ride.outing_id, user.id)) is not none
+      and (ride.true_seat(user.id) is not :onlooker
+        or (old db).outings.row(ride.outing_id)?.host_id == user.id)
+      and not ride.true_game().is_over())
+  claim if succeeds { db.rides.row(id)?.true_game().is_called_off == true }
+
+  end_early(edit db, user, id)
+}
 
 // Calls off the ride, if any, of someone who is going from an outing.
 pub fn call_off_for(edit db: State, user: User, outing_id: Str, person_id: Str) {

@@ -254,6 +254,9 @@ pub State is saved_state.Stored {
 }
 
 pub fn State.is_hosted_by(self, outing_id: Str, user_id: Str) -> Bool {
+  // The rules and the code both call this, so only this claim would notice a mistake in it.
+  claim result == (@outings.row(outing_id)?.host_id == user_id)
+
   @outings.get(outing_id) is some(outing) and outing.host_id == user_id
 }
 
