@@ -1,8 +1,11 @@
 import ../share/riding { Bump }
 
-// Makes a course with no wobbles from each stretch's size of bump, as in "003000000000".
-pub fn course_of(bumps: Str) -> Course {
-  bumps.bytes.map(digit => Stretch { bump: Bump.all[Int(digit - '0')], wobble: 0 })
+// Makes a course from each stretch's size of bump and of wobble, as in "003000000000".
+pub fn course_of(bumps: Str, wobbles: Str = flat) -> Course {
+  List.filled_by(12, at => Stretch {
+    bump: Bump.all[Int(bumps[at] - '0')],
+    wobble: Int(wobbles[at] - '0'),
+  })
 }
 
 pub fn grip_of(letter: u8) -> Grip {

@@ -1,16 +1,27 @@
 // Scenes run the real main on a simulated network, disk and clock.
 import server/scenarios
 import ./account { joined }  // so that stet eval has it
+import ./courses { LoadedDice }
 
-// Starts the server and runs a scene. Put any settings that the server needs here, as in "LIMIT=5".
-pub fn play(scene: fn()) {
-  settings: [Str] = [
+// Starts the server and runs a scene.
+pub fn play(scene: fn()) { scenarios.run(main, settings: scene_settings(), scene) }
+
+// The same, for a scene that chooses its courses. Its test needs `with Rolls = QueuedRolls {}`.
+pub fn play_with_loaded_dice(scene: fn()) {
+  scenarios.run(main_with_loaded_dice, settings: scene_settings(), scene)
+}
+
+fn main_with_loaded_dice() -> u8 {
+  with Random = LoadedDice {} { main() }
+}
+
+// Put any settings that the server needs here, as in "LIMIT=5".
+fn scene_settings() -> List<Text> {
+  [
     "ADMIN_EMAIL=admin@example.com",
     "ADMIN_PASSWORD=a-password",
     "SMTP={scenarios.mail_relay_address("smtp")}",
     "MAIL_FROM=app@example.com",
     "SITE_URL=https://app.example",
   ]
-
-  scenarios.run(main, settings: settings, scene)
 }

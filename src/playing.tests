@@ -1,10 +1,11 @@
 import tasks
 import server/scenarios { TestClient, anonymous, kill, start, wait }
 import ./account { joined, signed_in }
-import ./game { grip_of, move_of }
-import ./main { play }
+import ./courses { QueuedRolls, Rolls }
+import ./game { course_of, grip_of, move_of }
+import ./main { play, play_with_loaded_dice }
 import ./outings { Party, party }
-import ./rides { start_ride }
+import ./rides { start_ride, start_ride_on }
 import ./sight { ChildSight, ParentSight }
 
 with scenarios
@@ -79,6 +80,24 @@ test "a stretch is ridden once both have chosen, and a look back shows the truth
     park.pat.send(Server.playing.choose_grip(id, 1, :hold))
     expect sight_of(park.oli, id).steps.map(step => step.glimpse) == [some(:hold)]
     expect parent_sight(park, id).breath == 4 and child_sight(park, id).balances[0] < 10
+  })
+}
+
+test "a whole ride on a known course goes as it was worked out by hand"
+    with Rolls = QueuedRolls {} {
+  play_with_loaded_dice(() => {
+    park = party()
+    id = start_ride_on(park, course_of("301020120021", wobbles: "010000200003"))
+    ride_on(park, id, "H---H-HH", "pbpssbsp")
+    expect parent_sight(park, id).breath == 1 and parent_sight(park, id).alone == 0
+    ride_on(park, id, "----", "sspp")
+
+    balances = [10, 8, 7, 9, 10, 9, 5, 5, 7, 9, 7, 4]
+    expect child_sight(park, id).balances.map(it => Int(it)) == balances
+    replay = park.pat.send(Server.playing.ride(id)).replay else panic("the ride is over")
+    expect replay.ending is :won
+    expect replay.frames.map(frame => Int(frame.balance)) == balances
+    expect replay.frames.map(frame => frame.alone) == [0, 1, 2, 3, 0, 1, 0, 0, 1, 2, 3, 4]
   })
 }
 

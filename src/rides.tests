@@ -1,9 +1,12 @@
 import calls { ExportCall }
 import tasks
 import server/scenarios
+import ../share/riding { Bump }
 import ./account { joined, signed_in }
+import ./courses { Rolls }
 import ./main { play }
 import ./outings { Party, party }
+import ./playing { parent_sight }
 
 with scenarios
 
@@ -13,6 +16,12 @@ fn Party.pairing(self, parent: Str, child: Str) -> ExportCall<Text> {
 
 // Has Hana pair Pat as the parent with Kit as the child, and returns the ride's id.
 pub fn start_ride(park: Party) -> Text { park.hana.send(park.pairing("Pat", "Kit")) }
+
+// The same on a course of the test's choosing, in a scene from `play_with_loaded_dice`.
+pub fn start_ride_on(park: Party, course: Course) -> Text {
+  Rolls.load(:duck_pond, course)
+  start_ride(park)
+}
 
 fn Party.endings(self) -> List<Ending?> {
   @hana.send(Server.rides.in_outing(@id)).map(ride => ride.ending)
@@ -29,6 +38,18 @@ test "the host pairs two friends, and each finds the ride and their part in it" 
     for outsider in [joined("Zed"), signed_in("admin")] {
       expect outsider.send(Server.rides.in_outing(park.id)) fails e and e.kind is :not_found
     }
+  })
+}
+
+test "a ride has the bumps of the path that the host chose" {
+  (path, counts) =
+    each((Path.duck_pond, [5, 3, 3, 1]), (Path.orchard, [3, 2, 4, 3]), (Path.quarry, [2, 2, 4, 4]))
+  play(() => {
+    park = party()
+    id = park.hana.send(Server.rides.pair(park.id, park.id_of("Pat"), park.id_of("Kit"), path))
+    bumps = parent_sight(park, id).bumps
+    expect Bump.all.map(bump => bumps.count(it => it == bump)) == counts
+    expect park.oli.send(Server.rides.in_outing(park.id))[0].path == path
   })
 }
 
