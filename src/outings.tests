@@ -11,7 +11,14 @@ pub data Party { id: Text, hana: TestClient, pat: TestClient, kit: TestClient, o
 pub fn party() -> Party {
   hana = joined("Hana")
   id = hana.send(Server.outings.start("Sunday in the park"))
-  gathered = Party { id, hana, pat: joined("Pat"), kit: joined("Kit"), oli: joined("Oli") }
+  gather(Party { id, hana, pat: joined("Pat"), kit: joined("Kit"), oli: joined("Oli") })
+}
+
+pub fn Party.in_another_outing(self) -> Party {
+  gather(Party { ..self, id: @hana.send(Server.outings.start("Monday on the pier")) })
+}
+
+fn gather(gathered: Party) -> Party {
   for friend in [copy gathered.pat, copy gathered.kit, copy gathered.oli] {
     _ = friend.send(Server.outings.join(gathered.code()))
   }
