@@ -24,8 +24,18 @@ import ./state { database }
 claim never uses private_rows.read_as except [access.game_of, state.State.rules]
 claim never uses private_rows.Private.read_for_index except [state.RideIndexes.add_keys]
 
-// What access.stet makes of a game only reaches a page by way of these, whose claims say who gets
-// it.
+// And only these can have it do so. Each has a proof in secrecy.stet, but for `call_off_for`, which
+// returns nothing.
+claim never uses access.game_of except [
+  playing.ride,
+  rides.card,
+  playing.choose_grip,
+  playing.choose_move,
+  playing.call_out,
+  rides.call_off,
+  rides.call_off_for,
+]
+
 claim never uses access.sight_of except [playing.ride, rides.card]
 claim never uses access.replay_of except [playing.ride]
 
