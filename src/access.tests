@@ -1,5 +1,5 @@
 import server/access_test { Customer }
-import server/scenarios { TestClient, anonymous }
+import server/scenarios { Reply, TestClient, anonymous }
 import server/two_worlds
 import ./account { joined, signed_in }
 import ./main { play }
@@ -36,6 +36,43 @@ test "only staff can tell what a member's email address is" with scenarios {
   })
 }
 
+// Being staff shows nobody an outing, by any route: not its rides, nor even that it exists.
+test "staff, admins and strangers can't tell that there's an outing, or a ride" with scenarios {
+  set_time_limit(5m)
+  two_worlds.run(play, worlds => {
+    (hana, pat, oli) = (joined("hana"), joined("pat"), joined("oli"))
+    admin = signed_in("admin")
+    withdraw_an_invitation(admin)
+    look_up_an_invitation(admin, hana)
+    outsiders = [admin, invited("clerk", :staff).0, joined("zed"), anonymous()]
+    _ = worlds.secretly(owner: pat, outsiders: outsiders, () => ride_together(hana, pat, oli))
+  })
+}
+
+fn ride_together(host: TestClient, friend: TestClient, spare: TestClient) -> Reply {
+  id = host.send(Server.outings.start("Secret garden"))
+  code = host.send(Server.outings.one(id)).code else never
+  for guest in [copy friend, copy spare] { _ = guest.send(Server.outings.join(code)) }
+  friends = host.send(Server.outings.one(id)).friends
+  pairing = Server.rides.pair(id, friends[0].id, friends[1].id, :orchard)
+  host.send(Server.rides.call_off(host.send(pairing)))
+  ride = host.send(pairing)
+  host.send(Server.playing.call_out(ride, 1, :got_you))
+  host.send(Server.playing.choose_grip(ride, 1, :hold))
+  friend.send(Server.playing.choose_move(ride, 1, :look_back))
+
+  // The outsiders try each code that the scene or its owner has seen. After this, none works.
+  host.post_call(Server.outings.remove_friend(id, friends[2].id))
+}
+
+// Staff may look after accounts, and like anyone else, start or join an outing and list their own.
+// Every other route has to refuse them, including one that's added later.
+const not_for_staff = """
+  /_calls/* except /_calls/people/* /_calls/account/* /_calls/reset/* /_calls/session /_calls/sign_out
+  /_calls/outings/start /_calls/outings/invitation /_calls/outings/join /_calls/outings/mine
+  /_calls/rides/mine
+  """
+
 // List what a lower role may use after `except`, so that a route that's added later is refused too.
 const only_for_admins = """
   /_calls/people/* except /_calls/people/list /_calls/people/invite /_calls/people/withdraw
@@ -52,9 +89,14 @@ fn set_up_users(name: Str) -> Customer {
   friend = host_an_outing(user, name)
   Customer {
     people: [user, friend],
-    staff: [copy admin, copy clerk],  // They may see every user's data.
+    staff: [copy admin, copy clerk],
     staff_only: ["/_calls/people/*"],
-    refused: [(signed_out, "/_calls/account/my_name"), (clerk, only_for_admins)],
+    refused: [
+      (signed_out, "/_calls/account/my_name"),
+      (copy clerk, only_for_admins),
+      (clerk, not_for_staff),
+      (copy admin, not_for_staff),
+    ],
     leavers: [(leaver, admin.new_call(Server.people.set_disabled(leaver_id, true)))],
   }
 }
@@ -82,4 +124,11 @@ fn host_an_outing(host: TestClient, name: Str) -> TestClient {
 fn look_up_an_invitation(host: TestClient, guest: TestClient) {
   code = host.send(Server.outings.one(host.send(Server.outings.start("Pier")))).code else never
   _ = guest.send(Server.outings.invitation(code))
+}
+
+// The same for an invitation to the site that can still be withdrawn.
+fn withdraw_an_invitation(admin: TestClient) {
+  admin.send(Server.people.invite("Ivy", "ivy@example.com", :member))
+  ivy = admin.send(Server.people.list()).first_where(person => person.is_invited) else never
+  admin.send(Server.people.withdraw(ivy.id))
 }
