@@ -83,6 +83,24 @@ test "of three pairings of the same friend at once, just one is made" {
   })
 }
 
+test "someone who leaves just as they're paired is never left on a ride" {
+  play(() => {
+    park = party()
+    pairing = park.pairing("Pat", "Kit")
+    simulate(only: [], () => {
+      replies = tasks.map_index(2, i => match i {
+        0 => park.hana.post_call(pairing)
+        else => park.kit.post_call(Server.outings.leave(park.id))
+      })
+
+      is_paired = replies[0].status() == 200
+      expect (is_paired or replies[0].contains("isn't in this outing"))
+        and replies[1].status() == 200
+      expect park.endings() == List.filled(Int(is_paired), some(Ending.called_off))
+    })
+  })
+}
+
 test "a rider or the host can call a ride off, which frees the pair" {
   play(() => {
     park = party()

@@ -1,0 +1,139 @@
+// Runs any comings, goings and pairings on the server and on a plain model of NOTES.md, and
+// compares what each person is shown after every step.
+import calls { ExportCall }
+import server/scenarios { TestClient, kill, start }
+import ./main { play }
+import ./outings { Party, party }
+import ./playing
+import ./rides
+
+with scenarios
+
+type Person = hana | pat | kit | oli
+
+// Hana is the host, who does the removing and the pairing. `call_off` is of the newest ride.
+type Action =
+  | join(Person)
+  | leave(Person)
+  | remove(Person)
+  | pair(parent: Person, child: Person)
+  | call_off(by: Person)
+  | crash
+
+data ModelRide { parent: Person, child: Person, is_over: Bool = false }
+
+fn ModelRide.has(self, person: Person) -> Bool { @parent == person or @child == person }
+
+// The newest ride is first.
+type Model { present: List<Person> = [:hana, :pat, :kit, :oli], rides: List<ModelRide> = [] }
+
+fn Model.is_free(self, person: Person) -> Bool {
+  @present.has(person) and @rides.all(ride => ride.is_over or not ride.has(person))
+}
+
+// Returns whether the action is allowed.
+fn Model.apply(edit self, action: Action) -> Bool {
+  match action {
+    :join(person) => if not @present.has(person) { @present.push(person) }
+    :leave(person) | :remove(person) => {
+      if person is :hana or not @present.has(person) { return false }
+      @present.retain(other => other != person)
+      for edit ride in @rides {
+        if ride.has(person) { ride.is_over = true }
+      }
+    }
+    :pair(parent, child) => {
+      if parent == child or not @is_free(parent) or not @is_free(child) { return false }
+      @rides.insert(0, ModelRide { parent, child })
+    }
+    :call_off(by) => {
+      if @rides.is_empty() or @rides[0].is_over or not @present.has(by) { return false }
+      if by is not :hana and not @rides[0].has(by) { return false }
+      @rides[0].is_over = true
+    }
+    :crash => {}
+  }
+
+  true
+}
+
+// The party, with everyone's id, since those who have left can't be looked up.
+data Park { party: Party, ids: List<Text> }
+
+fn Park.client(self, person: Person) -> TestClient {
+  match person {
+    :hana => @party.hana
+    :pat => @party.pat
+    :kit => @party.kit
+    :oli => @party.oli
+  }
+}
+
+fn Park.id_of(self, person: Person) -> Text { @ids[Int(person)] }
+
+// A refusal has to be the route's own, and not the 500 of a broken rule or a panic.
+fn Park.is_accepted<T: Owned>(self, by: Person, call: ExportCall<T>) -> Bool {
+  status = @client(by).post_call(call).status()
+  expect status < 500
+  status == 200
+}
+
+fn Park.apply(self, action: Action) -> Bool {
+  id = @party.id
+  match action {
+    :join(person) => @is_accepted(person, Server.outings.join(@party.code()))
+    :leave(person) => @is_accepted(person, Server.outings.leave(id))
+    :remove(person) => @is_accepted(:hana, Server.outings.remove_friend(id, @id_of(person)))
+    :pair(parent, child) =>
+      @is_accepted(:hana, Server.rides.pair(id, @id_of(parent), @id_of(child), :orchard))
+    :call_off(by) => {
+      newest = @party.hana.send(Server.rides.in_outing(id)).first()?.id else "none"
+      @is_accepted(by, Server.rides.call_off(newest))
+    }
+    :crash => {
+      kill()
+      start([])
+      true
+    }
+  }
+}
+
+fn Park.check_view_of(self, person: Person, model: Model) {
+  client = @client(person)
+  expect client.send(Server.outings.mine()).size == Int(model.present.has(person))
+  expect client.send(Server.rides.mine()).size
+    == model.rides.count(ride => ride.has(person) and not ride.is_over)
+  if not model.present.has(person) {
+    expect client.send(Server.rides.in_outing(@party.id)) fails e and e.kind is :not_found
+    for card in @party.hana.send(Server.rides.in_outing(@party.id)) {
+      expect client.send(Server.playing.ride(card.id)) fails e and e.kind is :not_found
+    }
+
+    return
+  }
+
+  expect client.send(Server.outings.one(@party.id)).friends.map(friend => friend.id)
+    == model.present.map(it => @id_of(it))
+  cards = client.send(Server.rides.in_outing(@party.id))
+  expect cards.map(card => (card.parent.id, card.child.id, card.ending is not none))
+    == model.rides.map(ride => (@id_of(ride.parent), @id_of(ride.child), ride.is_over))
+  expect cards.map(card => client.send(Server.playing.ride(card.id)).replay is not none)
+    == model.rides.map(ride => ride.is_over and ride.has(person))
+}
+
+test "comings, goings and pairings go as they do in a plain model" (actions: [Action; 14]) {
+  set_time_limit(5m)
+  play(() => {
+    gathered = party()
+    park = Park { ids: gathered.page().friends.map(friend => friend.id), party: gathered }
+    var model = Model {}
+    var steps: List<Action> = [:pair(:pat, :kit)]  // so that every run has a ride to interrupt
+    steps.extend(actions)
+    for action in steps {
+      expect park.apply(action) == model.apply(action)
+      for person in Person.all { park.check_view_of(person, model) }
+    }
+
+    expect park.is_accepted(:hana, Server.outings.delete(park.party.id))
+  })
+}
