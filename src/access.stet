@@ -5,6 +5,7 @@ import server/backend { User }
 import server/private_rows { Private }
 import ../share/riding { Grip, Move }
 import ../share/shouts { Shout }
+import ./fair_play
 import ./game { Game }
 import ./invite_codes
 import ./sight { Replay, Seat, Sight }
@@ -139,7 +140,11 @@ fn game_on(found: Ride, stretch: Int) -> Game {
 }
 
 pub fn called_off(db: State, user: User, found: Ride) -> Ride {
-  claim if succeeds { result.true_game().is_over() }
+  claim if succeeds {
+    result == Ride { ..found, game: result.game }
+      and result.true_game().is_over()
+      and fair_play.is_calling_off(found.true_game(), result.true_game())
+  }
 
   if not may_call_off(db, user, found) {
     fail calls.forbidden("Only its riders or the host can call a ride off.")

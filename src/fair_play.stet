@@ -38,6 +38,22 @@ pub fn respects_choices(was: Game, now: Game, by_parent: Bool, by_child: Bool) -
     and (move_at(now, at) == old_move or (by_child and old_move is none))
 }
 
+// Whether a ride that was under way has just been called off. The rules above let anyone do that.
+pub spec fn is_calling_off(was: Game, now: Game) -> Bool {
+  claim if result { keeps_history(was, now) and rides_by_the_rules(was, now) }
+  claim if result {
+    every by_parent: Bool {
+      every by_child: Bool { respects_choices(was, now, by_parent, by_child) }
+    }
+  }
+
+  not was.is_over()
+    and now.is_called_off
+    and now.course == was.course
+    and now.turns == was.turns
+    and now.sealed is :nothing
+}
+
 fn grip_at(game: Game, at: Int) -> Grip? {
   if game.turns.get(at) is some(turn) { return turn.grip }
   if game.sealed is :grip(grip) { grip } else { none }

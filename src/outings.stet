@@ -141,6 +141,8 @@ export mutation delete(user: User, edit db: State, id: Text) {
 
   _ = db.friends.remove_range(:under(id))
   db.outings.remove(id)
+
+  // The store's rules need to know that nothing of it is left.
   prove db.friends.count_under(id) == 0
   prove db.rides.count_by(it => it.outing, id) == 0
 }

@@ -166,6 +166,8 @@ pub fn call_off_for(edit db: State, user: User, outing_id: Str, person_id: Str) 
   }
 
   id = db.current_ride(outing_id, person_id) else return
+
+  // That's their only ride in the index, and it drops out once it's over.
   prove db.rides.count_by(it => it.under_way, (outing_id, person_id)) == 1
   prove db.rides.rows_with(it => it.under_way, (outing_id, person_id)).get(id) is not none
   end_early(edit db, user, id)
