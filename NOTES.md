@@ -30,6 +30,8 @@
 - Any hold resets the count of stretches ridden alone.
 - The pair win exactly when they finish all twelve stretches upright, with a count of three or more.
 - Nothing more happens on a ride that's over.
+- A ride, and what was called out on it, is kept for as long as its outing is.
+- The host is always in their outing, and so are both riders of a ride that's under way.
 
 ## Other rules
 - Balance starts at 10, which is also its most, and the child falls at 0. A fall ends the ride, even on the last stretch.

@@ -14,34 +14,47 @@ It needs Node 22.15 or later, and a few tests need Chromium. To try it alone, ma
 
 ## What's proved
 About the game, for every course and every choice:
-- A bump costs nothing while the parent holds on, and being held never leaves the child worse off. Looking back always costs balance.
+- Each move costs what NOTES.md says. A bump costs nothing while the parent holds on, and being held never leaves the child worse off. Looking back always costs balance.
 - The count of stretches alone is the run since the last hold. A ride is won exactly when it has twelve stretches, ends upright, wasn't called off, and had no hold on the last three.
-- The game takes a choice exactly when the ride is under way, that player hasn't chosen yet, and it isn't a sixth hold.
-- What's worked out for each viewer has a past grip just where the child looked back, and it's the true one. Beyond that, the child's moves, who has chosen and how the ride ended, the child's view depends only on their balance and their own choice, the parent's only on the bumps and their own grips, and an onlooker's on nothing.
 - Whatever the child feels on a stretch alone, a wobble could have felt the same while they were held.
-- There's a replay exactly for the two riders of a ride that's over.
+- What each viewer is sent is true: the moves, a past grip just where the child looked back, the child's balances, and the parent's bumps, count and breath, which is five less their holds. A replay has a frame for each stretch that was ridden, with its true bump, wobble, choices, balance and count.
 
-About the saved data, for every mutation:
+About the routes, for every caller, whether a member, staff or an admin:
+- An outing's page, its list of rides and a ride's page are given to exactly the people in that outing, and only its host is shown the code. Joining takes that code. Your own lists have no outing that you aren't in, and just the rides that you're on.
+- A ride's page has the sight of your own seat, and a replay exactly if you rode it and it's over.
+- A ride's page, its card in a list, and the refusal of a choice, a call or a calling off depend on nothing that's hidden from you (src/secrecy.stet). Everyone in the outing may know the child's moves, what they saw on looking back, who has chosen and how the ride ended. The child may also know their balance and their own choice, the parent the bumps and their own grips, and both of them everything once it's over.
+- A choice is accepted exactly when it's that rider's to make, for the current stretch of a ride under way, they haven't chosen yet, and it isn't a sixth hold. A call is accepted exactly when it's a rider's own line and their first on that stretch. Each is saved as it was sent. Exactly its riders and the host can call off a ride that's under way.
+
+About the saved data, for every mutation, including any that's added later:
 - Only its host changes or deletes an outing, or pairs two of its friends. Only you can put yourself in one, and only you or its host can take you out.
+- The host is always in their outing, and nobody goes from one with a ride under way.
 - Only the parent chooses a grip, and only the child a move. Neither can be changed, and a stretch is ridden only when both are in. The riders, the course, the past stretches and a finished ride never change.
-- A call is only saved under the name of whoever made it, and is never changed.
+- A call is a rider's own line, on the stretch that they're on, and is never changed.
+- A ride is only deleted with its outing, and a call with its ride. A deleted outing leaves no friend, ride or call behind.
 
-The proofs take the store's word for how it keeps rows. The compiler checks that only src/access.stet and the store's rules open a saved game.
+### Where the proofs stop
+- They take the store's word for how it keeps rows, and the server library's for who the caller is and for sending what an export returns. They say nothing of a call that panics, or of how long one takes.
+- The rules about saved data are about each change, so they don't cover rows that another release saved.
+- The claims about routes are about today's routes. The compiler checks that no other route opens a game (src/main.stet), but a new one could still show an outing, or who is on a ride, and only the tests would notice.
+- Leaving, removing a friend and pairing can tell whether someone is on a ride. That they give away nothing more is only tested, as is the order of your own rides.
+
+## What's checked as it runs
+The store refuses a change that would put someone on two rides at once in an outing, give two outings one code, or let a member set someone else's name. A drawn course is thrown away unless a search finds that it can be won.
 
 ## What's only tested
-- That the routes send each person their own view and nothing more. src/secrets.tests plays a scene twice with one secret changed, and compares every reply.
-- That the routes save the choice that was sent, and only for the current stretch, and that each rider can call out only their own lines.
-- That joining takes the code, that only the host is shown it, and that strangers find no outing or ride.
-- That nobody is on two rides at once in an outing, and that deleting one leaves nothing behind. The store checks both on every change.
-- The exact cost of each move, what's in a replay, and that every course can be won.
-- Choices made at the same moment, from an old screen, over a bad network or across a crash.
+- That no route at all gives away a sealed choice, a past hold, the breath, the bumps, the balance or a wobble. src/secrets.tests plays each scene twice with one secret changed, and compares every reply.
+- That staff, admins and strangers can't tell by any route that an outing exists, unless they have its code (src/access.tests).
+- That starting, joining, leaving, removing, pairing and deleting work when they should, and that a removal changes the code. src/outing_model.tests compares most of that with a plain model.
+- That a code matches however it's typed, that a ride has its path's bumps in a new order, and that the search for a win is right.
+- That the calls on a ride's page are those that were made.
+- Choices and pairings made at the same moment, from an old screen, over a bad network or across a crash.
 - The whole page, and accounts.
 
 Nothing stops two friends in one room from simply telling each other, and there's no limit on how many outings or rides someone makes.
 
 ## Finding your way
 - share/riding.stet has one stretch's arithmetic, src/game.stet a whole ride, and src/sight.stet what each person sees of it.
-- src/state.stet has the saved data and its rules, and src/access.stet says who may do what. outings, rides and playing.stet are what the page calls.
+- src/state.stet has the saved data and its rules, and src/access.stet says who may do what. outings, rides and playing.stet are what the page calls, and src/secrecy.stet has only proofs about them.
 - site/ is the page, which starts in site/src/app.stet. Its scenes are in src/*_screens.tests.
 - People join with a code that's mailed to them. At /people, staff invite and disable members, and admins give roles, and can demote or disable each other. The game needs neither.
 
