@@ -9,6 +9,7 @@ import ../share/shouts { Shout }
 import ./fair_play
 import ./game { Game }
 import ./invite_codes
+import ./quotas
 import ./roles { Role }
 import ./sight { Seat }
 
@@ -69,6 +70,7 @@ pub RideIndexes is store.Indexes<Text, Ride> {
   }
 }
 
+// A table that users can add to needs a limit in quotas.stet, unless another table's bounds it.
 pub type State {
   // By user id. Show these to others, and not email addresses.
   pub names: store.Table<Text, UserName> = store.Table(),
@@ -250,7 +252,34 @@ pub State is saved_state.Stored {
     kept_emptied =
       tx.keeps_rule("what's deleted leaves no rows behind", outings_emptied and rides_emptied)
     proved require kept_emptied
+
+    // These two look only at new rows, so that someone who is over a limit can still play and
+    // leave.
+    few_outings = friends.all_changes(before.friends, (key, was, _) => {
+      was is not none or after.outing_count(key.1) <= quotas.max_outings
+    })
+
+    kept_few_outings = tx.keeps_rule("nobody is in too many outings", few_outings)
+    proved require kept_few_outings
+
+    // Whoever makes a ride is its host, by a rule above.
+    few_rides = rides.all_changes(before.rides, (_, was, _) => {
+      was is not none or after.hosted_ride_count(tx.user_id) <= quotas.max_hosted_rides
+    })
+
+    kept_few_rides = tx.keeps_rule("no host keeps too many rides", few_rides)
+    proved require kept_few_rides
   }
+}
+
+pub fn State.outing_count(self, user_id: Str) -> Int { @friends.count_by(it => it.person, user_id) }
+
+pub fn State.hosted_ride_count(self, user_id: Str) -> Int {
+  @friends
+    .all_with_key(it => it.person, user_id)
+    .keys()
+    .filter(key => @is_hosted_by(key.0, user_id))
+    .sum(key => @rides.count_by(it => it.outing, key.0))
 }
 
 pub fn State.is_hosted_by(self, outing_id: Str, user_id: Str) -> Bool {

@@ -218,3 +218,42 @@ test "what's deleted leaves no rows behind" {
   expect broken
     == if forgotten.is_empty() { none } else { some("what's deleted leaves no rows behind") }
 }
+
+// Adds outings that Di hosts, until this person is in that many.
+fn with_outings(user_id: Str, count: Int) -> State {
+  var state = sample_state()
+  for i in 1..count {
+    id: Text = "outing {i}"
+    state.outings.insert(id, Outing { name: "Pier", host_id: "di", code: id })
+    for friend_id in ["di", user_id] { state.friends.insert((id, friend_id), membership) }
+  }
+
+  state
+}
+
+test "nobody is in too many outings" {
+  (count, is_full) = each((99, false), (100, true), (150, true))
+  var before = with_outings("ed", count)
+  before.outings.insert("beach", Outing { name: "Beach", host_id: "ann", code: "B" })
+  broken =
+    broken_by("ed", before: before, current => current.friends.put(("beach", "ed"), membership))
+  expect broken == if is_full { some("nobody is in too many outings") } else { none }
+  expect broken_by("ed", before: before, current => current.friends.remove(("park", "ed"))) is none
+}
+
+test "no host keeps too many rides" {
+  (host_id, count, is_full) =
+    each(("ann", 4_998, false), ("ann", 4_999, true), ("di", 5_000, false))
+  var before = sample_state()
+  before.outings.insert("pier", Outing { name: "Pier", host_id, code: "B" })
+  for id in ["ann", "di"] { before.friends.insert(("pier", id), membership) }
+  over = ride_with(played(flat, "", "").called_off())
+  for i in 0..count {
+    before.rides.insert("old {i}", Ride { ..over, outing_id: "pier" })
+  }
+
+  with_ed = Ride { ..ride_with(played(flat, "", "")), parent_id: "ann", child_id: "ed" }
+  broken = broken_by("ann", before: before, current => current.rides.put("second", with_ed))
+  expect broken == if is_full { some("no host keeps too many rides") } else { none }
+  expect broken_by("ann", before: before, current => current.rides.put("first", over)) is none
+}
