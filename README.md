@@ -31,6 +31,7 @@ About the saved data, for every mutation, including any that's added later:
 - Only the parent chooses a grip, and only the child a move. Neither can be changed, and a stretch is ridden only when both are in. The riders, the course, the past stretches and a finished ride never change.
 - A call is a rider's own line, on the stretch that they're on, and is never changed.
 - A ride is only deleted with its outing, and a call with its ride. A deleted outing leaves no friend, ride or call behind.
+- Nobody is added to an outing if they're already in 100, and no ride is added if its host already keeps 5,000. Adding up a host's rides is only tested.
 
 ### Where the proofs stop
 - They take the store's word for how it keeps rows, and the server library's for who the caller is and for sending what an export returns. They say nothing of a call that panics, or of how long one takes.
@@ -50,7 +51,7 @@ The store refuses a change that would put someone on two rides at once in an out
 - Choices and pairings made at the same moment, from an old screen, over a bad network or across a crash.
 - The whole page, and accounts.
 
-Nothing stops two friends in one room from simply telling each other, and there's no limit on how many outings or rides someone makes.
+Nothing stops two friends in one room from simply telling each other, or one person from making many accounts.
 
 ## Finding your way
 - share/riding.stet has one stretch's arithmetic, src/game.stet a whole ride, and src/sight.stet what each person sees of it.

@@ -4,6 +4,7 @@ import server/backend { After, Tx, User }
 import ./access
 import ./account
 import ./invite_codes
+import ./quotas
 import ./rides
 import ./state { Membership, Outing, State }
 
@@ -71,7 +72,7 @@ NewOuting is backend.Change {
   fn save(self, user: User, edit db: State, edit tx: Tx) -> Text {
     id = tx.new_id()
     db.outings.insert(id, Outing { name: @name, host_id: user.id, code: @code })
-    db.friends.insert((id, user.id), Membership { joined: tx.now })
+    add_friend(edit db, id, user, tx.now)
     id
   }
 }
@@ -91,11 +92,18 @@ export mutation join(user: User, edit db: State, edit tx: Tx, code: Text) -> Tex
   }
 
   (id, _) = access.outing_by_code(db, code)
-  if not db.friends.has((id, user.id)) {
-    db.friends.insert((id, user.id), Membership { joined: tx.now })
+  if not db.friends.has((id, user.id)) { add_friend(edit db, id, user, tx.now) }
+  id
+}
+
+fn add_friend(edit db: State, outing_id: Str, user: User, joined: Moment) {
+  if db.outing_count(user.id) >= quotas.max_outings {
+    fail calls.invalid(
+      "You can be in up to {quotas.max_outings} outings. Leave or delete one first."
+    )
   }
 
-  id
+  db.friends.insert((outing_id, user.id), Membership { joined })
 }
 
 // ## Parting

@@ -7,6 +7,7 @@ import ./access
 import ./account
 import ./courses
 import ./game { Course, Ending, Game }
+import ./quotas
 import ./sight { Seat }
 import ./state { Ride, State }
 
@@ -133,6 +134,15 @@ Pairing is backend.Change {
     id = tx.new_id()
     game = Private(outing_id, Game(course))
     db.rides.insert(id, Ride { outing_id, parent_id, child_id, path, started: tx.now, game })
+
+    // The count includes the new ride, which a refusal undoes.
+    if db.hosted_ride_count(user.id) > quotas.max_hosted_rides {
+      limit = quotas.max_hosted_rides.with_commas()
+      fail calls.invalid(
+        "Your outings can keep up to {limit} rides. Delete an outing to make room."
+      )
+    }
+
     id
   }
 }
