@@ -125,3 +125,23 @@ test "a link that's out of date says so" {
     expect tab.is_visible("That code doesn't open any outing. Ask your host for the latest one.")
   })
 }
+
+test "a friend who slips out while the host is removing them can't walk back in" {
+  play(() => {
+    park = party()
+    (old_code, host) = (park.code(), park.hana.open_tab("/outings/{park.id}"))
+    is_still_asking = each(false, true)
+    host.click("Remove Oli")
+    if not is_still_asking {
+      host.set_network(:late_request(5s))
+      host.click("Remove")
+    }
+
+    park.oli.send(Server.outings.leave(park.id))
+    wait(2s)
+    if is_still_asking { host.click("Remove") }
+    wait(10s)
+    expect park.oli.send(Server.outings.join(old_code)) fails e and e.field == "code"
+    expect host.texts(css(".invite-code")) == [park.code()]
+  })
+}
