@@ -123,6 +123,17 @@ data Removal { id: Text, friend_id: Text, new_code: Text }
 
 Removal is backend.Change {
   fn save(self, user: User, edit db: State, edit _tx: Tx) {
+    // Nothing that the friend does can stop their host from shutting them out.
+    claim succeeds
+      == ((old db).is_in(user.id, @id)
+        and (old db).outings.row(@id)?.host_id == user.id
+        and @friend_id != user.id)
+    claim if succeeds {
+      not db.is_in(@friend_id, @id)
+        and db.friends.differs_only_at((old db).friends, (@id, @friend_id))
+        and db.outings.row(@id)?.code == @new_code
+    }
+
     outing = access.hosted_outing(db, user, @id)
     if @friend_id == outing.host_id { fail calls.invalid("The host can't be removed.") }
     if not db.friends.has((@id, @friend_id)) { fail calls.not_found("They've already left.") }
