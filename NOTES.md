@@ -43,6 +43,6 @@
 - Each rider can call out one of four fixed lines on each stretch, which everyone hears at once. The replay counts "I've got you!" on a stretch where the parent let go as a white lie.
 - There's no time limit on a choice.
 - A ride that's called off still has a replay, without any choice that was still sealed, and doesn't count in the outing's tally.
-- Leaving an outing, or being removed, calls off your ride there, and you no longer see its replays. A removal also changes the code.
+- Leaving an outing, or being removed, calls off your ride there, and you no longer see its replays. A removal also changes the code, even if you've only just left.
 - You can be in up to 100 outings, and those that you host can keep up to 5,000 rides among them. Past that you have to leave or delete one before you add more.
 - The host can't leave. Deleting an outing deletes its rides for everyone.

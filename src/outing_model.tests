@@ -36,7 +36,7 @@ fn Model.apply(edit self, action: Action) -> Bool {
   match action {
     :join(person) => if not @present.has(person) { @present.push(person) }
     :leave(person) | :remove(person) => {
-      if person is :hana or not @present.has(person) { return false }
+      if person is :hana or (action is :leave(_) and not @present.has(person)) { return false }
       @present.retain(other => other != person)
       for edit ride in @rides {
         if ride.has(person) { ride.is_over = true }

@@ -52,6 +52,8 @@ test "one friend leaves, another is removed, and then the host deletes the outin
     pat.click("Leave")
     expect pat.address() == "/" and pat.count(css(".outings li")) == 0
 
+    host.click("Remove Kit")
+    host.click("Cancel")
     host.click("Remove Oli")
     host.click("Remove")
     wait(2s)
@@ -142,6 +144,6 @@ test "a friend who slips out while the host is removing them can't walk back in"
     if is_still_asking { host.click("Remove") }
     wait(10s)
     expect park.oli.send(Server.outings.join(old_code)) fails e and e.field == "code"
-    expect host.texts(css(".invite-code")) == [park.code()]
+    expect host.texts(css(".invite-code")) == [park.code()] and not host.is_visible("Remove Oli?")
   })
 }

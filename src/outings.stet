@@ -114,7 +114,7 @@ export mutation leave(user: User, edit db: State, id: Text) {
   db.friends.remove((id, user.id))
 }
 
-// The outing gets a new code too, or they could walk straight back in.
+// The outing gets a new code too, even if they've just left, or they could walk straight back in.
 export mutation remove_friend(_: User, id: Text, friend_id: Text) -> After<Removal, ()> {
   After(Removal { id, friend_id, new_code: invite_codes.draw() })
 }
@@ -136,7 +136,6 @@ Removal is backend.Change {
 
     outing = access.hosted_outing(db, user, @id)
     if @friend_id == outing.host_id { fail calls.invalid("The host can't be removed.") }
-    if not db.friends.has((@id, @friend_id)) { fail calls.not_found("They've already left.") }
     rides.call_off_for(edit db, user, @id, @friend_id)
     db.friends.remove((@id, @friend_id))
     db.outings.put(@id, Outing { ..outing, code: @new_code })

@@ -66,9 +66,12 @@ test "someone who is removed can't see the outing, or get back in with the old c
     (old_code, removal) = (park.code(), Server.outings.remove_friend(park.id, park.id_of("Oli")))
     expect park.pat.send(removal) fails e and e.message == "Only the host can do that."
     park.hana.send(removal)
-    expect park.hana.send(removal) fails e and e.message == "They've already left."
     expect park.oli.send(Server.outings.one(park.id)) fails e and e.kind is :not_found
     expect park.oli.send(Server.outings.join(old_code)) fails _
+
+    second_code = park.code()
+    park.hana.send(removal)
+    expect park.oli.send(Server.outings.join(second_code)) fails _
     expect park.names() == ["Hana", "Pat", "Kit"]
   })
 }

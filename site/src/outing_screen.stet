@@ -12,6 +12,7 @@ import ./pairing_form { PairingForm }
 import ./ride_lists { PastRides, RidesUnderWay }
 
 view OutingScreen(id: Text) at "/outings/{id}" in Shell {
+  var removing: Friend? = none
   live outing = await Server.outings.one(id)
   live all_rides = await Server.rides.in_outing(id)
   live under_way = @all_rides.filter(ride => ride.ending is none)
@@ -46,9 +47,9 @@ view OutingScreen(id: Text) at "/outings/{id}" in Shell {
         <ul class="list friends" tabindex="-1">
           for friend in @outing.friends {
             <FriendRow
-              outing_id={id}
               friend={friend}
               may_remove={@outing.is_hosting and not friend.is_host}
+              on.remove={@removing = friend}
             />
           }
         </ul>
@@ -56,6 +57,9 @@ view OutingScreen(id: Text) at "/outings/{id}" in Shell {
       if @outing.is_hosting { <DeleteButton id={id}/> } else { <LeaveButton id={id}/> }
     </aside>
   </div>
+  if @removing is some(friend) {
+    <RemovalDialog outing_id={id} friend={friend} on.close={@removing = none}/>
+  }
 }
 
 fn is_on(ride: RideCard, friend: Friend) -> Bool {
@@ -88,7 +92,7 @@ view Invitation(code: Str) {
   </section>
 }
 
-view FriendRow(outing_id: Str, friend: Friend, may_remove: Bool) {
+view FriendRow(friend: Friend, may_remove: Bool, on.remove) {
   <li>
     <Avatar name={friend.name}/>
     <div class="name">{friend.name}</div>
@@ -97,22 +101,32 @@ view FriendRow(outing_id: Str, friend: Friend, may_remove: Bool) {
       <button
         class="ghost icon small"
         aria-label="Remove {friend.name}"
-        on.click={
-          detail = "Any ride that they're on is called off, and the outing gets a new code."
-          if await dialog.confirm(
-            "Remove {friend.name}?",
-            detail: detail,
-            accept: "Remove",
-            is_destructive: true,
-          ) {
-            await Server.outings.remove_friend(outing_id, friend.id)
-          }
-        }
+        on.click={on.remove()}
       >
         <Icon name={icons.x}/>
       </button>
     }
   </li>
+}
+
+// This isn't `dialog.confirm`, whose question would go with the friend's row if they left meanwhile.
+view RemovalDialog(outing_id: Str, friend: Friend, on.close) {
+  <dialog.AlertDialog aria-label="Remove {friend.name}?" on.close={on.close()}>
+    <h2>"Remove {friend.name}?"</h2>
+    <p>"Any ride that they're on is called off, and the outing gets a new code."</p>
+    <footer>
+      <button autofocus on.click={on.close()}>"Cancel"</button>
+      <button
+        class="danger"
+        on.click={
+          await Server.outings.remove_friend(outing_id, friend.id)
+          await on.close()
+        }
+      >
+        "Remove"
+      </button>
+    </footer>
+  </dialog.AlertDialog>
 }
 
 view LeaveButton(id: Str) {
