@@ -91,3 +91,13 @@ test "a friend can leave, and the host can only delete the outing" {
     expect park.kit.send(Server.outings.join(code)) fails _
   })
 }
+
+// Eight letters and digits were few enough to hit on some outing in hours.
+test "a new outing's code has twelve letters and digits, as does the one after a removal" {
+  play(() => {
+    park = party()
+    expect invite_codes.key_of(park.code()).size == 12
+    park.hana.send(Server.outings.remove_friend(park.id, park.id_of("Oli")))
+    expect invite_codes.key_of(park.code()).size == 12
+  })
+}
