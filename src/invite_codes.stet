@@ -1,12 +1,13 @@
-// The codes by which friends join an outing. One is short enough to read out across a room.
+// The codes by which friends join an outing. One is short enough to read out across a room, and
+// too long to guess.
 
 // This leaves out the letters and digits that are easily mistaken for one another.
 const alphabet = "23456789ABCDEFGHJKMNPQRSTVWXYZ"
 
-// Returns a code such as K7QM-2X9D.
-pub fn draw() -> Text { "{draw_half()}-{draw_half()}" }
+// Returns a code such as K7QM-2X9D-HB4T.
+pub fn draw() -> Text { "{draw_group()}-{draw_group()}-{draw_group()}" }
 
-fn draw_half() -> Text {
+fn draw_group() -> Text {
   List.filled_by(4, _ => "{Char(alphabet[Random.below(alphabet.size)])}").join("")
 }
 

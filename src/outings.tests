@@ -92,7 +92,6 @@ test "a friend can leave, and the host can only delete the outing" {
   })
 }
 
-// Eight letters and digits were few enough to hit on some outing in hours.
 test "a new outing's code has twelve letters and digits, as does the one after a removal" {
   play(() => {
     park = party()

@@ -5,7 +5,7 @@
   padding: .6rem;
   border-radius: var(--radius);
   background: var(--muted);
-  font: 700 1.6rem ui-monospace, monospace;
+  font: 700 1.35rem ui-monospace, monospace;
   letter-spacing: .08em;
   text-align: center;
   user-select: all;
