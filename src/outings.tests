@@ -100,3 +100,13 @@ test "a new outing's code has twelve letters and digits, as does the one after a
     expect invite_codes.key_of(park.code()).size == 12
   })
 }
+
+test "a code works when it's pasted from a message, with that app's dash, spaces or full stop" {
+  play(() => {
+    (park, zed) = (party(), joined("Zed"))
+    code = park.code()
+    for pasted in [code.replace("-", "–"), code.replace("-", "\u{a0}"), code + "\t", code + "."] {
+      expect zed.send(Server.outings.join(pasted)) == park.id
+    }
+  })
+}
