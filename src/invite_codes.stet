@@ -11,7 +11,9 @@ fn draw_group() -> Text {
   List.filled_by(4, _ => "{Char(alphabet[Random.below(alphabet.size)])}").join("")
 }
 
-// What a code is looked up by, so that its case, spaces and hyphen don't matter.
-pub fn key_of(typed: Str) -> Text { typed.upper_ascii().replace("-", "").replace(" ", "") }
+// What a code is looked up by. Only its letters and digits count, in either case.
+pub fn key_of(typed: Str) -> Text {
+  typed.upper_ascii().bytes.filter(byte => byte is '0'..='9' | 'A'..='Z').utf8_lossy()
+}
 
 expect key_of(" k7qm 2x9d ") == "K7QM2X9D" and key_of("K7QM-2X9D") == "K7QM2X9D"
