@@ -292,3 +292,23 @@ test "a hold on the ninth stretch needs no warning" {
     expect parent_sight(park, id).choice == some(:hold)
   })
 }
+
+test "a rider who is waiting in another tab is told by its title when it's their turn" {
+  play(() => {
+    park = party()
+    id = start_ride(park)
+    park.kit.send(Server.playing.choose_move(id, 1, :pedal))
+    kit = park.kit.open_tab("/rides/{id}")
+    kit.hide()
+    wait(2m)
+    expect kit.title() == "Pat is teaching Kit"
+
+    park.pat.send(Server.playing.choose_grip(id, 1, :hold))
+    wait(15s)
+    expect kit.title() == "Your turn · Pat is teaching Kit"
+
+    park.hana.send(Server.rides.call_off(id))
+    wait(15s)
+    expect kit.title() == "Pat and Kit's ride"
+  })
+}
