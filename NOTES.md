@@ -41,7 +41,7 @@
 - Each ride has its path's bumps in a new order, and can be won by perfect play.
 - A parent who is out of breath still has to choose to let go, so the child can't tell. A hold on the last three stretches is allowed, after a warning, and the ride goes on to its end.
 - Each rider can call out one of four fixed lines on each stretch, which everyone hears at once. The replay counts "I've got you!" on a stretch where the parent let go as a white lie.
-- There's no time limit on a choice.
+- There's no time limit on a choice. A ride's tab says "Your turn" in its title, even while it's hidden.
 - A ride that's called off still has a replay, without any choice that was still sealed, and doesn't count in the outing's tally.
 - Leaving an outing, or being removed, calls off your ride there, and you no longer see its replays. A removal also changes the code, even if you've only just left.
 - You can be in up to 100 outings, and those that you host can keep up to 5,000 rides among them. Past that you have to leave or delete one before you add more.

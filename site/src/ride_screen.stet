@@ -1,6 +1,7 @@
 // A ride, as its parent, its child or an onlooker sees it.
 import icons { Icon }
 import router
+import tab
 import widgets/dialog
 import ../../share/riding { alone_to_win, full_balance, stretch_count }
 import ../../src/game { Ending }
@@ -23,6 +24,16 @@ view RideScreen(id: Text) at "/rides/{id}" in Shell {
   live card = @ride.card
   live seen = @ride.sight
   live prompt = if @card.is_my_turn { "Your turn · " } else { "" }
+
+  // A hidden tab doesn't follow changes, but that's when a rider is watching its title.
+  task keep_title_fresh {
+    run while not tab.visible and @card.seat is not :onlooker and @card.ending is none
+
+    loop {
+      await sleep(10s)
+      Server.refresh()
+    }
+  }
 
   <title>"{@prompt}{ride_header.title_of(@card)}"</title>
   <div class="ride">
