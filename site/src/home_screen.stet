@@ -74,7 +74,13 @@ view CodeForm() {
     <hgroup>
       <h2>"Join a friend"</h2><p>"Their outing has a code that they can read out."</p>
     </hgroup>
-    <Field label="Outing code" name="code" placeholder="ABCD-2345-EFGH" required autocomplete="off"/>
+    <Field
+      label="Outing code"
+      name="code"
+      placeholder="ABCD-2345-EFGH"
+      required
+      autocomplete="off"
+    />
     <button>"Join the outing"</button>
   </form>
 }

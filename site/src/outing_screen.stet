@@ -98,18 +98,15 @@ view FriendRow(friend: Friend, may_remove: Bool, on.remove) {
     <div class="name">{friend.name}</div>
     if friend.is_host { <span class="badge primary">"Host"</span> }
     if may_remove {
-      <button
-        class="ghost icon small"
-        aria-label="Remove {friend.name}"
-        on.click={on.remove()}
-      >
+      <button class="ghost icon small" aria-label="Remove {friend.name}" on.click={on.remove()}>
         <Icon name={icons.x}/>
       </button>
     }
   </li>
 }
 
-// This isn't `dialog.confirm`, whose question would go with the friend's row if they left meanwhile.
+// This isn't `dialog.confirm`, whose question would go with the friend's row if they left
+// meanwhile.
 view RemovalDialog(outing_id: Str, friend: Friend, on.close) {
   <dialog.AlertDialog aria-label="Remove {friend.name}?" on.close={on.close()}>
     <h2>"Remove {friend.name}?"</h2>
