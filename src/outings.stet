@@ -31,7 +31,9 @@ fn card(db: State, id: Str, outing: Outing) -> OutingCard {
 
 export query mine(user: User, db: State) -> List<OutingCard> {
   claim if succeeds {
-    every listed in result { db.is_in(user.id, listed.id) }
+    (every listed in result { db.is_in(user.id, listed.id) }) and every id: Text {
+      if db.is_in(user.id, id) { result.any(listed => listed.id == id) }
+    }
   }
 
   access.outing_ids(db, user).map(id => card(db, id, access.outing(db, user, id)))
@@ -78,6 +80,12 @@ NewOuting is backend.Change {
 }
 
 export query invitation(_: User, db: State, code: Text) -> OutingCard {
+  // Without its code, nobody learns what an outing is called.
+  claim if succeeds {
+    db.outings.row(result.id) is some(opened)
+      and invite_codes.key_of(opened.code) == invite_codes.key_of(code)
+  }
+
   (id, outing) = access.outing_by_code(db, code)
   card(db, id, outing)
 }
@@ -109,6 +117,12 @@ fn add_friend(edit db: State, outing_id: Str, user: User, joined: Moment) {
 // ## Parting
 
 export mutation leave(user: User, edit db: State, id: Text) {
+  // Any friend but the host can leave, whatever state their ride is in.
+  claim succeeds == ((old db).is_in(user.id, id) and (old db).outings.row(id)?.host_id != user.id)
+  claim if succeeds {
+    not db.is_in(user.id, id) and db.friends.differs_only_at((old db).friends, (id, user.id))
+  }
+
   _ = access.outing_to_leave(db, user, id)
   rides.call_off_for(edit db, user, id, user.id)
   db.friends.remove((id, user.id))

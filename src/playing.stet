@@ -26,6 +26,7 @@ export query ride(user: User, db: State, id: Text) -> RidePage {
   claim if succeeds and db.rides.row(id) is some(saved) {
     result.sight == sight.of(saved.true_game(), saved.true_seat(user.id))
       and result.replay == sight.replay(saved.true_game(), saved.true_seat(user.id))
+      and result.card == rides.card(db, user, id)
   }
 
   found = access.ride(db, user, id)

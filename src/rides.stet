@@ -53,7 +53,7 @@ pub fn card(db: State, user: User, id: Str) -> RideCard {
   }
 }
 
-// Whether this person may watch the card's ride, and the card tells them the truth about its game.
+// Whether this person may watch the card's ride, and the card tells them the truth about it.
 spec fn RideCard.is_true_for(self, db: State, user_id: Str) -> Bool {
   ride = db.rides.row(@id) else return false
   (game, seat) = (ride.true_game(), ride.true_seat(user_id))
@@ -65,6 +65,9 @@ spec fn RideCard.is_true_for(self, db: State, user_id: Str) -> Bool {
 
   db.may_watch(user_id, @id)
     and @outing_id == ride.outing_id
+    and @parent.id == ride.parent_id
+    and @child.id == ride.child_id
+    and @path == ride.path
     and @seat == seat
     and @ridden == game.turns.size
     and @ending == game.ending()
@@ -123,6 +126,16 @@ data Pairing { outing_id: Text, parent_id: Text, child_id: Text, path: Path, cou
 
 Pairing is backend.Change {
   fn save(self, user: User, edit db: State, edit tx: Tx) -> Text {
+    // The ride is the one that the host asked for, on the course that was drawn for it.
+    claim if succeeds {
+      db.rides.row(result) is some(ride)
+        and ride.outing_id == @outing_id
+        and ride.parent_id == @parent_id
+        and ride.child_id == @child_id
+        and ride.path == @path
+        and ride.true_game().course == @course
+    }
+
     Pairing { outing_id, parent_id, child_id, path, course } = self
     _ = access.hosted_outing(db, user, outing_id)
     check_free(db, outing_id, parent_id)
