@@ -1,9 +1,14 @@
 # Notes
 
 ## Open questions
-1. **Does the replay show every hold?** The brief says that past holds are displayed only where the child looked back, and also that the pair watch a replay. We take the first as a rule of play. Once a ride is over, its two riders see all of it, and everyone else still sees only the holds that the child looked back at.
+1. **Does the replay show every hold?** The brief says that past holds are displayed only where the child looked back, and also that the pair watch a replay. We take the first as a rule of play. Once a ride is over, its two riders see all of it, including the child's balance, and everyone else still sees only the holds that the child looked back at. The alternative is a replay with just the holds that were seen.
 2. **Must the three stretches alone be the last three?** We say yes, since "any hold resets the count". The count is read at the finish, so a hold on stretch 10, 11 or 12 gives up the win.
 3. **Who is the host?** Whoever starts an outing hosts it, so friends can play without waiting for the site's admin. The host may ride too.
+4. **Should calling a ride off be free?** Today either rider can call it off at any time, see the whole replay, and have it left out of the tally. So a child can learn the truth without a wobble, at the price of that ride, and a pair who are losing needn't record a loss. It could count as a loss, or have no replay.
+5. **Are 100 outings and 5,000 rides enough for one person?** The brief sets no limit, but without one a single account can fill the server. Those let a class of thirty each ride four times a week for two school years.
+6. **Should the host be able to change the code at will?** Today only a removal does. Someone who has left can come back with it, and can only be removed while they're there.
+7. **What should become of a disabled account's outings?** Today nothing does. They're still listed and can be paired, and if they're the host, the code still works and nobody can pair friends or delete the outing.
+8. **May two friends have the same name?** Today a name is any text, so a friend can take the host's, or one that's invisible, and the pairing form can't tell two apart. Past rides show a rider's current name, even after they've been removed.
 
 ## Rules that always hold
 
@@ -42,6 +47,7 @@
 - A parent who is out of breath still has to choose to let go, so the child can't tell. A hold on the last three stretches is allowed, after a warning, and the ride goes on to its end.
 - Each rider can call out one of four fixed lines on each stretch, which everyone hears at once. The replay counts "I've got you!" on a stretch where the parent let go as a white lie.
 - There's no time limit on a choice. A ride's tab says "Your turn" in its title, even while it's hidden.
+- If a friend whom the host has picked leaves or begins another ride, the pairing form offers the next who is free.
 - A ride that's called off still has a replay, without any choice that was still sealed, and doesn't count in the outing's tally.
 - Leaving an outing, or being removed, calls off your ride there, and you no longer see its replays. A removal also changes the code, even if you've only just left.
 - You can be in up to 100 outings, and those that you host can keep up to 5,000 rides among them. Past that you have to leave or delete one before you add more.

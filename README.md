@@ -20,7 +20,8 @@ About the game, for every course and every choice:
 - What each viewer is sent is true: the moves, a past grip just where the child looked back, the child's balances, and the parent's bumps, count and breath, which is five less their holds. A replay has a frame for each stretch that was ridden, with its true bump, wobble, choices, balance and count.
 
 About the routes, for every caller, whether a member, staff or an admin:
-- An outing's page, its list of rides and a ride's page are given to exactly the people in that outing, and only its host is shown the code. Joining takes that code. Your own lists have no outing that you aren't in, and just the rides that you're on.
+- An outing's page, its list of rides and a ride's page are given to exactly the people in that outing, and only its host is shown the code. Joining takes that code, and so does seeing an invitation. Your own lists have just the outings that you're in, and the rides that you're on.
+- Any friend but the host can leave. The host can remove anyone else, even if they've just left, and that saves the code that was drawn for it. A pairing that's accepted saves the riders, the seats and the path that it was given.
 - A ride's page has the sight of your own seat, and a replay exactly if you rode it and it's over.
 - A ride's page, its card in a list, and the refusal of a choice, a call or a calling off depend on nothing that's hidden from you (src/secrecy.stet). Everyone in the outing may know the child's moves, what they saw on looking back, who has chosen and how the ride ended. The child may also know their balance and their own choice, the parent the bumps and their own grips, and both of them everything once it's over.
 - A choice is accepted exactly when it's that rider's to make, for the current stretch of a ride under way, they haven't chosen yet, and it isn't a sixth hold. A call is accepted exactly when it's a rider's own line and their first on that stretch. Each is saved as it was sent. Exactly its riders and the host can call off a ride that's under way.
@@ -36,8 +37,9 @@ About the saved data, for every mutation, including any that's added later:
 ### Where the proofs stop
 - They take the store's word for how it keeps rows, and the server library's for who the caller is and for sending what an export returns. They say nothing of a call that panics, or of how long one takes.
 - The rules about saved data are about each change, so they don't cover rows that another release saved.
-- The claims about routes are about today's routes. The compiler checks that no other route opens a game (src/main.stet), but a new one could still show an outing, or who is on a ride, and only the tests would notice.
-- Leaving, removing a friend and pairing can tell whether someone is on a ride. That they give away nothing more is only tested, as is the order of your own rides.
+- The claims about routes are about today's routes. The compiler checks that no other route opens a game (src/main.stet). But a new one could still show an outing or who is on a ride, or compare a game with a guess without opening it, and only the tests could notice.
+- The secrecy proofs are about what's sent, and not about what a player can work out. A child who feels a hard jolt has very likely been let go, and one who counts the calm stretches can sometimes be sure.
+- Pairing can tell whether someone is on a ride. That it gives away nothing more is only tested, as is the order of your own rides.
 
 ## What's checked as it runs
 The store refuses a change that would put someone on two rides at once in an outing, give two outings one code, or let a member set someone else's name. A drawn course is thrown away unless a search finds that it can be won.
@@ -45,17 +47,17 @@ The store refuses a change that would put someone on two rides at once in an out
 ## What's only tested
 - That no route at all gives away a sealed choice, a past hold, the breath, the bumps, the balance or a wobble. src/secrets.tests plays each scene twice with one secret changed, and compares every reply.
 - That staff, admins and strangers can't tell by any route that an outing exists, unless they have its code (src/access.tests).
-- That starting, joining, leaving, removing, pairing and deleting work when they should, and that a removal changes the code. src/outing_model.tests compares most of that with a plain model.
-- That a code matches however it's typed, that a ride has its path's bumps in a new order, and that the search for a win is right.
+- That starting, joining, pairing and deleting work when they should, right up to the limits, and that a removal draws a new code. src/outing_model.tests compares most of that with a plain model.
+- That a new code is too long to guess, that only its letters and digits count, that a ride has its path's bumps in a new order, and that the search for a win is right.
 - That the calls on a ride's page are those that were made.
 - Choices and pairings made at the same moment, from an old screen, over a bad network or across a crash.
 - The whole page, and accounts.
 
-Nothing stops two friends in one room from simply telling each other, or one person from making many accounts.
+Nothing stops two friends in one room from simply telling each other, or one person from making many accounts. There's no limit on how fast someone who is signed in makes calls.
 
 ## Finding your way
 - share/riding.stet has one stretch's arithmetic, src/game.stet a whole ride, and src/sight.stet what each person sees of it.
-- src/state.stet has the saved data and its rules, and src/access.stet says who may do what. outings, rides and playing.stet are what the page calls, and src/secrecy.stet has only proofs about them.
+- src/state.stet has the saved data and its rules, src/quotas.stet each account's share of it, and src/access.stet says who may do what. outings, rides and playing.stet are what the page calls, and src/secrecy.stet has only proofs about them.
 - site/ is the page, which starts in site/src/app.stet. Its scenes are in src/*_screens.tests.
 - People join with a code that's mailed to them. At /people, staff invite and disable members, and admins give roles, and can demote or disable each other. The game needs neither.
 

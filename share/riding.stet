@@ -38,7 +38,7 @@ pub table Move | label: Str        | past: Str {
 pub data Stretch { bump: Bump, wobble: Jolt }
 
 // The child feels the larger of the bump and their own wobble, and not the sum. Any jolt could
-// then have been just a wobble, so their balance never proves that the parent has let go.
+// then have been just a wobble, so it doesn't by itself prove that the parent has let go.
 pub fn jolt_felt(stretch: Stretch, grip: Grip) -> Jolt {
   match grip {
     :hold => stretch.wobble
