@@ -39,6 +39,7 @@ About the saved data, for every mutation, including any that's added later:
 - The rules about saved data are about each change, so they don't cover rows that another release saved.
 - The claims about routes are about today's routes. The compiler checks that no other route opens a game (src/main.stet). But a new one could still show an outing or who is on a ride, or compare a game with a guess without opening it, and only the tests could notice.
 - The secrecy proofs are about what's sent, and not about what a player can work out. A child who feels a hard jolt has very likely been let go, and one who counts the calm stretches can sometimes be sure.
+- Pairing and removing first draw a course or a code, and their claims are about the save that follows. That the route hands it the right values is only tested.
 - Pairing can tell whether someone is on a ride. That it gives away nothing more is only tested, as is the order of your own rides.
 
 ## What's checked as it runs
