@@ -31,12 +31,18 @@ pub OutingIndexes is store.Indexes<Text, Outing> {
   }
 }
 
-pub data Membership { joined: Moment }
+// `number` tells friends apart, as a rider's bib does. It's none in a row that was saved before
+// there were numbers.
+pub data Membership { joined: Moment, number: Int? = none }
 
-pub data MembershipIndexes { person: store.Index<Text> }
+// `number` is by outing and number. Its keys are unique, so no two friends there share one.
+pub data MembershipIndexes { person: store.Index<Text>, number: store.Index<(Text, Int)> }
 
 pub MembershipIndexes is store.Indexes<(Text, Text), Membership> {
-  fn add_keys(edit self, key: (Text, Text), _membership: Membership) { @person.add(key.1) }
+  fn add_keys(edit self, key: (Text, Text), membership: Membership) {
+    @person.add(key.1)
+    if membership.number is some(number) { @number.add_unique((key.0, number)) }
+  }
 }
 
 // Only access.stet and the rules below can look inside `game`.
@@ -155,6 +161,15 @@ pub State is saved_state.Stored {
       by_choice,
     )
     proved require kept_by_choice
+
+    numbered = friends.all_changes(before.friends, (_, was, now) => {
+      number = (now else return true).number
+      number is not none and (was?.number is none or was?.number == number)
+    })
+
+    kept_numbered =
+      tx.keeps_rule("whoever joins gets a number, and keeps it until they go", numbered)
+    proved require kept_numbered
 
     host_pairs =
       rides.all_changes(before.rides, (_, was, now) => before.may_arrange(tx.user_id, was, now))

@@ -3,7 +3,7 @@
 
 import ./game { flat, marked_called_off, played, with_last_balance }
 
-const membership = Membership { joined: Moment.epoch() }
+fn numbered(number: Int?) -> Membership { Membership { joined: Moment.epoch(), number } }
 
 fn ride_with(game: Game) -> Ride {
   Ride {
@@ -20,7 +20,7 @@ fn ride_with(game: Game) -> Ride {
 fn sample_state() -> State {
   var sample = State {}
   sample.outings.insert("park", Outing { name: "Park", host_id: "ann", code: "A" })
-  for id in ["ann", "bo", "cy", "ed"] { sample.friends.insert(("park", id), membership) }
+  for i, id in ["ann", "bo", "cy", "ed"] { sample.friends.insert(("park", id), numbered(i + 1)) }
   sample.rides.insert("first", ride_with(played(flat, "", "")))
   sample
 }
@@ -53,7 +53,7 @@ test "only its host can start, change or delete an outing" {
   id = each("park", "pier")
   expect broken_by("ann", current => {
     current.outings.put(id, anns)
-    current.friends.put((id, "ann"), membership)
+    current.friends.put((id, "ann"), numbered(1))
   }) is none
 
   bos = Outing { ..anns, host_id: "bo" }
@@ -64,14 +64,28 @@ test "only its host can start, change or delete an outing" {
 
 test "you join an outing yourself, and only you or its host can take you out" {
   rule = "you join an outing yourself, and only you or its host can take you out"
-  expect broken_by("di", current => current.friends.put(("park", "di"), membership)) is none
-  expect broken_by("ann", current => current.friends.put(("park", "di"), membership)) == rule
+  expect broken_by("di", current => current.friends.put(("park", "di"), numbered(5))) is none
+  expect broken_by("ann", current => current.friends.put(("park", "di"), numbered(5))) == rule
   expect broken_by(each("ann", "ed"), current => current.friends.remove(("park", "ed"))) is none
   expect broken_by("cy", current => current.friends.remove(("park", "ed"))) == rule
 }
 
+test "whoever joins gets a number, and keeps it until they go" {
+  rule = "whoever joins gets a number, and keeps it until they go"
+  expect broken_by("di", current => current.friends.put(("park", "di"), numbered(none))) == rule
+  changed = numbered(each(none, some(5)))
+  expect broken_by("ed", current => current.friends.put(("park", "ed"), changed)) == rule
+}
+
+test "no two friends in an outing can be saved with one number" {
+  friends = sample_state().friends
+  expect friends.has_conflict(("park", "di"), numbered(each(1..=4)))
+  expect not friends.has_conflict(("park", "di"), numbered(5))
+  expect not friends.has_conflict(("pier", "di"), numbered(1))
+}
+
 test "nobody joins an outing that doesn't exist" {
-  expect broken_by("di", current => current.friends.put(("pier", "di"), membership))
+  expect broken_by("di", current => current.friends.put(("pier", "di"), numbered(5)))
     == "nobody joins an outing that doesn't exist"
 }
 
@@ -225,7 +239,8 @@ fn with_outings(user_id: Str, count: Int) -> State {
   for i in 1..count {
     id: Text = "outing {i}"
     state.outings.insert(id, Outing { name: "Pier", host_id: "di", code: id })
-    for friend_id in ["di", user_id] { state.friends.insert((id, friend_id), membership) }
+    state.friends.insert((id, "di"), numbered(1))
+    state.friends.insert((id, user_id), numbered(2))
   }
 
   state
@@ -236,7 +251,7 @@ test "nobody is in too many outings" {
   var before = with_outings("ed", count)
   before.outings.insert("beach", Outing { name: "Beach", host_id: "ann", code: "B" })
   broken =
-    broken_by("ed", before: before, current => current.friends.put(("beach", "ed"), membership))
+    broken_by("ed", before: before, current => current.friends.put(("beach", "ed"), numbered(5)))
   expect broken == if is_full { some("nobody is in too many outings") } else { none }
   expect broken_by("ed", before: before, current => current.friends.remove(("park", "ed"))) is none
 }
@@ -246,7 +261,7 @@ test "no host keeps too many rides" {
     each(("ann", 4_998, false), ("ann", 4_999, true), ("di", 5_000, false))
   var before = sample_state()
   before.outings.insert("pier", Outing { name: "Pier", host_id, code: "B" })
-  for id in ["ann", "di"] { before.friends.insert(("pier", id), membership) }
+  for i, id in ["ann", "di"] { before.friends.insert(("pier", id), numbered(i + 1)) }
   over = ride_with(played(flat, "", "").called_off())
   for i in 0..count {
     before.rides.insert("old {i}", Ride { ..over, outing_id: "pier" })
