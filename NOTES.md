@@ -8,7 +8,7 @@
 5. **Are 100 outings and 5,000 rides enough for one person?** The brief sets no limit, but without one a single account can fill the server. Those let a class of thirty each ride four times a week for two school years.
 6. **Should the host be able to change the code at will?** Today only a removal does. Someone who has left can come back with it, and can only be removed while they're there.
 7. **What should become of a disabled account's outings?** Today nothing does. They're still listed and can be paired, and if they're the host, the code still works and nobody can pair friends or delete the outing.
-8. **May two friends have the same name?** Today a name is any text, so a friend can take the host's, or one that's invisible, and the pairing form can't tell two apart. Past rides show a rider's current name, even after they've been removed.
+8. **What should someone who has gone be called?** Past rides show a rider's current name, even after they've been removed.
 
 ## Rules that always hold
 
@@ -22,6 +22,9 @@
 - Only a ride's two riders see its replay, and only once it's over.
 - Only its riders or the host can call a ride off.
 - The site's **staff and admins** look after accounts. That shows them no outing and no ride.
+
+### The outing
+- No two people in an outing have the same number, and nobody's number changes while they're in it.
 
 ### The ride
 - A ride has two different friends from one outing, and a path of twelve stretches. None of that changes once it has begun.
@@ -49,6 +52,8 @@
 - There's no time limit on a choice. A ride's tab says "Your turn" in its title, even while it's hidden.
 - If a friend whom the host has picked leaves or begins another ride, the pairing form offers the next who is free.
 - A ride that's called off still has a replay, without any choice that was still sealed, and doesn't count in the outing's tally.
+- A name is any text, so two may look alike, or show nothing. Friends are told apart by their numbers. The host is 1, and whoever joins gets the lowest number that nobody there has, so someone who comes back may get another. Joining again while you're in changes nothing.
+- In an outing that was saved before there were numbers, friends are numbered from 1 in the order that they joined.
 - Leaving an outing, or being removed, calls off your ride there, and you no longer see its replays. A removal also changes the code, even if you've only just left.
 - You can be in up to 100 outings, and those that you host can keep up to 5,000 rides among them. Past that you have to leave or delete one before you add more.
 - The host can't leave. Deleting an outing deletes its rides for everyone.

@@ -32,6 +32,8 @@ pub fn outing(db: State, user: User, id: Str) -> Outing {
 
 pub fn is_host(user: User, found: Outing) -> Bool { found.host_id == user.id }
 
+pub fn is_you(user: User, person_id: Str) -> Bool { person_id == user.id }
+
 pub fn hosted_outing(db: State, user: User, id: Str) -> Outing {
   claim if succeeds { result.host_id == user.id }
 

@@ -16,7 +16,6 @@ fn own_name(db: State, user: User) -> UserName {
 
 export query my_name(user: User, db: State) -> UserName { own_name(db, user) }
 
-// A host picks friends by name, so two who share one need a way to tell themselves apart.
 export mutation rename(user: User, edit db: State, name: Edit<UserName>) -> UserName {
   new_name = name.over(own_name(db, user))
   db.names.put(user.id, new_name)

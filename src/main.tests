@@ -6,6 +6,11 @@ import ./courses { LoadedDice }
 // Starts the server and runs a scene.
 pub fn play(scene: fn()) { scenarios.run(main, settings: scene_settings(), scene) }
 
+// The same, on a disk that starts with these files.
+pub fn play_on(files: [(Str, [u8])], scene: fn()) {
+  scenarios.run(main, settings: scene_settings(), files: files, scene)
+}
+
 // The same, for a scene that chooses its courses. Its test needs `with Rolls = QueuedRolls {}`.
 pub fn play_with_loaded_dice(scene: fn()) {
   scenarios.run(main_with_loaded_dice, settings: scene_settings(), scene)

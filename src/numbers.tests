@@ -40,6 +40,17 @@ fn rows(tab: BrowserTab) -> List<Text> {
   List.filled_by(numbers.size, i => "{numbers[i]} {names[i]}")
 }
 
+test "an older outing's host is 1, even if the clock was put back before a friend joined" {
+  var db = State {}
+  db.outings.insert("park", state.Outing { name: "Park", host_id: "cy", code: "A" })
+  for (id, after) in [("ann", 3h), ("bo", 1h), ("cy", 2h)] {
+    db.friends.insert(("park", id), Membership { joined: Moment.epoch() + after })
+  }
+
+  number_by_arrival(edit db, "park")
+  expect db.friends.all().values().map(it => it.number) == [some(3), some(2), some(1)]
+}
+
 test "everyone sees the same numbers, and \"You\" on their own row alone" {
   play(() => {
     park = namesakes()

@@ -25,7 +25,13 @@ data ModelRide { parent: Person, child: Person, is_over: Bool = false }
 fn ModelRide.has(self, person: Person) -> Bool { @parent == person or @child == person }
 
 // The newest ride is first.
-type Model { present: List<Person> = [:hana, :pat, :kit, :oli], rides: List<ModelRide> = [] }
+type Model {
+  present: List<Person> = [:hana, :pat, :kit, :oli],
+  numbers: List<Int> = [1, 2, 3, 4],  // each person's latest
+  rides: List<ModelRide> = [],
+}
+
+fn Model.number_of(self, person: Person) -> Int { @numbers[Int(person)] }
 
 fn Model.is_free(self, person: Person) -> Bool {
   @present.has(person) and @rides.all(ride => ride.is_over or not ride.has(person))
@@ -34,7 +40,11 @@ fn Model.is_free(self, person: Person) -> Bool {
 // Returns whether the action is allowed.
 fn Model.apply(edit self, action: Action) -> Bool {
   match action {
-    :join(person) => if not @present.has(person) { @present.push(person) }
+    :join(person) => if not @present.has(person) {
+      taken = @present.map(other => @number_of(other))
+      @numbers[Int(person)] = [1, 2, 3, 4].first_where(number => not taken.has(number)) else never
+      @present.push(person)
+    }
     :leave(person) | :remove(person) => {
       if person is :hana or (action is :leave(_) and not @present.has(person)) { return false }
       @present.retain(other => other != person)
@@ -112,8 +122,9 @@ fn Park.check_view_of(self, person: Person, model: Model) {
     return
   }
 
-  expect client.send(Server.outings.one(@party.id)).friends.map(friend => friend.id)
-    == model.present.map(it => @id_of(it))
+  friends = client.send(Server.outings.one(@party.id)).friends
+  expect friends.map(friend => (friend.id, friend.number, friend.is_you))
+    == model.present.map(it => (@id_of(it), model.number_of(it), it == person))
   cards = client.send(Server.rides.in_outing(@party.id))
   expect cards.map(card => (card.parent.id, card.child.id, card.ending is not none))
     == model.rides.map(ride => (@id_of(ride.parent), @id_of(ride.child), ride.is_over))

@@ -4,6 +4,7 @@ import server/backend { After, Tx, User }
 import ./access
 import ./account
 import ./invite_codes
+import ./numbers
 import ./quotas
 import ./rides
 import ./state { Membership, Outing, State }
@@ -11,7 +12,7 @@ import ./state { Membership, Outing, State }
 pub type OutingName = state.OutingName
 
 pub data OutingCard { key id: Text, name: Text, host: Text, friend_count: Int }
-pub data Friend { key id: Text, name: Text, is_host: Bool }
+pub data Friend { key id: Text, number: Int, name: Text, is_host: Bool, is_you: Bool }
 
 pub data OutingPage {
   name: Text,
@@ -46,6 +47,13 @@ export query one(user: User, db: State, id: Text) -> OutingPage {
     result.code == if saved.host_id == user.id { some(saved.code) } else { none }
   }
 
+  claim if succeeds {
+    every friend in result.friends {
+      db.friends.row((id, friend.id))?.number == friend.number
+        and friend.is_you == (friend.id == user.id)
+    }
+  }
+
   outing = access.outing(db, user, id)
   by_arrival =
     db.friends.all().under(id).to_list().sorted_by(((_, membership)) => membership.joined)
@@ -53,10 +61,12 @@ export query one(user: User, db: State, id: Text) -> OutingPage {
     name: outing.name,
     is_hosting: access.is_host(user, outing),
     code: access.invite_code(user, outing),
-    friends: by_arrival.map((((_, person_id), _)) => Friend {
+    friends: by_arrival.map((((_, person_id), membership)) => Friend {
       id: person_id,
+      number: membership.number else panic("older rows are numbered as the server starts"),
       name: account.name_of(db, person_id),
       is_host: person_id == outing.host_id,
+      is_you: access.is_you(user, person_id),
     }),
   }
 }
@@ -99,6 +109,15 @@ export mutation join(user: User, edit db: State, edit tx: Tx, code: Text) -> Tex
       and invite_codes.key_of(opened.code) == invite_codes.key_of(code)
   }
 
+  claim if succeeds {
+    if (old db).is_in(user.id, result) {
+      identical(db, old db)
+    } else {
+      db.friends.row((result, user.id))?.number is some(number)
+        and numbers.is_lowest_free(old db, result, number)
+    }
+  }
+
   (id, _) = access.outing_by_code(db, code)
   if not db.friends.has((id, user.id)) { add_friend(edit db, id, user, tx.now) }
   id
@@ -111,7 +130,8 @@ fn add_friend(edit db: State, outing_id: Str, user: User, joined: Moment) {
     )
   }
 
-  db.friends.insert((outing_id, user.id), Membership { joined })
+  number = numbers.lowest_free(db, outing_id)
+  db.friends.insert((outing_id, user.id), Membership { joined, number })
 }
 
 // ## Parting

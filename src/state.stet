@@ -31,8 +31,8 @@ pub OutingIndexes is store.Indexes<Text, Outing> {
   }
 }
 
-// `number` tells friends apart, as a rider's bib does. It's none in a row that was saved before
-// there were numbers.
+// `number` tells friends apart, as a rider's bib does. It's only none in a row that was saved
+// before there were numbers, until `numbers.give_out_missing` has run.
 pub data Membership { joined: Moment, number: Int? = none }
 
 // `number` is by outing and number. Its keys are unique, so no two friends there share one.
@@ -152,8 +152,10 @@ pub State is saved_state.Stored {
     kept_only_host = tx.keeps_rule("only its host can start, change or delete an outing", only_host)
     proved require kept_only_host
 
-    by_choice = friends.all_changes(before.friends, (key, _, membership) => {
-      key.1 == tx.user_id or (membership is none and before.is_hosted_by(key.0, tx.user_id))
+    by_choice = friends.all_changes(before.friends, (key, was, now) => {
+      key.1 == tx.user_id
+        or (now is none and before.is_hosted_by(key.0, tx.user_id))
+        or is_first_number(was, now)
     })
 
     kept_by_choice = tx.keeps_rule(
@@ -285,6 +287,11 @@ pub State is saved_state.Stored {
     kept_few_rides = tx.keeps_rule("no host keeps too many rides", few_rides)
     proved require kept_few_rides
   }
+}
+
+// Whether this change only gives a number to a row that was saved without one.
+fn is_first_number(was: Membership?, now: Membership?) -> Bool {
+  now is some(membership) and was == Membership { ..membership, number: none }
 }
 
 pub fn State.outing_count(self, user_id: Str) -> Int { @friends.count_by(it => it.person, user_id) }

@@ -77,6 +77,19 @@ test "whoever joins gets a number, and keeps it until they go" {
   expect broken_by("ed", current => current.friends.put(("park", "ed"), changed)) == rule
 }
 
+test "anyone's change can number an older row, but do nothing else to it" {
+  rule = "you join an outing yourself, and only you or its host can take you out"
+  var before = sample_state()
+  ed = ("park", "ed")
+  before.friends.put(ed, numbered(none))
+  expect broken_by("", before: before, current => current.friends.put(ed, numbered(4))) is none
+
+  moved = Membership { joined: Moment.epoch() + 1h, number: 4 }
+  expect broken_by("", before: before, current => current.friends.put(ed, moved)) == rule
+  expect broken_by("", before: before, current => current.friends.remove(ed)) == rule
+  expect broken_by("", current => current.friends.put(ed, numbered(5))) == rule
+}
+
 test "no two friends in an outing can be saved with one number" {
   friends = sample_state().friends
   expect friends.has_conflict(("park", "di"), numbered(each(1..=4)))

@@ -1,0 +1,73 @@
+// Starts the server on a store that was written by the last release without numbers.
+//
+// In it, Hana started "Sunday in the park", and Pat, Kit and Oli joined in that order. Pat rode a
+// stretch as Kit's parent, and left. Kit is now Oli's parent, and has sealed a hold. Then Oli
+// started "Monday on the pier", and Pat and Hana joined. The accounts' ids run Oli, Kit, Pat, Hana.
+import server/scenarios { TestClient, anonymous, checkpoint, kill, start }
+import ./account { mailed_code, signed_in }
+import ./main { play_on }
+import ./outings
+import ./playing
+import ./reset
+import ./rides
+
+with scenarios
+
+const park_code = "342M-CYXC-Q5AD"
+
+const state_0: [u8] = embed "../test/before_numbers/state.0"
+const state_1: [u8] = embed "../test/before_numbers/state.1"
+const state_end: [u8] = embed "../test/before_numbers/state.end"
+
+fn play_upgraded(scene: fn()) {
+  play_on(
+    [("data/state.0", state_0), ("data/state.1", state_1), ("data/state.end", state_end)],
+    scene,
+  )
+}
+
+// A scene can't check a password that the built server hashed, so they choose it again.
+fn returning(name: Str) -> TestClient {
+  since = checkpoint()
+  anonymous().send(Server.reset.send_link("{name}@example.com"))
+  anonymous().send(Server.reset.set_password(mailed_code(name, since), "a-password"))
+  signed_in(name)
+}
+
+// Returns the park's id and the pier's.
+fn outing_ids(hana: TestClient) -> (Text, Text) {
+  [pier, park] = hana.send(Server.outings.mine()) else panic("Hana is in both")
+  (park.id, pier.id)
+}
+
+fn friends(client: TestClient, outing_id: Str) -> List<Text> {
+  client.send(Server.outings.one(outing_id)).friends.map(it => "{it.number} {it.name}")
+}
+
+test "saved outings are numbered in the order that friends joined, and only once" {
+  play_upgraded(() => {
+    hana = returning("hana")
+    (park, pier) = outing_ids(hana)
+    expect friends(hana, park) == ["1 Hana", "2 Kit", "3 Oli"]
+    expect friends(hana, pier) == ["1 Oli", "2 Pat", "3 Hana"]
+
+    returning("kit").send(Server.outings.leave(park))
+    kill()
+    start([])
+    expect friends(hana, park) == ["1 Hana", "3 Oli"]
+    expect returning("pat").send(Server.outings.join(park_code)) == park
+    expect friends(hana, park) == ["1 Hana", "3 Oli", "2 Pat"]
+  })
+}
+
+test "saved rides still open, and one that was under way goes on" {
+  play_upgraded(() => {
+    (kit, oli) = (returning("kit"), returning("oli"))
+    (park, _) = outing_ids(returning("hana"))
+    [current, past] = kit.send(Server.rides.in_outing(park)) else panic("there were two")
+    expect kit.send(Server.playing.ride(past.id)).replay?.frames.size == 1
+    oli.send(Server.playing.choose_move(current.id, 1, :look_back))
+    expect oli.send(Server.playing.ride(current.id)).sight.steps.map(it => it.glimpse)
+      == [some(:hold)]
+  })
+}

@@ -1,0 +1,2 @@
+
+753634482 14318 34 2 5068
