@@ -2,7 +2,7 @@
 
 A cooperative game for two. A parent secretly decides when to let go of the bicycle, and the child can only check by risking a wobble.
 
-Anyone can start an *outing*, invite friends with its code, and as its host pair them up on one of three paths. The two riders seal a choice on each of twelve stretches, call out to each other (truthfully or not), and then watch a replay of what really happened. The other friends can watch. SPEC.md is the brief, and NOTES.md has the rules and the open questions.
+Anyone can start an *outing*, invite friends with its code, and as its host pair them up on one of three paths. The two riders seal a choice on each of twelve stretches, call out to each other (truthfully or not), and then watch a replay of what really happened. The other friends can watch. Two friends may have one name, so everyone in an outing has a number there, which is shown in "Who's here" and when the host pairs or removes them. Rides show names alone. SPEC.md is the brief, and NOTES.md has the rules and the open questions.
 
     stet run --watch    # serves it at http://127.0.0.1:8081, and prints the codes that it would mail
     stet test           # checks the code and runs its tests

@@ -1,4 +1,5 @@
 // Everyone in an outing has a number there, by which friends with one name are told apart.
+import tasks
 import test_tabs { BrowserTab, css }
 import server/scenarios { TestClient, kill, start, wait }
 import ./account { change_name, joined }
@@ -105,5 +106,19 @@ test "a number is kept through comings, goings, a new name and a restart" {
     host.reload()
     expect rows(host) == everyone
     expect rows(kit.open_tab("/outings/{kit.send(Server.outings.start("Pier"))}")) == ["#1 Kit"]
+  })
+}
+
+test "friends who join at the same moment each get a number of their own" {
+  play(() => {
+    park = namesakes()
+    comers = [copy park.sam, copy park.second_sam, copy park.nameless]
+    for friend in comers { friend.send(Server.outings.leave(park.id)) }
+    simulate(only: [], () => {
+      replies = tasks.map_index(3, i => comers[i].post_call(Server.outings.join(park.code)))
+      expect replies.all(reply => reply.status() == 200)
+      friends = park.hana.send(Server.outings.one(park.id)).friends
+      expect friends.map(friend => friend.number).sorted() == [1, 2, 3, 4]
+    })
   })
 }

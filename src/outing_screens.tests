@@ -23,7 +23,7 @@ test "a newcomer follows the host's link, makes an account, and shows up on the 
     expect guest.is_visible("Hosted by Hana · 1 person")
     guest.click("Join the outing")
     expect guest.address() == host.address() and not guest.screen().contains(code)
-    expect not guest.is_visible("Remove Hana") and not guest.is_visible("Delete the outing")
+    expect not guest.is_visible("Remove #1 Hana") and not guest.is_visible("Delete the outing")
     wait(2s)
     expect host.texts(css(".friends .name")) == ["Hana", "Pat"]
   })
@@ -52,9 +52,9 @@ test "one friend leaves, another is removed, and then the host deletes the outin
     pat.click("Leave")
     expect pat.address() == "/" and pat.count(css(".outings li")) == 0
 
-    host.click("Remove Kit")
+    host.click("Remove #3 Kit")
     host.click("Cancel")
-    host.click("Remove Oli")
+    host.click("Remove #4 Oli")
     host.click("Remove")
     wait(2s)
     expect host.texts(css(".friends .name")) == ["Hana", "Kit"]
@@ -70,13 +70,13 @@ test "the host pairs everyone up, and is only offered the friends who are free" 
   play(() => {
     park = party()
     (host, pat) = (park.hana.open_tab("/outings/{park.id}"), park.pat.open_tab("/"))
-    host.type("Parent", "Kit")
-    host.type("Child", "Pat")
+    host.type("Parent", "#3 Kit")
+    host.type("Child", "#2 Pat")
     host.click("Swap them")
     host.click("Orchard Lane")
     host.click("Start the ride")
     expect host.texts(css(".who small")) == ["Orchard Lane · Stretch 1 of 12"]
-    expect host.texts(css("option")) == ["Hana", "Oli", "Oli"]
+    expect host.texts(css("option")) == ["#1 Hana", "#4 Oli", "#4 Oli"]
 
     host.click("Start the ride")
     expect host.texts(css(".who strong")) == ["Hana is teaching Oli", "Pat is teaching Kit"]
@@ -133,7 +133,7 @@ test "a friend who slips out while the host is removing them can't walk back in"
     park = party()
     (old_code, host) = (park.code(), park.hana.open_tab("/outings/{park.id}"))
     is_still_asking = each(false, true)
-    host.click("Remove Oli")
+    host.click("Remove #4 Oli")
     if not is_still_asking {
       host.set_network(:late_request(5s))
       host.click("Remove")
@@ -144,6 +144,7 @@ test "a friend who slips out while the host is removing them can't walk back in"
     if is_still_asking { host.click("Remove") }
     wait(10s)
     expect park.oli.send(Server.outings.join(old_code)) fails e and e.field == "code"
-    expect host.texts(css(".invite-code")) == [park.code()] and not host.is_visible("Remove Oli?")
+    expect host.texts(css(".invite-code")) == [park.code()]
+      and not host.is_visible("Remove #4 Oli?")
   })
 }

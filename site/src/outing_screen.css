@@ -12,4 +12,17 @@
 }
 
 .friends li { align-items: center; gap: .6rem }
+.badges { display: grid; flex: none; gap: .2rem; justify-items: end }
+.badges:empty { display: none }
 .name { min-width: 0; overflow-wrap: anywhere }
+
+.bib {
+  flex: none;
+  min-width: 2.1rem;
+  padding-inline: .25rem;
+  border: 1.5px solid;
+  border-radius: .3rem;
+  font-size: .9rem;
+  font-weight: 700;
+  text-align: center;
+}

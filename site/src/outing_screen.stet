@@ -7,6 +7,7 @@ import widgets/dialog
 import widgets/toasts
 import ../../src/outings { Friend }
 import ../../src/rides { RideCard }
+import ./bibs { bib, bib_and_name }
 import ./layout { Shell }
 import ./pairing_form { PairingForm }
 import ./ride_lists { PastRides, RidesUnderWay }
@@ -94,11 +95,15 @@ view Invitation(code: Str) {
 
 view FriendRow(friend: Friend, may_remove: Bool, on.remove) {
   <li>
+    <span class="bib">{bib(friend)}</span>
     <Avatar name={friend.name}/>
     <div class="name">{friend.name}</div>
-    if friend.is_host { <span class="badge primary">"Host"</span> }
+    <span class="badges">
+      if friend.is_you { <span class="badge you">"You"</span> }
+      if friend.is_host { <span class="badge primary">"Host"</span> }
+    </span>
     if may_remove {
-      <button class="ghost icon small" aria-label="Remove {friend.name}" on.click={on.remove()}>
+      <button class="ghost icon small" aria-label="Remove {bib_and_name(friend)}" on.click={on.remove()}>
         <Icon name={icons.x}/>
       </button>
     }
@@ -108,8 +113,8 @@ view FriendRow(friend: Friend, may_remove: Bool, on.remove) {
 // This isn't `dialog.confirm`, whose question would go with the friend's row if they left
 // meanwhile.
 view RemovalDialog(outing_id: Str, friend: Friend, on.close) {
-  <dialog.AlertDialog aria-label="Remove {friend.name}?" on.close={on.close()}>
-    <h2>"Remove {friend.name}?"</h2>
+  <dialog.AlertDialog aria-label="Remove {bib_and_name(friend)}?" on.close={on.close()}>
+    <h2>"Remove {bib_and_name(friend)}?"</h2>
     <p>"Any ride that they're on is called off, and the outing gets a new code."</p>
     <footer>
       <button autofocus on.click={on.close()}>"Cancel"</button>

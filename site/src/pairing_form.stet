@@ -3,6 +3,7 @@ import icons { Icon }
 import ../../share/paths { Path }
 import ../../src/outings { Friend }
 import ../../src/rides
+import ./bibs { bib_and_name }
 
 // `free` has the friends who aren't on a ride.
 pub view PairingForm(outing_id: Str, free: List<Friend>) {
@@ -61,7 +62,7 @@ view FriendSelect(label: Str, friends: List<Friend>, chosen: Text, on.pick: Text
   <label>
     {label}
     <select value={chosen} on.change={on.pick(value)}>
-      for friend in friends { <option value={friend.id}>{friend.name}</option> }
+      for friend in friends { <option value={friend.id}>{bib_and_name(friend)}</option> }
     </select>
   </label>
 }
