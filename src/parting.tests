@@ -1,0 +1,84 @@
+// What an outing calls someone who has gone from it.
+import test_tabs { css }
+import server/scenarios { TestClient, kill, start }
+import ./account { change_name }
+import ./main { play }
+import ./outings { Party, party }
+import ./playing { ride_to_a_fall }
+import ./rides { start_ride }
+
+with scenarios, test_tabs
+
+// Pat is the parent, and Kit the child.
+fn finished_ride(park: Party) -> Text {
+  id = start_ride(park)
+  _ = ride_to_a_fall(park, id)
+  id
+}
+
+// Returns the parent and the child of the newest past ride, as the outing's page has them.
+fn past_riders(viewer: TestClient, outing_id: Str) -> List<Text> {
+  tab = viewer.open_tab("/outings/{outing_id}")
+  riders: List<Text> = tab.texts(css("tbody td"))[1..3]
+  tab.close()
+  riders
+}
+
+fn expect_pat_is_called(name: Str, park: Party, ride_id: Str) {
+  expect past_riders(park.hana, park.id) == [name, "Kit"]
+  kit = park.kit.open_tab("/rides/{ride_id}")
+  expect kit.texts(css("h1")) == ["{name} and Kit's ride"]
+  kit.click("Watch the replay")
+  kit.click("Next stretch")
+  expect kit.title() == "Replay · {name} and Kit"
+  expect kit.texts(css(".story"))[0].starts_with("{name} let go")
+  kit.close()
+}
+
+test "someone who is removed keeps the name that they had there, and only there" {
+  set_time_limit(3m)
+  play(() => {
+    park = party()
+
+    // Oli hosts the same friends, and so takes the host's place in the party.
+    pier = Party { ..park, hana: park.oli, oli: park.hana }.in_another_outing()
+    (park_ride, pier_ride) = (finished_ride(park), finished_ride(pier))
+    park.hana.send(Server.outings.remove_friend(park.id, park.id_of("Pat")))
+    change_name(park.pat, "Patty")
+    if each(false, true) {
+      kill()
+      start([])
+    }
+
+    expect_pat_is_called("Pat", park, park_ride)
+    expect_pat_is_called("Patty", pier, pier_ride)
+  })
+}
+
+test "someone who comes back has their current name, and keeps that one if they go again" {
+  play(() => {
+    park = party()
+    _ = finished_ride(park)
+    park.kit.send(Server.outings.leave(park.id))
+    change_name(park.kit, "Kitty")
+    expect past_riders(park.hana, park.id) == ["Pat", "Kit"]
+
+    _ = park.kit.send(Server.outings.join(park.code()))
+    expect past_riders(park.hana, park.id) == ["Pat", "Kitty"]
+
+    park.kit.send(Server.outings.leave(park.id))
+    change_name(park.kit, "Kat")
+    expect past_riders(park.hana, park.id) == ["Pat", "Kitty"]
+  })
+}
+
+test "removing someone who has already left doesn't bring in their new name" {
+  play(() => {
+    park = party()
+    (_, removal) = (start_ride(park), Server.outings.remove_friend(park.id, park.id_of("Pat")))
+    park.pat.send(Server.outings.leave(park.id))
+    change_name(park.pat, "Hana is a rotten host")
+    park.hana.send(removal)
+    expect past_riders(park.hana, park.id) == ["Pat", "Kit"]
+  })
+}
