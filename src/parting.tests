@@ -1,9 +1,12 @@
 // What an outing calls someone who has gone from it.
+import calls { Edit }
 import test_tabs { css }
 import server/scenarios { TestClient, kill, start }
+import server/two_worlds
 import ./account { change_name }
 import ./main { play }
 import ./outings { Party, party }
+import ./people { invited }
 import ./playing { ride_to_a_fall }
 import ./rides { start_ride }
 
@@ -80,5 +83,29 @@ test "removing someone who has already left doesn't bring in their new name" {
     change_name(park.pat, "Hana is a rotten host")
     park.hana.send(removal)
     expect past_riders(park.hana, park.id) == ["Pat", "Kit"]
+  })
+}
+
+// This tries every route, including one that's added later.
+test "no route tells an outing's friends what someone who has gone now calls themselves" {
+  set_time_limit(5m)
+  is_removed = each(false, true)
+  two_worlds.run(play, worlds => {
+    _ = invited("ivy")  // so that it can try the route that sets a password
+    park = party()
+    ride_id = start_ride(park)
+    park.pat.send(Server.playing.call_out(ride_id, 1, :got_you))
+    if is_removed {
+      park.hana.send(Server.outings.remove_friend(park.id, park.id_of("Pat")))
+    } else {
+      park.pat.send(Server.outings.leave(park.id))
+    }
+
+    _ = worlds.secretly_either(
+      owner: park.pat,
+      outsiders: [copy park.hana, copy park.kit, copy park.oli],
+      () => park.pat.post_call(Server.account.rename(Edit.of("Pat", "Patty"))),
+      () => park.pat.post_call(Server.account.rename(Edit.of("Pat", "Rotten"))),
+    )
   })
 }

@@ -1,4 +1,5 @@
-// Proves that the routes give away no secret of a game. Nothing calls this code.
+// Proves that the routes give away no secret of a game, and that they show no outsider's name.
+// Nothing calls this code.
 //
 // Each proof calls an export on any two states that differ only in what's hidden from the user, and
 // shows that they get the same reply or the same refusal. Add one for each new export that opens a
@@ -146,5 +147,36 @@ pub fn calling_off_keeps_secrets(
   proof sights_agree(user, a, b, id)
   one = outcome(() => rides.call_off(user, edit a, id))
   other = outcome(() => rides.call_off(user, edit b, id))
+  proof_only(identical(one, other))
+}
+
+// ## Names
+// Someone who isn't in an outing can still change their name, which mustn't show there.
+
+// The two states are the same but for the names of people who aren't in this ride's outing.
+spec fn differ_only_in_outsiders_names(a: State, b: State, ride_id: Str) -> Bool {
+  identical(a, State { ..b, names: a.names }) and every person_id: Text {
+    if a.may_watch(person_id, ride_id) { identical(a.names.row(person_id), b.names.row(person_id)) }
+  }
+}
+
+pub fn card_ignores_outsiders(user: User, a: State, b: State, id: Text) -> ProofOnly<Bool>
+    fails nothing {
+  proved require differ_only_in_outsiders_names(a, b, id)
+  claim result
+
+  one = outcome(() => rides.card(a, user, id))
+  other = outcome(() => rides.card(b, user, id))
+  proof_only(identical(one, other))
+}
+
+pub fn ride_page_ignores_outsiders(user: User, a: State, b: State, id: Text) -> ProofOnly<Bool>
+    fails nothing {
+  proved require differ_only_in_outsiders_names(a, b, id)
+  claim result
+
+  _ = card_ignores_outsiders(user, a, b, id)
+  one = outcome(() => playing.ride(user, a, id))
+  other = outcome(() => playing.ride(user, b, id))
   proof_only(identical(one, other))
 }
