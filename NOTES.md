@@ -8,7 +8,6 @@
 5. **Are 100 outings and 5,000 rides enough for one person?** The brief sets no limit, but without one a single account can fill the server. Those let a class of thirty each ride four times a week for two school years.
 6. **Should the host be able to change the code at will?** Today only a removal does. Someone who has left can come back with it, and can only be removed while they're there.
 7. **What should become of a disabled account's outings?** Today nothing does. They're still listed and can be paired, and if they're the host, the code still works and nobody can pair friends or delete the outing.
-8. **What should someone who has gone be called?** Past rides show a rider's current name, even after they've been removed.
 
 ## Rules that always hold
 
@@ -25,6 +24,7 @@
 
 ### The outing
 - No two people in an outing have the same number, and nobody's number changes while they're in it.
+- Once someone has gone from an outing, nothing that they do, short of rejoining, changes what its friends see there.
 
 ### The ride
 - A ride has two different friends from one outing, and a path of twelve stretches. None of that changes once it has begun.
@@ -55,5 +55,7 @@
 - A name is any text, so two may look alike, or show nothing. Friends are told apart by their numbers. The host is 1, and whoever joins gets the lowest number that nobody there has, so someone who comes back may get another. Joining again while you're in changes nothing.
 - In an outing that was saved before there were numbers, friends are numbered from 1 in the order that they joined.
 - Leaving an outing, or being removed, calls off your ride there, and you no longer see its replays. A removal also changes the code, even if you've only just left.
+- Someone who has left or been removed is shown in that outing's rides and replays by the name that they had when they went. If they come back, their current name shows again.
+- Someone who went before those names were kept is shown as "Former friend" until they come back, since their current name may be one that they chose afterward.
 - You can be in up to 100 outings, and those that you host can keep up to 5,000 rides among them. Past that you have to leave or delete one before you add more.
 - The host can't leave. Deleting an outing deletes its rides for everyone.

@@ -2,6 +2,7 @@
 // compares what each person is shown after every step.
 import calls { ExportCall }
 import server/scenarios { TestClient, kill, start }
+import ./account { change_name }
 import ./main { play }
 import ./outings { Party, party }
 import ./playing
@@ -16,6 +17,7 @@ type Action =
   | join(Person)
   | leave(Person)
   | remove(Person)
+  | rename(Person)
   | pair(parent: Person, child: Person)
   | call_off(by: Person)
   | crash
@@ -28,10 +30,14 @@ fn ModelRide.has(self, person: Person) -> Bool { @parent == person or @child == 
 type Model {
   present: List<Person> = [:hana, :pat, :kit, :oli],
   numbers: List<Int> = [1, 2, 3, 4],  // each person's latest
+  names: List<Text> = ["Hana", "Pat", "Kit", "Oli"],
+  shown_names: List<Text> = ["Hana", "Pat", "Kit", "Oli"],
   rides: List<ModelRide> = [],
 }
 
 fn Model.number_of(self, person: Person) -> Int { @numbers[Int(person)] }
+
+fn Model.name_of(self, person: Person) -> Text { @shown_names[Int(person)] }
 
 fn Model.is_free(self, person: Person) -> Bool {
   @present.has(person) and @rides.all(ride => ride.is_over or not ride.has(person))
@@ -52,6 +58,7 @@ fn Model.apply(edit self, action: Action) -> Bool {
         if ride.has(person) { ride.is_over = true }
       }
     }
+    :rename(person) => @names[Int(person)].add("!")
     :pair(parent, child) => {
       if parent == child or not @is_free(parent) or not @is_free(child) { return false }
       @rides.insert(0, ModelRide { parent, child })
@@ -64,6 +71,7 @@ fn Model.apply(edit self, action: Action) -> Bool {
     :crash => {}
   }
 
+  for person in @present { @shown_names[Int(person)] = @names[Int(person)] }
   true
 }
 
@@ -94,6 +102,14 @@ fn Park.apply(self, action: Action) -> Bool {
     :join(person) => @is_accepted(person, Server.outings.join(@party.code()))
     :leave(person) => @is_accepted(person, Server.outings.leave(id))
     :remove(person) => @is_accepted(:hana, Server.outings.remove_friend(id, @id_of(person)))
+    :rename(person) => {
+      client = @client(person)
+      change_name(
+        client,
+        account.UserName.of("{client.send(Server.account.my_name())}!") else never,
+      )
+      true
+    }
     :pair(parent, child) =>
       @is_accepted(:hana, Server.rides.pair(id, @id_of(parent), @id_of(child), :orchard))
     :call_off(by) => {
@@ -123,11 +139,13 @@ fn Park.check_view_of(self, person: Person, model: Model) {
   }
 
   friends = client.send(Server.outings.one(@party.id)).friends
-  expect friends.map(friend => (friend.id, friend.number, friend.is_you))
-    == model.present.map(it => (@id_of(it), model.number_of(it), it == person))
+  expect friends.map(friend => (friend.id, friend.number, friend.name, friend.is_you))
+    == model.present.map(it => (@id_of(it), model.number_of(it), model.name_of(it), it == person))
   cards = client.send(Server.rides.in_outing(@party.id))
   expect cards.map(card => (card.parent.id, card.child.id, card.ending is not none))
     == model.rides.map(ride => (@id_of(ride.parent), @id_of(ride.child), ride.is_over))
+  expect cards.map(card => (card.parent.name, card.child.name))
+    == model.rides.map(ride => (model.name_of(ride.parent), model.name_of(ride.child)))
   expect cards.map(card => client.send(Server.playing.ride(card.id)).replay is not none)
     == model.rides.map(ride => ride.is_over and ride.has(person))
 }

@@ -5,6 +5,7 @@ import ./access
 import ./account
 import ./invite_codes
 import ./numbers
+import ./parting
 import ./quotas
 import ./rides
 import ./state { Membership, Outing, State }
@@ -145,7 +146,7 @@ export mutation leave(user: User, edit db: State, id: Text) {
 
   _ = access.outing_to_leave(db, user, id)
   rides.call_off_for(edit db, user, id, user.id)
-  db.friends.remove((id, user.id))
+  parting.take_out(edit db, id, user.id)
 }
 
 // The outing gets a new code too, even if they've just left, or they could walk straight back in.
@@ -171,7 +172,7 @@ Removal is backend.Change {
     outing = access.hosted_outing(db, user, @id)
     if @friend_id == outing.host_id { fail calls.invalid("The host can't be removed.") }
     rides.call_off_for(edit db, user, @id, @friend_id)
-    db.friends.remove((@id, @friend_id))
+    parting.take_out(edit db, @id, @friend_id)
     db.outings.put(@id, Outing { ..outing, code: @new_code })
   }
 }
@@ -192,9 +193,10 @@ export mutation delete(user: User, edit db: State, id: Text) {
   }
 
   _ = db.friends.remove_range(:under(id))
+  _ = db.parting_names.remove_range(:under(id))
   db.outings.remove(id)
 
   // The store's rules need to know that nothing of it is left.
-  prove db.friends.count_under(id) == 0
+  prove db.friends.count_under(id) == 0 and db.parting_names.count_under(id) == 0
   prove db.rides.count_by(it => it.outing, id) == 0
 }

@@ -7,6 +7,7 @@ import ./access
 import ./account
 import ./courses
 import ./game { Course, Ending, Game }
+import ./parting
 import ./quotas
 import ./sight { Seat }
 import ./state { Ride, State }
@@ -38,8 +39,8 @@ pub fn card(db: State, user: User, id: Str) -> RideCard {
     id,
     outing_id: ride.outing_id,
     outing_name: access.outing(db, user, ride.outing_id).name,
-    parent: Rider { id: ride.parent_id, name: account.name_of(db, ride.parent_id) },
-    child: Rider { id: ride.child_id, name: account.name_of(db, ride.child_id) },
+    parent: Rider { id: ride.parent_id, name: parting.name_in(db, ride.outing_id, ride.parent_id) },
+    child: Rider { id: ride.child_id, name: parting.name_in(db, ride.outing_id, ride.child_id) },
     path: ride.path,
     started: ride.started,
     ridden: seen.steps.size,
@@ -51,6 +52,14 @@ pub fn card(db: State, user: User, id: Str) -> RideCard {
       :onlooker => false
     },
   }
+}
+
+// Whether this is their current name while they're in the outing, and otherwise the one that they
+// left, if they left one.
+spec fn Rider.is_well_named(self, db: State, outing_id: Str) -> Bool {
+  key = (outing_id, @id)
+  name = if db.friends.row(key) is none { db.parting_names.row(key) } else { db.names.row(@id) }
+  name is none or name == @name
 }
 
 // Whether this person may watch the card's ride, and the card tells them the truth about it.
@@ -67,6 +76,8 @@ spec fn RideCard.is_true_for(self, db: State, user_id: Str) -> Bool {
     and @outing_id == ride.outing_id
     and @parent.id == ride.parent_id
     and @child.id == ride.child_id
+    and @parent.is_well_named(db, @outing_id)
+    and @child.is_well_named(db, @outing_id)
     and @path == ride.path
     and @seat == seat
     and @ridden == game.turns.size

@@ -65,11 +65,18 @@ pub spec fn Ride.true_seat(self, user_id: Str) -> Seat {
 }
 
 // `under_way` is by outing and rider. Its keys are unique, so nobody is on two rides at once there.
-pub data RideIndexes { outing: store.Index<Text>, under_way: store.Index<(Text, Text)> }
+// `rider` is the same, with the rides that are over too.
+pub data RideIndexes {
+  outing: store.Index<Text>,
+  rider: store.Index<(Text, Text)>,
+  under_way: store.Index<(Text, Text)>,
+}
 
 pub RideIndexes is store.Indexes<Text, Ride> {
   fn add_keys(edit self, _id: Text, ride: Ride) {
     @outing.add(ride.outing_id)
+    @rider.add((ride.outing_id, ride.parent_id))
+    @rider.add((ride.outing_id, ride.child_id))
     if ride.game.read_for_index(@under_way).is_over() { return }
     @under_way.add_unique((ride.outing_id, ride.parent_id))
     @under_way.add_unique((ride.outing_id, ride.child_id))
@@ -85,6 +92,10 @@ pub type State {
   // By outing and person. The host has a row too.
   pub friends: store.Table<(Text, Text), Membership, store.InMemory, MembershipIndexes> =
     store.Table(),
+
+  // By outing and person: the name that they had when they last went from it. Only those who have
+  // ridden there get a row, so the limit on rides bounds these.
+  pub parting_names: store.Table<(Text, Text), Text> = store.Table(),
 
   pub rides: store.Table<Text, Ride, store.InMemory, RideIndexes> = store.Table(),
 
@@ -139,7 +150,7 @@ pub State is saved_state.Stored {
   // This runs after every change, whichever mutation, job or sign-up made it. If a rule is broken,
   // nothing is saved. state.tests breaks each of them on purpose.
   fn rules(before: State, after: State, edit tx: saved_state.Tx) {
-    State { names, outings, friends, rides, call_outs } = after
+    State { names, outings, friends, parting_names, rides, call_outs } = after
 
     only_own_name = names.all_changes(before.names, (member_id, _, _) => member_id == tx.user_id)
     tx.guard_rule(
@@ -258,8 +269,28 @@ pub State is saved_state.Stored {
     kept_ride_ended = tx.keeps_rule("nobody goes from an outing with a ride under way", ride_ended)
     proved require kept_ride_ended
 
+    name_is_saved = friends.all_changes(before.friends, (key, _, membership) => {
+      membership is not none
+        or not after.has_ridden(key.0, key.1)
+        or not outings.has(key.0)
+        or parting_names.get(key) == (before.names.get(key.1) else "")
+    })
+
+    name_stays = parting_names.all_changes(before.parting_names, (key, _, name) => {
+      if name is none { return not outings.has(key.0) }
+      before.friends.has(key) and not friends.has(key) and after.has_ridden(key.0, key.1)
+    })
+
+    kept_parting_name = tx.keeps_rule(
+      "a rider who goes leaves the name that they had, and nothing else changes it",
+      name_is_saved and name_stays,
+    )
+    proved require kept_parting_name
+
     outings_emptied = outings.all_changes(before.outings, (id, _, outing) => {
-      outing is not none or friends.count_under(id) + rides.count_by(it => it.outing, id) == 0
+      outing is not none
+        or (friends.count_under(id) + rides.count_by(it => it.outing, id) == 0
+          and parting_names.count_under(id) == 0)
     })
 
     rides_emptied = rides.all_changes(before.rides, (id, _, ride) => {
@@ -292,6 +323,17 @@ pub State is saved_state.Stored {
 // Whether this change only gives a number to a row that was saved without one.
 fn is_first_number(was: Membership?, now: Membership?) -> Bool {
   now is some(membership) and was == Membership { ..membership, number: none }
+}
+
+pub fn State.has_ridden(self, outing_id: Str, person_id: Str) -> Bool {
+  // The rules and the code both call this, so only this claim would notice a mistake in it.
+  claim result == any id: Text {
+    @rides.row(id) is some(ride)
+      and ride.outing_id == outing_id
+      and ride.true_seat(person_id) is not :onlooker
+  }
+
+  @rides.count_by(it => it.rider, (outing_id, person_id)) > 0
 }
 
 pub fn State.outing_count(self, user_id: Str) -> Int { @friends.count_by(it => it.person, user_id) }

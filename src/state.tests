@@ -20,7 +20,11 @@ fn ride_with(game: Game) -> Ride {
 fn sample_state() -> State {
   var sample = State {}
   sample.outings.insert("park", Outing { name: "Park", host_id: "ann", code: "A" })
-  for i, id in ["ann", "bo", "cy", "ed"] { sample.friends.insert(("park", id), numbered(i + 1)) }
+  for i, id in ["ann", "bo", "cy", "ed"] {
+    sample.names.insert(id, UserName.of(id.upper_ascii()) else never)
+    sample.friends.insert(("park", id), numbered(i + 1))
+  }
+
   sample.rides.insert("first", ride_with(played(flat, "", "")))
   sample
 }
@@ -117,6 +121,7 @@ test "nobody goes from an outing with a ride under way" {
   expect broken_by(user_id, current => {
     current.rides.put("first", ride_with(played(flat, "", "").called_off()))
     current.friends.remove(("park", rider))
+    current.parting_names.put(("park", rider), rider.upper_ascii())
   }) is none
 
   with_ed = Ride { ..ride_with(played(flat, "", "")), parent_id: "ann", child_id: "ed" }
@@ -124,6 +129,33 @@ test "nobody goes from an outing with a ride under way" {
     current.rides.put("second", with_ed)
     current.friends.remove(("park", "ed"))
   }) == rule
+}
+
+test "a rider who goes leaves the name that they had, and nothing else changes it" {
+  rule = "a rider who goes leaves the name that they had, and nothing else changes it"
+  bo = ("park", "bo")
+  user_id = each("ann", "bo")
+  var before = sample_state()
+  before.rides.put("first", ride_with(played(flat, "", "").called_off()))
+  expect broken_by(user_id, before: before, current => current.friends.remove(bo)) == rule
+  expect broken_by(user_id, before: before, current => current.parting_names.put(bo, "BO")) == rule
+  for (name, broken) in [("BO", none), ("Rotten", some(Text(rule)))] {
+    expect broken == broken_by(user_id, before: before, current => {
+      current.friends.remove(bo)
+      current.parting_names.put(bo, name)
+    })
+  }
+
+  // Ed never rode.
+  expect rule == broken_by("ed", current => {
+    current.friends.remove(("park", "ed"))
+    current.parting_names.put(("park", "ed"), "ED")
+  })
+
+  before.friends.remove(bo)
+  before.parting_names.put(bo, "Bo, back then")
+  expect broken_by(user_id, before: before, current => current.parting_names.put(bo, "BO")) == rule
+  expect broken_by(user_id, before: before, current => current.parting_names.remove(bo)) == rule
 }
 
 test "only the host makes or deletes a ride, and its two friends never change" {
@@ -230,13 +262,15 @@ test "a call is a rider's own line, on the stretch that they're on" {
 test "what's deleted leaves no rows behind" {
   var before = sample_state()
   before.call_outs.insert(("first", 1, "bo"), :got_you)
-  forgotten = each("", "friends", "rides", "call_outs")
+  before.parting_names.insert(("park", "di"), "Di")
+  forgotten = each("", "friends", "parting_names", "rides", "call_outs")
   broken = broken_by("ann", before: before, current => {
     current.outings.remove("park")
     if forgotten != "friends" {
       for id in ["ann", "bo", "cy", "ed"] { current.friends.remove(("park", id)) }
     }
 
+    if forgotten != "parting_names" { current.parting_names.remove(("park", "di")) }
     if forgotten == "rides" { return }  // Its call stays too, or another rule would object first.
     current.rides.remove("first")
     if forgotten != "call_outs" { current.call_outs.remove(("first", 1, "bo")) }

@@ -4,7 +4,7 @@
 // stretch as Kit's parent, and left. Kit is now Oli's parent, and has sealed a hold. Then Oli
 // started "Monday on the pier", and Pat and Hana joined. The accounts' ids run Oli, Kit, Pat, Hana.
 import server/scenarios { TestClient, anonymous, checkpoint, kill, start }
-import ./account { mailed_code, signed_in }
+import ./account { change_name, mailed_code, signed_in }
 import ./main { play_on }
 import ./outings
 import ./playing
@@ -69,5 +69,16 @@ test "saved rides still open, and one that was under way goes on" {
     oli.send(Server.playing.choose_move(current.id, 1, :look_back))
     expect oli.send(Server.playing.ride(current.id)).sight.steps.map(it => it.glimpse)
       == [some(:hold)]
+  })
+}
+
+test "someone who went before names were kept is a former friend, until they come back" {
+  play_upgraded(() => {
+    (hana, pat) = (returning("hana"), returning("pat"))
+    listing = Server.rides.in_outing(outing_ids(hana).0)
+    change_name(pat, "Patty")
+    expect hana.send(listing).map(ride => ride.parent.name) == ["Kit", "Former friend"]
+    _ = pat.send(Server.outings.join(park_code))
+    expect hana.send(listing).map(ride => ride.parent.name) == ["Kit", "Patty"]
   })
 }
