@@ -18,6 +18,7 @@ type Action =
   | leave(Person)
   | remove(Person)
   | rename(Person)
+  | change_code(by: Person)
   | pair(parent: Person, child: Person)
   | call_off(by: Person)
   | crash
@@ -32,6 +33,7 @@ type Model {
   numbers: List<Int> = [1, 2, 3, 4],  // each person's latest
   names: List<Text> = ["Hana", "Pat", "Kit", "Oli"],
   shown_names: List<Text> = ["Hana", "Pat", "Kit", "Oli"],
+  code_count: Int = 1,
   rides: List<ModelRide> = [],
 }
 
@@ -53,12 +55,17 @@ fn Model.apply(edit self, action: Action) -> Bool {
     }
     :leave(person) | :remove(person) => {
       if person is :hana or (action is :leave(_) and not @present.has(person)) { return false }
+      if action is :remove(_) { @code_count += 1 }
       @present.retain(other => other != person)
       for edit ride in @rides {
         if ride.has(person) { ride.is_over = true }
       }
     }
     :rename(person) => @names[Int(person)].add("!")
+    :change_code(by) => {
+      if by is not :hana { return false }
+      @code_count += 1
+    }
     :pair(parent, child) => {
       if parent == child or not @is_free(parent) or not @is_free(child) { return false }
       @rides.insert(0, ModelRide { parent, child })
@@ -110,6 +117,8 @@ fn Park.apply(self, action: Action) -> Bool {
       )
       true
     }
+    :change_code(by) =>
+      @client(by).post("/_calls/outings/change_code", "\{\"id\":\"{id}\"}").status() == 200
     :pair(parent, child) =>
       @is_accepted(:hana, Server.rides.pair(id, @id_of(parent), @id_of(child), :orchard))
     :call_off(by) => {
@@ -156,11 +165,25 @@ test "comings, goings and pairings go as they do in a plain model" (actions: [Ac
     gathered = party()
     park = Park { ids: gathered.page().friends.map(friend => friend.id), party: gathered }
     var model = Model {}
-    var steps: List<Action> = [:pair(:pat, :kit)]  // so that every run has a ride to interrupt
+    var codes = Set.of([park.party.code()])
+
+    // Every run has a ride to interrupt, and a code that's been withdrawn.
+    var steps: List<Action> = [:pair(:pat, :kit), :change_code(:hana)]
     steps.extend(actions)
     for action in steps {
       expect park.apply(action) == model.apply(action)
-      for person in Person.all { park.check_view_of(person, model) }
+      latest = park.party.code()
+      codes.add(latest)
+      expect codes.size == model.code_count
+      for person in Person.all {
+        for code in codes {
+          if code != latest {
+            expect not park.is_accepted(person, Server.outings.join(code))
+          }
+        }
+
+        park.check_view_of(person, model)
+      }
     }
 
     expect park.is_accepted(:hana, Server.outings.delete(park.party.id))
