@@ -6,8 +6,7 @@
 3. **Who is the host?** Whoever starts an outing hosts it, so friends can play without waiting for the site's admin. The host may ride too.
 4. **Should calling a ride off be free?** Today either rider can call it off at any time, see the whole replay, and have it left out of the tally. So a child can learn the truth without a wobble, at the price of that ride, and a pair who are losing needn't record a loss. It could count as a loss, or have no replay.
 5. **Are 100 outings and 5,000 rides enough for one person?** The brief sets no limit, but without one a single account can fill the server. Those let a class of thirty each ride four times a week for two school years.
-6. **Should the host be able to change the code at will?** Today only a removal does. Someone who has left can come back with it, and can only be removed while they're there.
-7. **What should become of a disabled account's outings?** Today nothing does. They're still listed and can be paired, and if they're the host, the code still works and nobody can pair friends or delete the outing.
+6. **What should become of a disabled account's outings?** Today nothing does. They're still listed and can be paired, and if they're the host, the code still works and nobody can pair friends or delete the outing.
 
 ## Rules that always hold
 
@@ -15,7 +14,7 @@
 - A **visitor** can read how to play, join and sign in.
 - Anyone **signed in** can start an outing, or join one with its code. To them, no other outing or ride exists.
 - A **friend** in an outing sees who is in it, and can watch its rides: how far each has got, what the child did, what the child saw on looking back, and how it ended.
-- Only the **host** sees the outing's code, pairs friends, removes a friend or deletes the outing. Hosting shows them nothing more of a ride than any friend sees.
+- Only the **host** sees or changes the outing's code, pairs friends, removes a friend or deletes the outing. Hosting shows them nothing more of a ride than any friend sees.
 - Only the **parent** holds on or lets go. Until the ride is over, only they see the bumps, their breath and the count of stretches ridden alone.
 - Only the **child** pedals, steadies or looks back. Until the ride is over, only they see their balance.
 - Only a ride's two riders see its replay, and only once it's over.
@@ -25,6 +24,7 @@
 ### The outing
 - No two people in an outing have the same number, and nobody's number changes while they're in it.
 - Once someone has gone from an outing, nothing that they do, short of rejoining, changes what its friends see there.
+- Only an outing's latest code lets anyone in.
 
 ### The ride
 - A ride has two different friends from one outing, and a path of twelve stretches. None of that changes once it has begun.
@@ -54,7 +54,8 @@
 - A ride that's called off still has a replay, without any choice that was still sealed, and doesn't count in the outing's tally.
 - A name is any text, so two may look alike, or show nothing. Friends are told apart by their numbers. The host is 1, and whoever joins gets the lowest number that nobody there has, so someone who comes back may get another. Joining again while you're in changes nothing.
 - In an outing that was saved before there were numbers, friends are numbered from 1 in the order that they joined.
-- Leaving an outing, or being removed, calls off your ride there, and you no longer see its replays. A removal also changes the code, even if you've only just left.
+- Leaving an outing, or being removed, calls off your ride there, and you no longer see its replays. A removal also changes the code, even if you've only just left. Leaving doesn't, so you can come back with it.
+- The host can get a new code at any time, and is asked first. The old code and its link are then refused as any wrong code is. Nobody is put out, and no ride is touched.
 - Someone who has left or been removed is shown in that outing's rides and replays by the name that they had when they went. If they come back, their current name shows again.
 - Someone who went before those names were kept is shown as "Former friend" until they come back, since their current name may be one that they chose afterward.
 - You can be in up to 100 outings, and those that you host can keep up to 5,000 rides among them. Past that you have to leave or delete one before you add more.

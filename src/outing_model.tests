@@ -117,8 +117,7 @@ fn Park.apply(self, action: Action) -> Bool {
       )
       true
     }
-    :change_code(by) =>
-      @client(by).post("/_calls/outings/change_code", "\{\"id\":\"{id}\"}").status() == 200
+    :change_code(by) => @is_accepted(by, Server.outings.change_code(id))
     :pair(parent, child) =>
       @is_accepted(:hana, Server.rides.pair(id, @id_of(parent), @id_of(child), :orchard))
     :call_off(by) => {

@@ -135,6 +135,30 @@ fn add_friend(edit db: State, outing_id: Str, user: User, joined: Moment) {
   db.friends.insert((outing_id, user.id), Membership { joined, number })
 }
 
+// For a code that has got out. Those who have already joined with it stay.
+export mutation change_code(_: User, id: Text) -> After<CodeChange, ()> {
+  After(CodeChange { id, new_code: invite_codes.draw() })
+}
+
+data CodeChange { id: Text, new_code: Text }
+
+CodeChange is backend.Change {
+  fn save(self, user: User, edit db: State, edit _tx: Tx) {
+    claim succeeds
+      == ((old db).is_in(user.id, @id) and (old db).outings.row(@id)?.host_id == user.id)
+    claim if succeeds and (old db).outings.row(@id) is some(was) {
+      db.outings.row(@id) == Outing { ..was, code: @new_code }
+    }
+
+    // Nobody is put out, and no ride is touched.
+    claim identical(db, State { ..old db, outings: db.outings })
+      and db.outings.differs_only_at((old db).outings, @id)
+
+    outing = access.hosted_outing(db, user, @id)
+    db.outings.put(@id, Outing { ..outing, code: @new_code })
+  }
+}
+
 // ## Parting
 
 export mutation leave(user: User, edit db: State, id: Text) {

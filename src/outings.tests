@@ -92,11 +92,13 @@ test "a friend can leave, and the host can only delete the outing" {
   })
 }
 
-test "a new outing's code has twelve letters and digits, as does the one after a removal" {
+test "a new outing's code has twelve letters and digits, as does each one after it" {
   play(() => {
     park = party()
     expect invite_codes.key_of(park.code()).size == 12
     park.hana.send(Server.outings.remove_friend(park.id, park.id_of("Oli")))
+    expect invite_codes.key_of(park.code()).size == 12
+    park.hana.send(Server.outings.change_code(park.id))
     expect invite_codes.key_of(park.code()).size == 12
   })
 }

@@ -42,7 +42,7 @@ view OutingScreen(id: Text) at "/outings/{id}" in Shell {
       }
     </div>
     <aside class="stack">
-      if @outing.code is some(code) { <Invitation code={code}/> }
+      if @outing.code is some(code) { <Invitation outing_id={id} code={code}/> }
       <section class="card stack" aria-label="Friends">
         <h2>"Who's here"</h2>
         <ul class="list friends" tabindex="-1">
@@ -74,23 +74,41 @@ fn tally(past: [RideCard]) -> Text {
   "{past.count(ride => ride.ending == some(:won))} of {played.with_noun("ride", "rides")} won."
 }
 
-view Invitation(code: Str) {
+view Invitation(outing_id: Str, code: Str) {
   <section class="card stack" aria-label="Invitation">
     <hgroup><h2>"Invite friends"</h2><p>"Read out this code, or send them the link."</p></hgroup>
     <p class="invite-code">{code}</p>
-    <button
-      on.click={
-        if await Clipboard.write("{window.origin}/join/{code}") {
-          toasts.show("The link is ready to paste.", kind: :success)
-        } else {
-          toasts.show("The link couldn't be copied. Give them the code instead.", kind: :error)
+    <div class="row">
+      <button
+        on.click={
+          if await Clipboard.write("{window.origin}/join/{code}") {
+            toasts.show("The link is ready to paste.", kind: :success)
+          } else {
+            toasts.show("The link couldn't be copied. Give them the code instead.", kind: :error)
+          }
         }
-      }
-    >
-      <Icon name={icons.link}/>
-      "Copy the link"
-    </button>
+      >
+        <Icon name={icons.link}/>
+        "Copy the link"
+      </button>
+      <NewCodeButton outing_id={outing_id}/>
+    </div>
   </section>
+}
+
+view NewCodeButton(outing_id: Str) {
+  <button
+    class="ghost"
+    on.click={
+      detail = "The old code and its link stop working. Everyone who has joined stays."
+      if await dialog.confirm("Get a new code?", detail: detail, accept: "Change the code") {
+        await Server.outings.change_code(outing_id)
+      }
+    }
+  >
+    <Icon name={icons.refresh_cw}/>
+    "Get a new code"
+  </button>
 }
 
 view FriendRow(friend: Friend, may_remove: Bool, on.remove) {
