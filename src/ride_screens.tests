@@ -312,3 +312,20 @@ test "a rider who is waiting in another tab is told by its title when it's their
     expect kit.title() == "Pat and Kit's ride"
   })
 }
+
+test "on a phone, each rider has all four calls in view" {
+  set_time_limit(3m)
+  play(() => {
+    park = party()
+    (pat, kit, _) = open_ride(park, start_ride(park))
+    for tab in [kit, pat] {
+      for width in [360, 390, 540, 700] {
+        tab.resize(width, 800)
+        calls = tab.bounding_boxes(css(".shouts button"))
+        expect calls.size == 4
+        for box in calls { expect box.x >= 0.0 and box.x + box.width <= F64(width) }
+        expect not tab.overflows_horizontally(css(".shouts"))
+      }
+    }
+  })
+}
