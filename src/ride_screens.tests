@@ -329,3 +329,28 @@ test "on a phone, each rider has all four calls in view" {
     }
   })
 }
+
+fn expect_controls_to_fit_a_phone(tab: BrowserTab) {
+  tab.resize(360, 800)
+  controls = tab.bounding_boxes(css("main :is(a, button, input, select)"))
+  expect controls.size > 0
+  for box in controls { expect box.x >= 0.0 and box.x + box.width <= 360.0 }
+}
+
+test "nothing that can be pressed is off the side of a phone, from pairing to the replay" {
+  set_time_limit(3m)
+  play(() => {
+    park = party()
+    id = start_ride(park)
+    (pat, kit, oli) = open_ride(park, id)
+    for tab in [park.hana.open_tab("/outings/{park.id}"), pat, copy kit, oli] {
+      expect_controls_to_fit_a_phone(tab)
+    }
+
+    _ = ride_to_a_fall(park, id)
+    wait(2s)
+    expect_controls_to_fit_a_phone(kit)
+    kit.click("Watch the replay")
+    expect_controls_to_fit_a_phone(kit)
+  })
+}
