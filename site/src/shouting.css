@@ -2,10 +2,7 @@
 .shouts button { border-radius: 1rem 1rem 1rem .2rem }
 .shouts [aria-pressed=true] { background: var(--primary); color: var(--primary-foreground); opacity: 1 }
 
-@media (width < 44rem) {
-  .shouts { flex-wrap: nowrap; overflow-x: auto; margin-inline: -.75rem; padding: .15rem .75rem; white-space: nowrap }
-  .shouts > * { flex: none }
-}
+@media (width < 44rem) { .shouts button { padding-inline: .5rem } }
 
 .bubbles { position: absolute; inset: 0; pointer-events: none }
 
