@@ -50,6 +50,7 @@
 - A parent who is out of breath still has to choose to let go, so the child can't tell. A hold on the last three stretches is allowed, after a warning, and the ride goes on to its end.
 - Each rider can call out one of four fixed lines on each stretch, which everyone hears at once. The replay counts "I've got you!" on a stretch where the parent let go as a white lie.
 - From 360 pixels wide, all four of a rider's calls are in view without scrolling sideways.
+- In the trail, a hold is a fist on a solid block, and a letting go is open lines of wind, so neither relies on color. The parent's buttons and the rules use the same two drawings.
 - There's no time limit on a choice. A ride's tab says "Your turn" in its title, even while it's hidden.
 - If a friend whom the host has picked leaves or begins another ride, the pairing form offers the next who is free.
 - A ride that's called off still has a replay, without any choice that was still sealed, and doesn't count in the outing's tally.

@@ -82,3 +82,27 @@ test "there's no replay during a ride, or for anyone but its riders" {
     expect hana.is_visible(refusal)
   })
 }
+
+// Whether the two can be told apart at a glance takes an eye, so this only compares the drawings.
+fn expect_two_shapes(tab: BrowserTab) {
+  [held, let_go] = ["hold", "let_go"].map(grip => {
+    tab.attribute(css(".trail .grip-{grip} path:first-child"), "d") else panic("it isn't drawn")
+  }) else never
+
+  expect held != let_go
+}
+
+test "a hold and a letting go have their own shapes, in the child's trail and in the replay" {
+  play(() => {
+    park = party()
+    id = start_ride(park)
+    ride_on(park, id, "H-", "bb")
+    kit = park.kit.open_tab("/rides/{id}")
+    expect_two_shapes(kit)
+
+    park.hana.send(Server.rides.call_off(id))
+    kit.visit("/rides/{id}/replay")
+    kit.type("Stretch", "2")
+    expect_two_shapes(kit)
+  })
+}

@@ -31,9 +31,11 @@ li[aria-current] .count { color: var(--primary-text); font-weight: 700 }
 .bump-root { height: 1.2rem; background: #f2ae63 }
 .bump-pothole { height: 1.4rem; background: #f08a72 }
 
-.grip { display: grid; place-items: center; width: 1.45rem; height: 1.45rem; border-radius: 50%; color: white }
-.grip-hold { background: var(--holding) }
-.grip-let_go { background: var(--alone) }
+/* A hold is a solid block and a letting go is open lines, so that neither relies on its color. */
+.grip { display: grid; place-items: center; width: 1.45rem; height: 1.45rem }
+.grip-hold { border-radius: .2rem; background: var(--holding); color: white }
+.grip-let_go { color: var(--alone) }
+.grip-let_go :global(svg) { width: 100%; height: 100%; stroke-width: 2.5 }
 
 @media (width < 40rem) {
   .trail { gap: .2rem; padding-inline: .4rem }

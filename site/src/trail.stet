@@ -80,6 +80,6 @@ pub view MoveIcon(move: Move) {
 pub view GripIcon(grip: Grip) {
   match grip {
     :hold => <Icon name={icons.hand_grab}/>
-    :let_go => <Icon name={icons.hand}/>
+    :let_go => <Icon name={icons.wind}/>
   }
 }
