@@ -2,7 +2,7 @@
 .shouts button { border-radius: 1rem 1rem 1rem .2rem }
 .shouts [aria-pressed=true] { background: var(--primary); color: var(--primary-foreground); opacity: 1 }
 
-@media (width < 44rem) { .shouts button { padding-inline: .5rem } }
+@media (width < 44rem) { .shouts button { padding-inline: .4rem } }
 
 .bubbles { position: absolute; inset: 0; pointer-events: none }
 
