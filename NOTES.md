@@ -1,23 +1,19 @@
 # Notes
 
 ## Open questions
-1. **Does the replay show every hold?** The brief says that past holds are displayed only where the child looked back, and also that the pair watch a replay. We take the first as a rule of play. Once a ride is over, its two riders see all of it, including the child's balance, and everyone else still sees only the holds that the child looked back at. The alternative is a replay with just the holds that were seen.
-2. **Must the three stretches alone be the last three?** We say yes, since "any hold resets the count". The count is read at the finish, so a hold on stretch 10, 11 or 12 gives up the win.
-3. **Who is the host?** Whoever starts an outing hosts it, so friends can play without waiting for the site's admin. The host may ride too.
-4. **Should calling a ride off be free?** Today either rider can call it off at any time, see the whole replay, and have it left out of the tally. So a child can learn the truth without a wobble, at the price of that ride, and a pair who are losing needn't record a loss. It could count as a loss, or have no replay.
-5. **Are 100 outings and 5,000 rides enough for one person?** The brief sets no limit, but without one a single account can fill the server. Those let a class of thirty each ride four times a week for two school years.
-6. **What should become of a disabled account's outings?** Today nothing does. They're still listed and can be paired, and if they're the host, the code still works and nobody can pair friends or delete the outing.
+There are none.
 
 ## Rules that always hold
 
 ### Who may see and do what
 - A **visitor** can read how to play, join and sign in.
 - Anyone **signed in** can start an outing, or join one with its code. To them, no other outing or ride exists.
+- Whoever starts an outing is its **host**, and may ride too.
 - A **friend** in an outing sees who is in it, and can watch its rides: how far each has got, what the child did, what the child saw on looking back, and how it ended.
-- Only the **host** sees or changes the outing's code, pairs friends, removes a friend or deletes the outing. Hosting shows them nothing more of a ride than any friend sees.
+- Only the host sees or changes the outing's code, pairs friends, removes a friend or deletes the outing. Hosting shows them nothing more of a ride than any friend sees.
 - Only the **parent** holds on or lets go. Until the ride is over, only they see the bumps, their breath and the count of stretches ridden alone.
 - Only the **child** pedals, steadies or looks back. Until the ride is over, only they see their balance.
-- Only a ride's two riders see its replay, and only once it's over.
+- Only a ride's two riders see its replay, and only once it's over. It shows them everything, including every hold and the child's balance. Everyone else still sees only the holds that the child looked back at.
 - Only its riders or the host can call a ride off.
 - The site's **staff and admins** look after accounts. That shows them no outing and no ride.
 
@@ -36,7 +32,7 @@
 - The parent never holds on more than five times.
 - A bump never costs balance while the parent holds on.
 - Any hold resets the count of stretches ridden alone.
-- The pair win exactly when they finish all twelve stretches upright, with a count of three or more.
+- The pair win exactly when they finish all twelve stretches upright, with a count of three or more. So the stretches alone are the last three.
 - Nothing more happens on a ride that's over.
 - A ride, and what was called out on it, is kept for as long as its outing is.
 - The host is always in their outing, and so are both riders of a ride that's under way.
@@ -53,8 +49,8 @@
 - In the trail, a hold is a fist on a solid block, and a letting go is open lines of wind, so neither relies on color. The parent's buttons and the rules use the same two drawings.
 - There's no time limit on a choice. A ride's tab says "Your turn" in its title, even while it's hidden.
 - If a friend whom the host has picked leaves or begins another ride, the pairing form offers the next who is free.
-- A ride that's called off still has a replay, without any choice that was still sealed, and doesn't count in the outing's tally.
-- A name is any text, so two may look alike, or show nothing. Friends are told apart by their numbers. The host is 1, and whoever joins gets the lowest number that nobody there has, so someone who comes back may get another. Joining again while you're in changes nothing.
+- Calling a ride off is free, at any time. It still has a replay, without any choice that was still sealed, and doesn't count in the outing's tally.
+- A name is any text, so two may look alike, or show nothing. Friends are told apart by their numbers. The host is 1, and whoever joins gets the lowest number that nobody there has, so someone who comes back may get another. Joining again while you're in changes nothing. "Who's here" is in the order that they joined, and marks your own row "You".
 - In an outing that was saved before there were numbers, friends are numbered from 1 in the order that they joined.
 - Leaving an outing, or being removed, calls off your ride there, and you no longer see its replays. A removal also changes the code, even if you've only just left. Leaving doesn't, so you can come back with it.
 - The host can get a new code at any time, and is asked first. The old code and its link are then refused as any wrong code is. Nobody is put out, and no ride is touched.
@@ -62,3 +58,4 @@
 - Someone who went before those names were kept is shown as "Former friend" until they come back, since their current name may be one that they chose afterward.
 - You can be in up to 100 outings, and those that you host can keep up to 5,000 rides among them. Past that you have to leave or delete one before you add more.
 - The host can't leave. Deleting an outing deletes its rides for everyone.
+- Disabling an account changes no outing. They're still listed and can be paired. If they're the host, the code still works, and nobody can pair friends, change the code or delete the outing.
