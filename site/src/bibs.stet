@@ -1,4 +1,4 @@
-// How a friend's number is written. It goes before their name, which they could end with anything.
+// How a friend's number is written. It goes first, so that nothing in a name can pass for it.
 import ../../src/outings { Friend }
 
 pub fn bib(friend: Friend) -> Text { "#{friend.number}" }

@@ -121,7 +121,11 @@ view FriendRow(friend: Friend, may_remove: Bool, on.remove) {
       if friend.is_host { <span class="badge primary">"Host"</span> }
     </span>
     if may_remove {
-      <button class="ghost icon small" aria-label="Remove {bib_and_name(friend)}" on.click={on.remove()}>
+      <button
+        class="ghost icon small"
+        aria-label="Remove {bib_and_name(friend)}"
+        on.click={on.remove()}
+      >
         <Icon name={icons.x}/>
       </button>
     }

@@ -62,7 +62,9 @@ view FriendSelect(label: Str, friends: List<Friend>, chosen: Text, on.pick: Text
   <label>
     {label}
     <select value={chosen} on.change={on.pick(value)}>
-      for friend in friends { <option value={friend.id}>{bib_and_name(friend)}</option> }
+      for friend in friends {
+        <option value={friend.id}>{bib_and_name(friend)}</option>
+      }
     </select>
   </label>
 }
