@@ -7,15 +7,16 @@ There are none.
 
 ### Who may see and do what
 - A **visitor** can read how to play, join and sign in.
-- Anyone **signed in** can start an outing, or join one with its code. To them, no other outing or ride exists.
+- Anyone **signed in** can start an outing, or join one with its code. To them, no other outing, ride or tour exists.
 - Whoever starts an outing is its **host**, and may ride too.
-- A **friend** in an outing sees who is in it, and can watch its rides: how far each has got, what the child did, what the child saw on looking back, and how it ended.
-- Only the host sees or changes the outing's code, pairs friends, removes a friend or deletes the outing. Hosting shows them nothing more of a ride than any friend sees.
+- A **friend** in an outing sees who is in it, and can watch its rides: how far each has got, what the child did, what the child saw on looking back, and how it ended. They see its stars and its board of tours too.
+- Only the host sees or changes the outing's code, pairs friends for a ride or a tour, removes a friend or deletes the outing. Hosting shows them nothing more of a ride than any friend sees.
 - Only the **parent** holds on or lets go. Until the ride is over, only they see the bumps, their breath and the count of stretches ridden alone.
 - Only the **child** pedals, steadies or looks back. Until the ride is over, only they see their balance.
 - Only a ride's two riders see its replay, and only once it's over. It shows them everything, including every hold and the child's balance. Everyone else still sees only the holds that the child looked back at.
-- Only its riders or the host can call a ride off.
-- The site's **staff and admins** look after accounts. That shows them no outing and no ride.
+- Only its riders or the host can call a ride off, or stop a tour. Only its riders can say that they're ready.
+- Stars and the board tell nobody anything about a ride that they couldn't already see.
+- The site's **staff and admins** look after accounts. That shows them no outing, ride or tour.
 
 ### The outing
 - No two people in an outing have the same number, and nobody's number changes while they're in it.
@@ -37,6 +38,13 @@ There are none.
 - A ride, and what was called out on it, is kept for as long as its outing is.
 - The host is always in their outing, and so are both riders of a ride that's under way.
 
+### The tour
+- Without the host, riders can start only the next ride of their own tour, once, and only when both are ready for it.
+- Nobody is on two tours at once in an outing, or on a tour and a ride outside it. They're on a tour from its start to its end, between rides too.
+- A Ready can't be taken back, and a ride that has begun is never swapped for another.
+- A tour is finished when its sixth ride is over, unless it was stopped. One that has ended keeps its stars, and never resumes.
+- Both riders of a tour that's under way are in its outing. A tour is kept for as long as its outing is.
+
 ## Other rules
 - Balance starts at 10, which is also its most, and the child falls at 0. A fall ends the ride, even on the last stretch.
 - Every move covers one stretch.
@@ -48,14 +56,21 @@ There are none.
 - From 360 pixels wide, all four of a rider's calls are in view without scrolling sideways.
 - In the trail, a hold is a fist on a solid block, and a letting go is open lines of wind, so neither relies on color. The parent's buttons and the rules use the same two drawings.
 - There's no time limit on a choice. A ride's tab says "Your turn" in its title, even while it's hidden.
-- If a friend whom the host has picked leaves or begins another ride, the pairing form offers the next who is free.
-- Calling a ride off is free, at any time. It still has a replay, without any choice that was still sealed, and doesn't count in the outing's tally.
+- If a friend whom the host has picked leaves or begins another ride or a tour, the pairing form offers the next who is free.
+- A ride can be called off at any time. It still has a replay, without any choice that was still sealed, and doesn't count in the outing's tally.
+- A won ride earns 3 stars, 1 more if the child looked back on any of stretches 1 to 9 and saw a hold, and 1 more if they saw a letting go on any of those. Any other ending earns 0, and a ride under way has none. Single rides earn them too, including those saved before there were stars.
+- A tour is six ordinary rides, each on a newly drawn course: Duck Pond Loop twice, Orchard Lane twice, then Old Quarry Road twice, whichever path the form has chosen. The chosen parent is the parent on rides 1, 3 and 5. A ride that's lost or called off is spent, and the tour goes on.
+- A Ready is for one ride, and is refused until the ride before it is over, and once the tour has ended. One that's repeated, or is for a ride that has already begun, changes nothing. Everyone in the outing can see who is ready.
+- The second Ready takes both riders to the next ride, if they're on the last one's page or replay, even in a hidden tab. Nobody else is moved, and nor is a rider who opens an earlier ride later.
+- Each of a tour's rides shows the whole tour's stars as they stand now, and not as they stood then.
+- Stopping a tour asks first, and calls off its ride if one is under way. It's then stopped and not finished, even on its sixth ride.
+- The board has the tours under way, oldest first, then the finished ones, most stars first, then the stopped ones, latest started first. Only a finished tour has a place. Equal totals share one, as in 1, 2, 2, 4, and the earlier to finish is listed first. A long board is in pages, as "Past rides" is.
 - A name is any text, so two may look alike, or show nothing. Friends are told apart by their numbers. The host is 1, and whoever joins gets the lowest number that nobody there has, so someone who comes back may get another. Joining again while you're in changes nothing. "Who's here" is in the order that they joined, and marks your own row "You".
 - In an outing that was saved before there were numbers, friends are numbered from 1 in the order that they joined.
-- Leaving an outing, or being removed, calls off your ride there, and you no longer see its replays. A removal also changes the code, even if you've only just left. Leaving doesn't, so you can come back with it.
+- Leaving an outing, or being removed, calls off your ride there and stops your tour, and you no longer see its replays. A removal also changes the code, even if you've only just left. Leaving doesn't, so you can come back with it.
 - The host can get a new code at any time, and is asked first. The old code and its link are then refused as any wrong code is. Nobody is put out, and no ride is touched.
-- Someone who has left or been removed is shown in that outing's rides and replays by the name that they had when they went. If they come back, their current name shows again.
+- Someone who has left or been removed is shown in that outing's rides, replays and board by the name that they had when they went. If they come back, their current name shows again.
 - Someone who went before those names were kept is shown as "Former friend" until they come back, since their current name may be one that they chose afterward.
-- You can be in up to 100 outings, and those that you host can keep up to 5,000 rides among them. Past that you have to leave or delete one before you add more.
-- The host can't leave. Deleting an outing deletes its rides for everyone.
-- Disabling an account changes no outing. They're still listed and can be paired. If they're the host, the code still works, and nobody can pair friends, change the code or delete the outing.
+- You can be in up to 100 outings, and those that you host can keep up to 5,000 rides among them. Past that you have to leave or delete one before you add more. A tour's rides count as each one starts. A Ready that would start one too many is refused with the reason, and can be sent again later.
+- The host can't leave. Deleting an outing deletes its rides and tours for everyone.
+- Disabling an account changes no outing. They're still listed and can be paired. If they're the host, the code still works, tours go on, and nobody can pair friends, change the code or delete the outing.
