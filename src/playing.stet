@@ -2,18 +2,21 @@
 import calls
 import server/backend { User }
 import server/store
+import ../share/awards { Award }
 import ../share/riding { Grip, Move }
 import ../share/shouts { Shout, Shouted }
 import ./access
 import ./game { Game }
 import ./rides { RideCard }
 import ./sight { Replay, Seat, Sight }
+import ./stars
 import ./state { State }
 
 // `replay` is there for the two riders, once the ride is over.
 pub data RidePage {
   card: RideCard,
   sight: Sight,
+  awards: List<Award>,
   heard: List<Shouted>,
   replay: Replay?,
   may_call_off: Bool,
@@ -30,9 +33,11 @@ export query ride(user: User, db: State, id: Text) -> RidePage {
   }
 
   found = access.ride(db, user, id)
+  seen = access.sight_of(user, found)
   RidePage {
     card: rides.card(db, user, id),
-    sight: access.sight_of(user, found),
+    awards: stars.awards(seen),
+    sight: seen,
     heard: heard_on(db.call_outs, id),
     replay: access.replay_of(user, found),
     may_call_off: access.may_call_off(db, user, found),

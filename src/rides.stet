@@ -10,6 +10,7 @@ import ./game { Course, Ending, Game }
 import ./parting
 import ./quotas
 import ./sight { Seat }
+import ./stars
 import ./state { Ride, State }
 
 pub data Rider { id: Text, name: Text }
@@ -25,6 +26,7 @@ pub data RideCard {
   started: Moment,
   ridden: Int,
   ending: Ending?,
+  stars: Int?,  // once it's over
   seat: Seat,
   is_my_turn: Bool,
 }
@@ -45,6 +47,7 @@ pub fn card(db: State, user: User, id: Str) -> RideCard {
     started: ride.started,
     ridden: seen.steps.size,
     ending: seen.ending,
+    stars: stars.of(seen),
     seat: access.seat(user, ride),
     is_my_turn: seen.ending is none and match seen.own {
       :parent(own) => own.choice is none

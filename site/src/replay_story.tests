@@ -10,6 +10,7 @@ const card = RideCard {
   started: Moment.epoch(),
   ridden: 3,
   ending: :called_off,
+  stars: 0,
   seat: :child,
   is_my_turn: false,
 }
