@@ -1,8 +1,10 @@
-// Starts the server on a store that was written by the last release without numbers.
+// Starts the server on stores that earlier releases wrote.
 //
-// In it, Hana started "Sunday in the park", and Pat, Kit and Oli joined in that order. Pat rode a
-// stretch as Kit's parent, and left. Kit is now Oli's parent, and has sealed a hold. Then Oli
-// started "Monday on the pier", and Pat and Hana joined. The accounts' ids run Oli, Kit, Pat, Hana.
+// The first is from the last release without numbers. In it, Hana started "Sunday in the park", and
+// Pat, Kit and Oli joined in that order. Pat rode a stretch as Kit's parent, and left. Kit is now
+// Oli's parent, and has sealed a hold. Then Oli started "Monday on the pier", and Pat and Hana
+// joined. The accounts' ids run Oli, Kit, Pat, Hana.
+import test_tabs { css }
 import server/scenarios { TestClient, anonymous, checkpoint, kill, start }
 import ./account { change_name, mailed_code, signed_in }
 import ./main { play_on }
@@ -80,5 +82,35 @@ test "someone who went before names were kept is a former friend, until they com
     expect hana.send(listing).map(ride => ride.parent.name) == ["Kit", "Former friend"]
     _ = pat.send(Server.outings.join(park_code))
     expect hana.send(listing).map(ride => ride.parent.name) == ["Kit", "Patty"]
+  })
+}
+
+// ## From the last release without tours
+// Hana started an outing, and won a ride as Kit's parent. Kit looked back once, on stretch 3, and
+// saw that she had let go.
+
+const before_tours_0: [u8] = embed "../test/before_tours/state.0"
+const before_tours_1: [u8] = embed "../test/before_tours/state.1"
+const before_tours_end: [u8] = embed "../test/before_tours/state.end"
+
+fn play_from_before_tours(scene: fn()) {
+  play_on(
+    [
+      ("data/state.0", before_tours_0),
+      ("data/state.1", before_tours_1),
+      ("data/state.end", before_tours_end),
+    ],
+    scene,
+  )
+}
+
+test "a ride that was saved before there were stars shows its stars" with test_tabs {
+  play_from_before_tours(() => {
+    tab = returning("kit").open_tab("/")
+    tab.click("Sunday in the park")
+    expect tab.texts(css("tbody td"))[..5] == ["Won", "Hana", "Kit", "Duck Pond Loop", "4"]
+    tab.click("Won")
+    expect tab.texts(css(".awards li"))
+      == ["3 stars for winning", "1 star for looking back and seeing that the parent had let go"]
   })
 }

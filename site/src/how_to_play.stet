@@ -1,8 +1,10 @@
 // The rules, as a newcomer needs them.
 import icons { Icon }
 import widgets/dialog
+import ../../share/awards { Award, last_starred_stretch }
 import ../../share/riding { Bump, Grip, Move, full_balance }
 import ./choices { move_hint }
+import ./ride_stars { AwardList }
 import ./trail { BumpSign, GripIcon, MoveIcon }
 
 pub view Rules() {
@@ -47,6 +49,12 @@ pub view Rules() {
           </li>
         }
       </ul>
+    </section>
+    <section>
+      <h3>"Stars"</h3>
+      <p>"A ride that's won earns up to five stars, and any other earns none."</p>
+      <AwardList awards={Award.all}/>
+      <p>"Only a look back on stretches 1 to {last_starred_stretch} earns a star."</p>
     </section>
   </div>
 }

@@ -34,7 +34,7 @@ pub view RidesUnderWay(rides: List<RideCard>, names_outing: Bool = false) {
   </ul>
 }
 
-data PastRide { id: Text, parent: Text, child: Text, path: Text, result: Text, started: Moment }
+data PastRide { id: Text, parent: Text, child: Text, path: Text, result: Text, stars: Int?, started: Moment }
 
 PastRide is fields.Fields
 
@@ -50,6 +50,7 @@ fn past_ride(ride: RideCard) -> PastRide {
       :not_alone => "Held too long"
       :called_off => "Called off"
     },
+    stars: ride.stars,
     started: ride.started,
   }
 }
@@ -60,6 +61,7 @@ pub view PastRides(rides: List<RideCard>) {
     data_table.column("parent", "Parent"),
     data_table.column("child", "Child"),
     data_table.column("path", "Path"),
+    data_table.column("stars", "Stars", numeric: true),
     data_table.column("started", "Started"),
   ]
   live table = data_table.table(rides.map(past_ride), row => row.id, @columns)

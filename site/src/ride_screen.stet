@@ -13,6 +13,7 @@ import ./layout { Shell }
 import ./meters { AloneMeter, BalanceMeter, BreathMeter }
 import ./narration
 import ./ride_header { RideHeader }
+import ./ride_stars { RideStars }
 import ./scene { Behind, Picture, Scene }
 import ./shouting { Bubbles }
 import ./trail { Mark, Trail }
@@ -110,6 +111,7 @@ view Outcome(ride: RidePage, ending: Ending, next: RideCard?) {
 
   <section class="card outcome" class.won={ending is :won} role="status">
     <hgroup><h2>{@words.0}</h2><p>{@words.1}</p></hgroup>
+    if @card.stars is some(stars) { <RideStars stars={stars} awards={ride.awards}/> }
     <div class="row">
       if ride.replay is not none {
         <a class="button primary" href="/rides/{@card.id}/replay">

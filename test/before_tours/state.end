@@ -1,0 +1,2 @@
+
+392891403 26235 40 2 5253
