@@ -9,7 +9,7 @@ import ./fair_play
 import ./game { Game }
 import ./invite_codes
 import ./sight { Replay, Seat, Sight }
-import ./state { Outing, Ride, State }
+import ./state { Outing, Ride, State, Tour }
 
 // ## Outings
 
@@ -92,6 +92,19 @@ pub fn seat(user: User, found: Ride) -> Seat {
 pub fn may_call_off(db: State, user: User, found: Ride) -> Bool {
   seat(user, found) is not :onlooker or db.is_hosted_by(found.outing_id, user.id)
 }
+
+// ## Tours
+
+// Every friend in an outing may see its tours.
+pub fn tour(db: State, user: User, outing_id: Str, id: Str) -> Tour {
+  if db.friends.has((outing_id, user.id)) and db.tours.get((outing_id, id)) is some(found) {
+    return found
+  }
+
+  fail calls.not_found("This tour has been deleted, or you aren't in its outing.")
+}
+
+pub fn is_on(user: User, found: Tour) -> Bool { found.has_rider(user.id) }
 
 // ## Games
 // A game never leaves this module unwrapped. Callers get what their seat sees of it, or else the

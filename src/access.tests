@@ -7,6 +7,7 @@ import ./people { invited }
 import ./outings
 import ./rides
 import ./playing
+import ./tours
 
 // This fails if a user can see or change what's another's, or use what's only for staff. It finds
 // each export by itself.
@@ -70,7 +71,7 @@ fn ride_together(host: TestClient, friend: TestClient, spare: TestClient) -> Rep
 const not_for_staff = """
   /_calls/* except /_calls/people/* /_calls/account/* /_calls/reset/* /_calls/session /_calls/sign_out
   /_calls/outings/start /_calls/outings/invitation /_calls/outings/join /_calls/outings/mine
-  /_calls/rides/mine
+  /_calls/rides/mine /_calls/tour_cards/mine
   """
 
 // List what a lower role may use after `except`, so that a route that's added later is refused too.
@@ -116,6 +117,7 @@ fn host_an_outing(host: TestClient, name: Str) -> TestClient {
   host.send(Server.playing.choose_grip(ride, 1, :hold))
   friend.send(Server.playing.choose_move(ride, 1, :pedal))
   host.send(Server.rides.call_off(ride))
+  _ = host.send(Server.tours.start(id, host_id, friend_id))
   host.send(Server.outings.remove_friend(id, friend_id))
   friend
 }

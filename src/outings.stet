@@ -218,6 +218,7 @@ export mutation delete(user: User, edit db: State, id: Text) {
 
   _ = db.friends.remove_range(:under(id))
   _ = db.parting_names.remove_range(:under(id))
+  _ = db.tours.remove_range(:under(id))
   db.outings.remove(id)
 
   // The store's rules need to know that nothing of it is left.

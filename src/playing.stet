@@ -11,6 +11,7 @@ import ./rides { RideCard }
 import ./sight { Replay, Seat, Sight }
 import ./stars
 import ./state { State }
+import ./tour_cards { TourCard }
 
 // `replay` is there for the two riders, once the ride is over.
 pub data RidePage {
@@ -19,6 +20,7 @@ pub data RidePage {
   awards: List<Award>,
   heard: List<Shouted>,
   replay: Replay?,
+  tour: TourCard?,
   may_call_off: Bool,
   may_pair: Bool,
 }
@@ -40,6 +42,7 @@ export query ride(user: User, db: State, id: Text) -> RidePage {
     sight: seen,
     heard: heard_on(db.call_outs, id),
     replay: access.replay_of(user, found),
+    tour: found.tour_id.map(tour_id => tour_cards.card(db, user, found.outing_id, tour_id)),
     may_call_off: access.may_call_off(db, user, found),
     may_pair: access.is_host(user, access.outing(db, user, found.outing_id)),
   }

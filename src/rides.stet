@@ -15,6 +15,10 @@ import ./state { Ride, State }
 
 pub data Rider { id: Text, name: Text }
 
+pub fn rider(db: State, outing_id: Str, id: Str) -> Rider {
+  Rider { id, name: parting.name_in(db, outing_id, id) }
+}
+
 // `seat` is that of the person who asked, and `is_my_turn` says that the ride is waiting for them.
 pub data RideCard {
   key id: Text,
@@ -41,8 +45,8 @@ pub fn card(db: State, user: User, id: Str) -> RideCard {
     id,
     outing_id: ride.outing_id,
     outing_name: access.outing(db, user, ride.outing_id).name,
-    parent: Rider { id: ride.parent_id, name: parting.name_in(db, ride.outing_id, ride.parent_id) },
-    child: Rider { id: ride.child_id, name: parting.name_in(db, ride.outing_id, ride.child_id) },
+    parent: rider(db, ride.outing_id, ride.parent_id),
+    child: rider(db, ride.outing_id, ride.child_id),
     path: ride.path,
     started: ride.started,
     ridden: seen.steps.size,
@@ -151,32 +155,42 @@ Pairing is backend.Change {
     }
 
     Pairing { outing_id, parent_id, child_id, path, course } = self
-    _ = access.hosted_outing(db, user, outing_id)
-    check_free(db, outing_id, parent_id)
-    check_free(db, outing_id, child_id)
-    if parent_id == child_id {
-      fail calls.invalid("The parent and the child have to be two different people.")
-    }
-
+    check_may_pair(db, user, outing_id, parent_id, child_id)
     id = tx.new_id()
     game = Private(outing_id, Game(course))
-    db.rides.insert(id, Ride { outing_id, parent_id, child_id, path, started: tx.now, game })
-
-    // The count includes the new ride, which a refusal undoes.
-    if db.hosted_ride_count(user.id) > quotas.max_hosted_rides {
-      limit = quotas.max_hosted_rides.with_commas()
-      fail calls.invalid(
-        "Your outings can keep up to {limit} rides. Delete an outing to make room."
-      )
-    }
-
+    begin(edit db, user, id, Ride { outing_id, parent_id, child_id, path, started: tx.now, game })
     id
+  }
+}
+
+// For a single ride or for a tour.
+pub fn check_may_pair(db: State, user: User, outing_id: Str, parent_id: Str, child_id: Str) {
+  _ = access.hosted_outing(db, user, outing_id)
+  check_free(db, outing_id, parent_id)
+  check_free(db, outing_id, child_id)
+  if parent_id == child_id {
+    fail calls.invalid("The parent and the child have to be two different people.")
+  }
+}
+
+// Saves a new ride, if its host has room for it.
+pub fn begin(edit db: State, user: User, id: Str, ride: Ride) {
+  db.rides.insert(id, ride)
+
+  // The count includes the new ride, which a refusal undoes.
+  if db.hosted_ride_count(user.id) > quotas.max_hosted_rides {
+    limit = quotas.max_hosted_rides.with_commas()
+    fail calls.invalid("Your outings can keep up to {limit} rides. Delete an outing to make room.")
   }
 }
 
 fn check_free(db: State, outing_id: Str, person_id: Str) {
   if not db.friends.has((outing_id, person_id)) {
     fail calls.invalid("One of those two isn't in this outing. Choose again.")
+  }
+
+  if db.current_tour(outing_id, person_id) is not none {
+    fail calls.invalid("{account.name_of(db, person_id)} is already on a tour.")
   }
 
   if db.current_ride(outing_id, person_id) is not none {

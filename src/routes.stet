@@ -9,6 +9,8 @@ import ./playing
 import ./reset
 import ./rides
 import ./state { database }
+import ./tour_cards
+import ./tours
 
 // To keep one user from filling the server, add `calls_per_tenant` (`stet doc OVERLOAD`).
 pub fn config() -> http.Config {
@@ -25,6 +27,8 @@ pub fn add(edit router: backend.Router) {
   playing.add_routes(edit router)
   reset.add_routes(edit router)
   rides.add_routes(edit router)
+  tour_cards.add_routes(edit router)
+  tours.add_routes(edit router)
   backend.add_sign_out(edit router, database)
   router.background(() => account_mail.send_codes(database))
   router.background(() => account_mail.send_links(database))

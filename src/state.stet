@@ -4,9 +4,11 @@ import server/members
 import server/private_rows { Private }
 import server/saved_state
 import server/store
+import ../share/itinerary { tour_length }
 import ../share/paths { Path }
 import ../share/shouts { Shout }
 import ./fair_play
+import ./fair_tours
 import ./game { Game }
 import ./invite_codes
 import ./quotas
@@ -53,6 +55,7 @@ pub data Ride {
   path: Path,
   started: Moment,
   game: Private<Game>,
+  tour_id: Text? = none,  // This is none for a single ride.
 } where parent_id != child_id
 
 // What's inside `game`, for claims. Code can't call this.
@@ -83,6 +86,46 @@ pub RideIndexes is store.Indexes<Text, Ride> {
   }
 }
 
+// `order` counts the tours that have finished in its outing, from 1. A clock could be put back.
+pub type TourEnding = finished(order: Int) | stopped
+
+// Its stars aren't saved, since they follow from its rides.
+pub data Tour {
+  first_id: Text,  // the parent on rides 1, 3 and 5
+  second_id: Text,
+  ride_ids: List<Text>,    // of those that have begun, in order
+  ready_id: Text? = none,  // The second rider to be ready starts the ride, so there are never two.
+  ending: TourEnding? = none,
+}
+  where first_id != second_id
+    and 1 <= ride_ids.size <= tour_length
+    and (ready_id is none or ready_id == first_id or ready_id == second_id)
+    and (ready_id is none or (ending is none and ride_ids.size < tour_length))
+
+pub fn Tour.has_rider(self, person_id: Str) -> Bool {
+  person_id == @first_id or person_id == @second_id
+}
+
+pub fn Tour.latest_ride_id(self) -> Str { @ride_ids[@ride_ids.size - 1] }
+
+// The parent and the child of the ride with this number.
+pub fn Tour.seats(self, number: Int) -> (Text, Text) {
+  if number % 2 == 1 { (@first_id, @second_id) } else { (@second_id, @first_id) }
+}
+
+// `under_way` is by outing and rider. Its keys are unique, so nobody is on two tours at once there.
+// `finished` is by outing.
+pub data TourIndexes { under_way: store.Index<(Text, Text)>, finished: store.Index<Text> }
+
+pub TourIndexes is store.Indexes<(Text, Text), Tour> {
+  fn add_keys(edit self, key: (Text, Text), tour: Tour) {
+    if tour.ending is some(:finished(_)) { @finished.add(key.0) }
+    if tour.ending is not none { return }
+    @under_way.add_unique((key.0, tour.first_id))
+    @under_way.add_unique((key.0, tour.second_id))
+  }
+}
+
 // A table that users can add to needs a limit in quotas.stet, unless another table's bounds it.
 pub type State {
   // By user id. Show these to others, and not email addresses.
@@ -101,6 +144,9 @@ pub type State {
 
   // By ride, stretch and speaker.
   pub call_outs: store.Table<(Text, Int, Text), Shout> = store.Table(),
+
+  // By outing and id, so an outing's are oldest first. Each has a ride, so that limit bounds these.
+  pub tours: store.Table<(Text, Text), Tour, store.InMemory, TourIndexes> = store.Table(),
 }
 
 pub State is store.Tables
@@ -129,6 +175,11 @@ pub fn State.current_ride(self, outing_id: Str, person_id: Str) -> Text? {
   @rides.find(it => it.under_way, (outing_id, person_id)).map(((id, _)) => copy id)
 }
 
+// The id of the tour that this person is on in this outing, if any, between its rides too.
+pub fn State.current_tour(self, outing_id: Str, person_id: Str) -> Text? {
+  @tours.find(it => it.under_way, (outing_id, person_id)).map(((key, _)) => copy key.1)
+}
+
 pub const database = saved_state.Database<State>.new()
 
 // Users sign in with an email address that they've shown is theirs. Their session is in a cookie.
@@ -150,7 +201,7 @@ pub State is saved_state.Stored {
   // This runs after every change, whichever mutation, job or sign-up made it. If a rule is broken,
   // nothing is saved. state.tests breaks each of them on purpose.
   fn rules(before: State, after: State, edit tx: saved_state.Tx) {
-    State { names, outings, friends, parting_names, rides, call_outs } = after
+    State { names, outings, friends, parting_names, rides, call_outs, tours } = after
 
     only_own_name = names.all_changes(before.names, (member_id, _, _) => member_id == tx.user_id)
     tx.guard_rule(
@@ -191,6 +242,35 @@ pub State is saved_state.Stored {
       host_pairs,
     )
     proved require kept_host_pairs
+
+    tour_is_fair = tours.all_changes(before.tours, (key, was, now) => {
+      fair_tours.may_change(before, after, tx.user_id, key, was, now)
+    })
+
+    kept_tour_fair =
+      tx.keeps_rule("only the host starts a tour, and it only goes forward", tour_is_fair)
+    proved require kept_tour_fair
+
+    in_order = rides.all_changes(before.rides, (id, was, now) => {
+      was is not none or fair_tours.follows_itinerary(before, after, id, now else return true)
+    })
+
+    kept_in_order = tx.keeps_rule("a tour's new ride is its next one", in_order)
+    proved require kept_in_order
+
+    rides_apart = rides.all_changes(before.rides, (_, was, now) => {
+      was is not none or fair_tours.is_on_no_other_tour(after, now else return true)
+    })
+
+    tours_apart = tours.all_changes(before.tours, (key, was, now) => {
+      was is not none or fair_tours.were_free(before, key.0, now else return true)
+    })
+
+    kept_apart = tx.keeps_rule(
+      "nobody is on a tour and on another tour or a ride outside it",
+      rides_apart and tours_apart,
+    )
+    proved require kept_apart
 
     // This can look inside a game, which a helper of its own may not (see main.stet).
     is_fair = rides.all_changes(before.rides, (_, old_ride, new_ride) => {
@@ -290,7 +370,7 @@ pub State is saved_state.Stored {
     outings_emptied = outings.all_changes(before.outings, (id, _, outing) => {
       outing is not none
         or (friends.count_under(id) + rides.count_by(it => it.outing, id) == 0
-          and parting_names.count_under(id) == 0)
+          and parting_names.count_under(id) + tours.count_under(id) == 0)
     })
 
     rides_emptied = rides.all_changes(before.rides, (id, _, ride) => {

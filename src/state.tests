@@ -3,9 +3,9 @@
 
 import ./game { flat, marked_called_off, played, with_last_balance }
 
-fn numbered(number: Int?) -> Membership { Membership { joined: Moment.epoch(), number } }
+pub fn numbered(number: Int?) -> Membership { Membership { joined: Moment.epoch(), number } }
 
-fn ride_with(game: Game) -> Ride {
+pub fn ride_with(game: Game) -> Ride {
   Ride {
     outing_id: "park",
     parent_id: "bo",
@@ -17,7 +17,7 @@ fn ride_with(game: Game) -> Ride {
 }
 
 // Ann hosts an outing with Bo, Cy and Ed. Bo is the parent on a ride there, and Cy the child.
-fn sample_state() -> State {
+pub fn sample_state() -> State {
   var sample = State {}
   sample.outings.insert("park", Outing { name: "Park", host_id: "ann", code: "A" })
   for i, id in ["ann", "bo", "cy", "ed"] {
@@ -31,7 +31,7 @@ fn sample_state() -> State {
 
 // Returns the name of the first rule that this change breaks. The tests compare that, so that a
 // change which some other rule refuses too can't hide the loss of the one that it's meant for.
-fn broken_by(
+pub fn broken_by(
   user_id: Str,
   role: Int = 0,
   before: State = sample_state(),

@@ -34,7 +34,15 @@ pub view RidesUnderWay(rides: List<RideCard>, names_outing: Bool = false) {
   </ul>
 }
 
-data PastRide { id: Text, parent: Text, child: Text, path: Text, result: Text, stars: Int?, started: Moment }
+data PastRide {
+  id: Text,
+  parent: Text,
+  child: Text,
+  path: Text,
+  result: Text,
+  stars: Int?,
+  started: Moment,
+}
 
 PastRide is fields.Fields
 

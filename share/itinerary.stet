@@ -1,0 +1,10 @@
+// The six rides of a tour, which are numbered from 1.
+import ./paths { Path }
+
+pub const tour_length = 6
+
+pub table path_of(number: Int) -> Path {
+  1..=2 => :duck_pond
+  3..=4 => :orchard
+  else  => :quarry
+}
