@@ -3,6 +3,9 @@ import ./paths { Path }
 
 pub const tour_length = 6
 
+// A ride that starts when both riders are ready for it.
+pub type LaterRide = Int where 2 <= it <= tour_length
+
 pub table path_of(number: Int) -> Path {
   1..=2 => :duck_pond
   3..=4 => :orchard

@@ -106,6 +106,18 @@ pub fn tour(db: State, user: User, outing_id: Str, id: Str) -> Tour {
 
 pub fn is_on(user: User, found: Tour) -> Bool { found.has_rider(user.id) }
 
+// Not even the host can be ready for someone else.
+pub fn own_tour(db: State, user: User, outing_id: Str, id: Str) -> Tour {
+  found = tour(db, user, outing_id, id)
+  if not is_on(user, found) {
+    fail calls.forbidden("Only its two riders can be ready for a ride.")
+  }
+
+  found
+}
+
+pub fn is_ready(user: User, found: Tour) -> Bool { found.ready_id == user.id }
+
 // ## Games
 // A game never leaves this module unwrapped. Callers get what their seat sees of it, or else the
 // ride as it is after their action, to save.

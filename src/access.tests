@@ -117,7 +117,9 @@ fn host_an_outing(host: TestClient, name: Str) -> TestClient {
   host.send(Server.playing.choose_grip(ride, 1, :hold))
   friend.send(Server.playing.choose_move(ride, 1, :pedal))
   host.send(Server.rides.call_off(ride))
-  _ = host.send(Server.tours.start(id, host_id, friend_id))
+  tour = host.send(Server.tours.start(id, host_id, friend_id))
+  host.send(Server.rides.call_off(host.send(Server.rides.in_outing(id))[0].id))
+  host.send(Server.tours.ready(id, tour, 2))
   host.send(Server.outings.remove_friend(id, friend_id))
   friend
 }

@@ -69,7 +69,11 @@ export mutation choose_grip(user: User, edit db: State, id: Text, stretch: Int, 
   claim succeeds == (was is some(game) and game.after_grip(grip) succeeds)
   claim if succeeds and was is some(game) { db.rides.row(id)?.true_game() == game.after_grip(grip) }
 
-  db.rides.put(id, access.after_grip(user, access.ride(db, user, id), stretch, grip))
+  rides.save_progress(
+    edit db,
+    id,
+    access.after_grip(user, access.ride(db, user, id), stretch, grip),
+  )
 }
 
 export mutation choose_move(user: User, edit db: State, id: Text, stretch: Int, move: Move) {
@@ -77,7 +81,11 @@ export mutation choose_move(user: User, edit db: State, id: Text, stretch: Int, 
   claim succeeds == (was is some(game) and game.after_move(move) succeeds)
   claim if succeeds and was is some(game) { db.rides.row(id)?.true_game() == game.after_move(move) }
 
-  db.rides.put(id, access.after_move(user, access.ride(db, user, id), stretch, move))
+  rides.save_progress(
+    edit db,
+    id,
+    access.after_move(user, access.ride(db, user, id), stretch, move),
+  )
 }
 
 // Unlike a choice, a call is heard at once, by everyone who is watching.

@@ -1,8 +1,11 @@
 // Each test has someone use all of their share of the server, and then ask for more.
 import server/scenarios
+import ./courses { QueuedRolls, Rolls }
 import ./main { play }
 import ./outings { Party, party }
 import ./rides { start_ride }
+import ./tours { start_tour, tour_of }
+import ./tour_cards
 
 with scenarios
 
@@ -61,5 +64,30 @@ test "a host's outings can have 5,000 rides among them, and deleting one makes r
     park.hana.send(Server.outings.delete(pier.id))
     _ = start_ride(park)
     park.hana.send(Server.outings.delete(park.id))
+  })
+}
+
+test "a tour's rides count as each starts, and a Ready for one too many can be sent again later"
+    with Rolls = QueuedRolls {} {
+  set_time_limit(5m)
+  play(() => {
+    park = party()
+    pier = park.in_another_outing()
+    start_and_call_off(pier, 4_999)
+    tour = start_tour(park)
+    expect park.hana.send(tour_of(park, "Hana", "Oli")) fails e
+      and e.message == "Your outings can keep up to 5,000 rides. Delete an outing to make room."
+    expect park.hana.send(Server.tour_cards.mine()).is_empty()
+
+    tour.call_off()
+    park.pat.send(tour.ready_for(2))
+    expect park.kit.send(tour.ready_for(2)) fails e
+      and e.message
+        == "Your host's outings can keep up to 5,000 rides. Ask them to delete an outing, and try again."
+    expect tour.card().ready?.name == "Pat" and tour.stars() == [some(0)]
+
+    park.hana.send(Server.outings.delete(pier.id))
+    park.kit.send(tour.ready_for(2))
+    expect tour.stars() == [some(0), none]
   })
 }

@@ -2,6 +2,7 @@
 import calls
 import server/backend { After, Tx, User }
 import server/private_rows { Private }
+import ../share/itinerary { tour_length }
 import ../share/paths { Path }
 import ./access
 import ./account
@@ -11,7 +12,7 @@ import ./parting
 import ./quotas
 import ./sight { Seat }
 import ./stars
-import ./state { Ride, State }
+import ./state { Ride, State, Tour }
 
 pub data Rider { id: Text, name: Text }
 
@@ -178,9 +179,26 @@ pub fn begin(edit db: State, user: User, id: Str, ride: Ride) {
   db.rides.insert(id, ride)
 
   // The count includes the new ride, which a refusal undoes.
-  if db.hosted_ride_count(user.id) > quotas.max_hosted_rides {
-    limit = quotas.max_hosted_rides.with_commas()
+  outing = access.outing(db, user, ride.outing_id)
+  if db.hosted_ride_count(outing.host_id) <= quotas.max_hosted_rides { return }
+  limit = quotas.max_hosted_rides.with_commas()
+  if access.is_host(user, outing) {
     fail calls.invalid("Your outings can keep up to {limit} rides. Delete an outing to make room.")
+  }
+
+  fail calls.invalid(
+    "Your host's outings can keep up to {limit} rides. Ask them to delete an outing, and try again."
+  )
+}
+
+// Saves what has happened on a ride. If that ends a tour's sixth, the tour is finished.
+pub fn save_progress(edit db: State, id: Str, ride: Ride) {
+  db.rides.put(id, ride)
+  key = (ride.outing_id[..], ride.tour_id else return)
+  tour = db.tours.get(key) else panic("a tour is only deleted with its rides")
+  if tour.ending is none and tour.ride_ids.get(tour_length - 1) == id and not db.is_under_way(id) {
+    order = db.finished_tour_count(ride.outing_id) + 1
+    db.tours.put(key, Tour { ..tour, ending: :finished(order) })
   }
 }
 
@@ -227,5 +245,5 @@ pub fn call_off_for(edit db: State, user: User, outing_id: Str, person_id: Str) 
 }
 
 fn end_early(edit db: State, user: User, id: Str) {
-  db.rides.put(id, access.called_off(db, user, access.ride(db, user, id)))
+  save_progress(edit db, id, access.called_off(db, user, access.ride(db, user, id)))
 }

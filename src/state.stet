@@ -108,6 +108,10 @@ pub fn Tour.has_rider(self, person_id: Str) -> Bool {
 
 pub fn Tour.latest_ride_id(self) -> Str { @ride_ids[@ride_ids.size - 1] }
 
+pub fn Tour.partner_of(self, rider_id: Str) -> Str {
+  if rider_id == @first_id { @second_id } else { @first_id }
+}
+
 // The parent and the child of the ride with this number.
 pub fn Tour.seats(self, number: Int) -> (Text, Text) {
   if number % 2 == 1 { (@first_id, @second_id) } else { (@second_id, @first_id) }
@@ -175,6 +179,11 @@ pub fn State.current_ride(self, outing_id: Str, person_id: Str) -> Text? {
   @rides.find(it => it.under_way, (outing_id, person_id)).map(((id, _)) => copy id)
 }
 
+// Everyone may know this, so it asks the index and doesn't open the game.
+pub fn State.is_under_way(self, ride_id: Str) -> Bool {
+  @rides.get(ride_id) is some(ride) and @current_ride(ride.outing_id, ride.parent_id) == ride_id
+}
+
 // The id of the tour that this person is on in this outing, if any, between its rides too.
 pub fn State.current_tour(self, outing_id: Str, person_id: Str) -> Text? {
   @tours.find(it => it.under_way, (outing_id, person_id)).map(((key, _)) => copy key.1)
@@ -238,7 +247,7 @@ pub State is saved_state.Stored {
     host_pairs =
       rides.all_changes(before.rides, (_, was, now) => before.may_arrange(tx.user_id, was, now))
     kept_host_pairs = tx.keeps_rule(
-      "only the host makes or deletes a ride, and its two friends never change",
+      "only the host makes a single ride or deletes any, and a ride's two friends never change",
       host_pairs,
     )
     proved require kept_host_pairs
@@ -247,8 +256,10 @@ pub State is saved_state.Stored {
       fair_tours.may_change(before, after, tx.user_id, key, was, now)
     })
 
-    kept_tour_fair =
-      tx.keeps_rule("only the host starts a tour, and it only goes forward", tour_is_fair)
+    kept_tour_fair = tx.keeps_rule(
+      "only the host starts a tour, and it only goes on when both are ready",
+      tour_is_fair,
+    )
     proved require kept_tour_fair
 
     in_order = rides.all_changes(before.rides, (id, was, now) => {
@@ -257,6 +268,13 @@ pub State is saved_state.Stored {
 
     kept_in_order = tx.keeps_rule("a tour's new ride is its next one", in_order)
     proved require kept_in_order
+
+    six_at_most = rides.all_changes(before.rides, (id, _, now) => {
+      fair_tours.ends_with_last_ride(after, id, now else return true)
+    })
+
+    kept_six_at_most = tx.keeps_rule("a tour ends when its sixth ride does", six_at_most)
+    proved require kept_six_at_most
 
     rides_apart = rides.all_changes(before.rides, (_, was, now) => {
       was is not none or fair_tours.is_on_no_other_tour(after, now else return true)
@@ -390,9 +408,10 @@ pub State is saved_state.Stored {
     kept_few_outings = tx.keeps_rule("nobody is in too many outings", few_outings)
     proved require kept_few_outings
 
-    // Whoever makes a ride is its host, by a rule above.
-    few_rides = rides.all_changes(before.rides, (_, was, _) => {
-      was is not none or after.hosted_ride_count(tx.user_id) <= quotas.max_hosted_rides
+    few_rides = rides.all_changes(before.rides, (_, was, now) => {
+      if was is not none { return true }
+      outing = outings.get((now else return true).outing_id) else return false
+      after.hosted_ride_count(outing.host_id) <= quotas.max_hosted_rides
     })
 
     kept_few_rides = tx.keeps_rule("no host keeps too many rides", few_rides)
@@ -418,6 +437,10 @@ pub fn State.has_ridden(self, outing_id: Str, person_id: Str) -> Bool {
 
 pub fn State.outing_count(self, user_id: Str) -> Int { @friends.count_by(it => it.person, user_id) }
 
+pub fn State.finished_tour_count(self, outing_id: Str) -> Int {
+  @tours.count_by(it => it.finished, outing_id)
+}
+
 pub fn State.hosted_ride_count(self, user_id: Str) -> Int {
   @friends
     .all_with_key(it => it.person, user_id)
@@ -433,10 +456,11 @@ pub fn State.is_hosted_by(self, outing_id: Str, user_id: Str) -> Bool {
   @outings.get(outing_id) is some(outing) and outing.host_id == user_id
 }
 
-// A ride is none before it's made, and after it's deleted.
+// A ride is none before it's made, and after it's deleted. Who may make a tour's ride is up to the
+// rules in fair_tours.stet.
 fn State.may_arrange(self, user_id: Str, old_ride: Ride?, new_ride: Ride?) -> Bool {
   match (old_ride, new_ride) {
-    (none, some(ride)) => @is_hosted_by(ride.outing_id, user_id)
+    (none, some(ride)) => (@is_hosted_by(ride.outing_id, user_id) or ride.tour_id is not none)
       and @friends.has((ride.outing_id, ride.parent_id))
       and @friends.has((ride.outing_id, ride.child_id))
     (some(was), some(ride)) => ride == Ride { ..was, game: ride.game }

@@ -158,8 +158,8 @@ test "a rider who goes leaves the name that they had, and nothing else changes i
   expect broken_by(user_id, before: before, current => current.parting_names.remove(bo)) == rule
 }
 
-test "only the host makes or deletes a ride, and its two friends never change" {
-  rule = "only the host makes or deletes a ride, and its two friends never change"
+test "only the host makes a single ride or deletes any, and a ride's two friends never change" {
+  rule = "only the host makes a single ride or deletes any, and a ride's two friends never change"
   fresh = ride_with(played(flat, "", ""))
   (swapped, with_stranger) =
     (Ride { ..fresh, parent_id: "cy", child_id: "bo" }, Ride { ..fresh, child_id: "di" })

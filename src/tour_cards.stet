@@ -9,7 +9,8 @@ pub type TourEnding = state.TourEnding
 // `stars` is none while the ride is under way.
 pub data TourRide { key id: Text, stars: Int? }
 
-// `first` was the parent on its first ride. `is_mine` is about the person who asked.
+// `first` was the parent on its first ride. `is_mine` and `is_ready` are about the person who
+// asked.
 pub data TourCard {
   key id: Text,
   outing_id: Text,
@@ -19,7 +20,9 @@ pub data TourCard {
   rides: List<TourRide>,
   stars: Int,
   ending: TourEnding?,
+  ready: Rider?,  // for the next ride
   is_mine: Bool,
+  is_ready: Bool,
 }
 
 pub fn card(db: State, user: User, outing_id: Str, id: Str) -> TourCard {
@@ -38,7 +41,9 @@ pub fn card(db: State, user: User, outing_id: Str, id: Str) -> TourCard {
     stars: ridden.sum(ride => ride.stars else 0),
     rides: ridden,
     ending: tour.ending,
+    ready: tour.ready_id.map(ready_id => rides.rider(db, outing_id, ready_id)),
     is_mine: access.is_on(user, tour),
+    is_ready: access.is_ready(user, tour),
   }
 }
 

@@ -1,7 +1,8 @@
 // Tours, on which a pair ride six times without waiting for the host.
+import calls
 import server/backend { After, Tx, User }
 import server/private_rows { Private }
-import ../share/itinerary { path_of }
+import ../share/itinerary { LaterRide, path_of }
 import ./access
 import ./courses
 import ./game { Course, Game }
@@ -25,20 +26,55 @@ NewTour is backend.Change {
     rides.check_may_pair(db, user, @outing_id, @parent_id, @child_id)
     id = tx.new_id()
     tour = Tour { first_id: @parent_id, second_id: @child_id, ride_ids: [tx.new_id()] }
-    db.tours.insert((@outing_id, id), tour)
-    rides.begin(
-      edit db,
-      user,
-      tour.latest_ride_id(),
-      latest_ride(@outing_id, id, tour, @course, tx.now),
-    )
+    begin_latest_ride(edit db, user, (@outing_id, id), tour, @course, tx.now)
     id
   }
 }
 
-fn latest_ride(outing_id: Str, tour_id: Str, tour: Tour, course: Course, started: Moment) -> Ride {
+// `number` is the ride that the user is ready for, so a Ready that arrives late, or from an old
+// screen, can't be spent on a later one. The course is thrown away unless the ride starts.
+export mutation ready(_: User, outing_id: Text, id: Text, number: LaterRide) -> After<Ready, ()> {
+  After(Ready { outing_id, id, number, course: courses.draw(path_of(number)) })
+}
+
+data Ready { outing_id: Text, id: Text, number: LaterRide, course: Course }
+
+Ready is backend.Change {
+  fn save(self, user: User, edit db: State, edit tx: Tx) {
+    tour = access.own_tour(db, user, @outing_id, @id)
+    check_under_way(tour)
+    if @number <= tour.ride_ids.size { return }
+    if @number > tour.ride_ids.size + 1 or db.is_under_way(tour.latest_ride_id()) {
+      fail calls.invalid("You can be ready for ride {@number} once ride {@number - 1} is over.")
+    }
+
+    if tour.ready_id is none {
+      db.tours.put((@outing_id, @id), Tour { ..tour, ready_id: user.id })
+    } else if not access.is_ready(user, tour) {
+      longer = Tour { ..tour, ride_ids: tour.ride_ids + [tx.new_id()], ready_id: none }
+      begin_latest_ride(edit db, user, (@outing_id, @id), longer, @course, tx.now)
+    }
+  }
+}
+
+fn check_under_way(tour: Tour) {
+  if tour.ending is not none { fail calls.invalid("This tour is over.") }
+}
+
+// Saves a tour that has just gained a ride's id, and that ride.
+fn begin_latest_ride(
+  edit db: State,
+  user: User,
+  key: (Text, Text),
+  tour: Tour,
+  course: Course,
+  started: Moment,
+) {
+  (outing_id, tour_id) = key
   number = tour.ride_ids.size
   (parent_id, child_id) = tour.seats(number)
   game = Private(outing_id, Game(course))
-  Ride { outing_id, parent_id, child_id, path: path_of(number), started, game, tour_id }
+  ride = Ride { outing_id, parent_id, child_id, path: path_of(number), started, game, tour_id }
+  db.tours.put(key, tour)
+  rides.begin(edit db, user, tour.latest_ride_id(), ride)
 }

@@ -1,13 +1,16 @@
 import calls { ExportCall }
 import tasks
-import server/scenarios
-import ./main { play }
+import server/scenarios { TestClient, kill }
+import ../share/riding { Bump }
+import ./courses { QueuedRolls, Rolls }
+import ./game { course_of, grip_of, move_of }
+import ./main { play, play_with_loaded_dice }
 import ./outings { Party, party }
-import ./playing
+import ./playing { sight_of }
 import ./rides { start_ride }
 import ./tour_cards { TourCard }
 
-with scenarios
+with scenarios, Rolls = QueuedRolls {}
 
 pub fn tour_of(park: Party, parent: Str, child: Str) -> ExportCall<Text> {
   Server.tours.start(park.id, park.id_of(parent), park.id_of(child))
@@ -22,23 +25,96 @@ pub fn all_rides(park: Party) -> List<rides.RideCard> {
   park.hana.send(Server.rides.in_outing(park.id)).reversed()
 }
 
-// A tour with Pat as its first parent and Kit as its first child.
-pub data Touring { park: Party, id: Text, first_ride_id: Text }
-
-pub fn start_tour(park: Party) -> Touring {
-  id = park.hana.send(tour_of(park, "Pat", "Kit"))
-  Touring { park, id, first_ride_id: park.hana.send(Server.rides.in_outing(park.id))[0].id }
+// A tour in a scene. `first` is the parent on its first ride.
+pub data Touring {
+  park: Party,
+  id: Text,
+  first_ride_id: Text,
+  first: TestClient,
+  second: TestClient,
 }
 
-// As Oli sees it.
+// Its riders are Pat and Kit, or else Hana and Oli.
+pub fn start_tour(park: Party, is_hanas: Bool = false) -> Touring {
+  call = if is_hanas { tour_of(park, "Hana", "Oli") } else { tour_of(park, "Pat", "Kit") }
+  (first, second) = if is_hanas {
+    (copy park.hana, copy park.oli)
+  } else {
+    (copy park.pat, copy park.kit)
+  }
+
+  load_course(1)
+  id = park.hana.send(call)
+  Touring {
+    park,
+    id,
+    first_ride_id: first.send(Server.rides.in_outing(park.id))[0].id,
+    first,
+    second,
+  }
+}
+
+// Under `play_with_loaded_dice`, a tour's rides have their worst bumps first, and no wobbles.
+fn load_course(number: Int) {
+  bumps = ["322211100000", "333222211000", "333322221100"][(number - 1) / 2]
+  Rolls.load(path_of(number), course_of(bumps))
+}
+
+// As Hana sees it.
 pub fn Touring.card(self) -> TourCard {
-  @park.oli.send(Server.playing.ride(@first_ride_id)).tour else panic("that ride is on a tour")
+  @park.hana.send(Server.playing.ride(@first_ride_id)).tour else panic("that ride is on a tour")
 }
+
+pub fn Touring.stars(self) -> List<Int?> { @card().rides.map(ride => ride.stars) }
 
 // The id of its latest ride.
 pub fn Touring.ride_id(self) -> Text { @card().rides.last()?.id else never }
 
-pub fn Touring.call_off(self) { @park.kit.send(Server.rides.call_off(@ride_id())) }
+pub fn Touring.call_off(self) { @second.send(Server.rides.call_off(@ride_id())) }
+
+pub fn Touring.ready_for(self, number: LaterRide) -> ExportCall<()> {
+  Server.tours.ready(@park.id, @id, number)
+}
+
+// Both are ready, so the next ride starts.
+pub fn Touring.go_on(self) {
+  number = LaterRide.of(@card().rides.size + 1) else panic("there's no seventh ride")
+  @first.send(@ready_for(number))
+  load_course(number)
+  @second.send(@ready_for(number))
+}
+
+// Has the pair earn these stars on a ride each, going on whenever a ride is over. The digit 0 is a
+// fall, x is a ride that's called off, and ? leaves a ride under way. Wins need loaded dice.
+pub fn Touring.earn(self, digits: Str) {
+  for digit in digits.bytes {
+    if @stars().last() != some(none) { @go_on() }
+    match digit {
+      '5' => @ride("HHHHH-------", "bssssbpppppp")
+      '4' => @ride("HHHHH-------", "bssssppppppp")
+      '3' => @ride("HHHHH-------", "sssssppppppp")
+      '0' => @ride("------------", "bbbbbbbbbbbb")
+      'x' => @call_off()
+      else => {}
+    }
+  }
+}
+
+fn Touring.ride(self, grips: Str, moves: Str) {
+  id = @ride_id()
+  is_swapped = sight_of(@first, id).own is :child(_)
+  (parent, child) = if is_swapped {
+    (copy @second, copy @first)
+  } else {
+    (copy @first, copy @second)
+  }
+
+  for i, letter in grips.bytes {
+    if sight_of(parent, id).ending is not none { return }
+    parent.send(Server.playing.choose_grip(id, i + 1, grip_of(letter)))
+    child.send(Server.playing.choose_move(id, i + 1, move_of(moves[i])))
+  }
+}
 
 test "the host starts a tour, and its first ride begins at once" {
   play(() => {
@@ -102,5 +178,135 @@ test "of two tours and a ride for the same friend at once, just one is made" {
       expect replies.count(reply => reply.contains("Pat is already on a")) == 2
       expect all_rides(park).size == 1
     })
+  })
+}
+
+// ## Going on
+
+test "a pair ride a whole tour without the host, swapping seats, and can then be paired again" {
+  set_time_limit(3m)
+  play_with_loaded_dice(() => {
+    park = party()
+    tour = start_tour(park)
+    tour.earn("5304x?")
+    expect tour.card().stars == 12 and tour.card().ending is none
+    tour.earn("3")
+    expect tour.stars() == [some(5), some(3), some(0), some(4), some(0), some(3)]
+    expect tour.card().stars == 15 and tour.card().ending == some(:finished(1))
+    expect all_rides(park).map(ride => "{ride.parent.name} {ride.child.name} {ride.path.label}")
+      == [
+        "Pat Kit Duck Pond Loop",
+        "Kit Pat Duck Pond Loop",
+        "Pat Kit Orchard Lane",
+        "Kit Pat Orchard Lane",
+        "Pat Kit Old Quarry Road",
+        "Kit Pat Old Quarry Road",
+      ]
+
+    seventh = `{"outing_id": "` + park.id + `", "id": "` + tour.id + `", "number": 7}`
+    for rider in [copy park.pat, copy park.kit] {
+      expect rider.send(tour.ready_for(6)) fails e and e.message == "This tour is over."
+      keyed = rider.with_header("idempotency-key", "seventh")
+      expect keyed.post("/_calls/tours/ready", seventh).status() == 400
+      expect rider.send(Server.tour_cards.mine()).is_empty()
+      expect all_rides(park).count(it => rider.send(Server.playing.ride(it.id)).replay is not none)
+        == 6
+    }
+
+    _ = start_ride(park)
+  })
+}
+
+test "each ride of a tour has a new course, with its own path's bumps" {
+  play(() => {
+    park = party()
+    start_tour(park).earn("xxxxxx")
+    bumps = all_rides(park)
+      .map(ride => park.pat.send(Server.playing.ride(ride.id)).replay?.bumps else never)
+    expect bumps.map(course => Bump.all.map(bump => course.count(it => it == bump)))
+      == [[5, 3, 3, 1], [5, 3, 3, 1], [3, 2, 4, 3], [3, 2, 4, 3], [2, 2, 4, 4], [2, 2, 4, 4]]
+    expect Set.of(bumps).size == 6
+  })
+}
+
+test "a tour is finished however its sixth ride ends, and whoever chose last" {
+  play_with_loaded_dice(() => {
+    park = party()
+    tour = start_tour(park)
+    tour.earn("xxxxx?")
+    id = tour.ride_id()
+    match each("child", "parent", "host") {
+      "child" => tour.earn("0")
+      "parent" => for stretch in 1..=3 {
+        expect tour.card().ending is none
+        park.pat.send(Server.playing.choose_move(id, stretch, :look_back))
+        park.kit.send(Server.playing.choose_grip(id, stretch, :let_go))
+      }
+      else => park.hana.send(Server.rides.call_off(id))
+    }
+
+    expect tour.card().ending == some(:finished(1))
+  })
+}
+
+test "the next ride starts once its last is over and both riders are ready, and not before" {
+  play(() => {
+    park = party()
+    tour = start_tour(park)
+    expect park.pat.send(tour.ready_for(2)) fails e
+      and e.message == "You can be ready for ride 2 once ride 1 is over."
+    tour.call_off()
+    expect park.pat.send(tour.ready_for(3)) fails e and e.kind is :invalid
+    for _ in 0..2 { park.pat.send(tour.ready_for(2)) }
+    kill()
+    scenarios.start([])
+    for other in [copy park.hana, copy park.oli] {
+      expect other.send(tour.ready_for(2)) fails e and e.kind is :forbidden
+    }
+
+    [pats, kits] =
+      [copy park.pat, copy park.kit].map(it => it.send(Server.tour_cards.mine())[0]) else never
+    expect kits.ready?.name == "Pat" and pats.is_ready and not kits.is_ready
+    expect all_rides(park).size == 1
+
+    park.kit.send(tour.ready_for(2))
+    expect tour.stars() == [some(0), none] and tour.card().ready is none
+  })
+}
+
+test "a Ready for a ride that has already begun changes nothing" {
+  play(() => {
+    park = party()
+    tour = start_tour(park)
+    tour.earn(each("x?", "xx"))
+    was = tour.card()
+    for rider in [copy park.pat, copy park.kit] { rider.send(tour.ready_for(2)) }
+    expect tour.card() == was and was.ready is none and all_rides(park).size == 2
+  })
+}
+
+test "when both are ready at once, from two devices each, just one ride starts" {
+  play(() => {
+    park = party()
+    tour = start_tour(park)
+    tour.earn("xx")
+    simulate(only: [], () => {
+      riders = [copy park.pat, copy park.kit]
+      replies = tasks.map_index(4, i => riders[i % 2].post_call(tour.ready_for(3)))
+      expect replies.all(reply => reply.status() == 200)
+      expect all_rides(park).size == 3 and tour.stars().size == 3 and tour.card().ready is none
+    })
+  })
+}
+
+test "the second Ready starts one ride, even if the server crashes or its disk fails" {
+  play(() => {
+    park = party()
+    tour = start_tour(park)
+    tour.call_off()
+    park.pat.send(tour.ready_for(2))
+    _ = simulate(() => park.kit.post_call(tour.ready_for(2)))
+    park.kit.send(tour.ready_for(2))
+    expect all_rides(park).size == 2 and tour.stars() == [some(0), none]
   })
 }
