@@ -118,6 +118,19 @@ pub fn own_tour(db: State, user: User, outing_id: Str, id: Str) -> Tour {
 
 pub fn is_ready(user: User, found: Tour) -> Bool { found.ready_id == user.id }
 
+pub fn may_stop(db: State, user: User, outing_id: Str, found: Tour) -> Bool {
+  is_on(user, found) or db.is_hosted_by(outing_id, user.id)
+}
+
+pub fn tour_to_stop(db: State, user: User, outing_id: Str, id: Str) -> Tour {
+  found = tour(db, user, outing_id, id)
+  if not may_stop(db, user, outing_id, found) {
+    fail calls.forbidden("Only its riders or the host can stop a tour.")
+  }
+
+  found
+}
+
 // ## Games
 // A game never leaves this module unwrapped. Callers get what their seat sees of it, or else the
 // ride as it is after their action, to save.

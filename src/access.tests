@@ -4,10 +4,10 @@ import server/two_worlds
 import ./account { joined, signed_in }
 import ./main { play }
 import ./people { invited }
-import ./outings
-import ./rides
+import ./outings { party }
+import ./rides { start_ride }
 import ./playing
-import ./tours
+import ./tours { try_a_tour }
 
 // This fails if a user can see or change what's another's, or use what's only for staff. It finds
 // each export by itself.
@@ -34,6 +34,9 @@ test "only staff can tell what a member's email address is" with scenarios {
       () => admin.post_call(Server.people.invite("Ann", "amy@example.com", :member)),
     )
     look_up_an_invitation(admin, bo)
+    park = party()
+    try_a_tour(park)
+    _ = start_ride(park)
   })
 }
 
@@ -57,6 +60,10 @@ fn ride_together(host: TestClient, friend: TestClient, spare: TestClient) -> Rep
   friends = host.send(Server.outings.one(id)).friends
   pairing = Server.rides.pair(id, friends[0].id, friends[1].id, :orchard)
   host.send(Server.rides.call_off(host.send(pairing)))
+  tour = host.send(Server.tours.start(id, friends[0].id, friends[2].id))
+  host.send(Server.rides.call_off(host.send(Server.rides.in_outing(id))[0].id))
+  host.send(Server.tours.ready(id, tour, 2))
+  host.send(Server.tours.stop(id, tour))
   ride = host.send(pairing)
   host.send(Server.playing.call_out(ride, 1, :got_you))
   host.send(Server.playing.choose_grip(ride, 1, :hold))
@@ -120,7 +127,12 @@ fn host_an_outing(host: TestClient, name: Str) -> TestClient {
   tour = host.send(Server.tours.start(id, host_id, friend_id))
   host.send(Server.rides.call_off(host.send(Server.rides.in_outing(id))[0].id))
   host.send(Server.tours.ready(id, tour, 2))
+  host.send(Server.tours.stop(id, tour))
   host.send(Server.outings.remove_friend(id, friend_id))
+
+  // This leaves a tour under way, for the home screen to list.
+  _ = friend.send(Server.outings.join(host.send(Server.outings.one(id)).code else never))
+  _ = host.send(Server.tours.start(id, host_id, friend_id))
   friend
 }
 

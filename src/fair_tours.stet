@@ -51,7 +51,9 @@ pub fn may_change(
       and now.ride_ids.size == tour_length
       and not after.is_under_way(now.latest_ride_id())
       and order == before.finished_tour_count(key.0) + 1
-    some(:stopped) => false
+    some(:stopped) => now == Tour { ..was, ready_id: none, ending: now.ending }
+      and (was.has_rider(user_id) or before.is_hosted_by(key.0, user_id))
+      and not after.is_under_way(now.latest_ride_id())
   }
 }
 

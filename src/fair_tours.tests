@@ -131,6 +131,34 @@ test "a tour is finished when its sixth ride is over, in its turn, and stays so"
     == "a tour ends when its sixth ride does"
 }
 
+test "its riders or the host stop a tour, with its ride, and it never resumes" {
+  number = each(2, 6)
+  stopped = Tour { ..tour_with(number), ending: :stopped }
+  expect who_may_save(on_ride(number), stopped, called_off(number)) == ["ann", "di", "ed"]
+  expect who_may_save(after_rides(number), stopped) == ["ann", "di", "ed"]
+  expect who_may_save(on_ride(number), stopped).is_empty()
+  expect who_may_save(after_rides(number), Tour { ..tour_with(1), ending: :stopped }).is_empty()
+  for later in [tour_with(number), Tour { ..stopped, ending: :finished(1) }] {
+    expect who_may_save(with_tour(after_rides(number), stopped), later).is_empty()
+  }
+}
+
+test "nobody goes from an outing with a tour under way" {
+  (rider, is_stopped) = (each("di", "ed"), each(false, true))
+  var before = after_rides(1)
+  before.names.put("di", "DI")
+  broken = broken_by(each(copy rider, "ann"), before: before, current => {
+    current.friends.remove(("park", rider))
+    current.parting_names.put(("park", rider), rider.upper_ascii())
+    if is_stopped {
+      current.tours.put(key, Tour { ..tour_with(1), ending: :stopped })
+    }
+  })
+
+  expect broken
+    == if is_stopped { none } else { some("nobody goes from an outing with a tour under way") }
+}
+
 test "a ride that a rider starts counts toward the host's limit" {
   (count, is_full) = each((4_997, false), (4_998, true))
   var before = with_tour(after_rides(1), with_ready(1, "di"))

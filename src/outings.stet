@@ -9,6 +9,7 @@ import ./parting
 import ./quotas
 import ./rides
 import ./state { Membership, Outing, State }
+import ./tours
 
 pub type OutingName = state.OutingName
 
@@ -169,6 +170,7 @@ export mutation leave(user: User, edit db: State, id: Text) {
   }
 
   _ = access.outing_to_leave(db, user, id)
+  tours.stop_for(edit db, user, id, user.id)
   rides.call_off_for(edit db, user, id, user.id)
   parting.take_out(edit db, id, user.id)
 }
@@ -195,6 +197,7 @@ Removal is backend.Change {
 
     outing = access.hosted_outing(db, user, @id)
     if @friend_id == outing.host_id { fail calls.invalid("The host can't be removed.") }
+    tours.stop_for(edit db, user, @id, @friend_id)
     rides.call_off_for(edit db, user, @id, @friend_id)
     parting.take_out(edit db, @id, @friend_id)
     db.outings.put(@id, Outing { ..outing, code: @new_code })

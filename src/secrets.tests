@@ -2,7 +2,7 @@
 // outsider something different.
 import server/scenarios { Reply, TestClient }
 import server/two_worlds { Worlds }
-import ./account { joined }
+import ./account { change_name, joined }
 import ./courses { QueuedRolls, Rolls }
 import ./game { Course, course_of }
 import ./main { play, play_with_loaded_dice }
@@ -10,14 +10,18 @@ import ./outings { Party, party }
 import ./people { invited }
 import ./playing { parent_sight, ride_on }
 import ./rides { start_ride, start_ride_on }
+import ./tours { try_a_tour }
 
 with scenarios, Rolls = QueuedRolls {}
 
-// Accepting an invitation shows `two_worlds` how to set a password, so that it tries that route
-// too.
+// This shows `two_worlds` how to set a password, change a name and go on a tour, so that it tries
+// those routes too.
 fn gathered() -> Party {
   _ = invited("ivy")
-  party()
+  park = party()
+  change_name(park.oli, "Oli")
+  try_a_tour(park)
+  park
 }
 
 // ## Choices

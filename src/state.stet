@@ -367,6 +367,13 @@ pub State is saved_state.Stored {
     kept_ride_ended = tx.keeps_rule("nobody goes from an outing with a ride under way", ride_ended)
     proved require kept_ride_ended
 
+    tour_ended = friends.all_changes(before.friends, (key, _, membership) => {
+      membership is not none or not outings.has(key.0) or after.current_tour(key.0, key.1) is none
+    })
+
+    kept_tour_ended = tx.keeps_rule("nobody goes from an outing with a tour under way", tour_ended)
+    proved require kept_tour_ended
+
     name_is_saved = friends.all_changes(before.friends, (key, _, membership) => {
       membership is not none
         or not after.has_ridden(key.0, key.1)

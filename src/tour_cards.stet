@@ -9,7 +9,7 @@ pub type TourEnding = state.TourEnding
 // `stars` is none while the ride is under way.
 pub data TourRide { key id: Text, stars: Int? }
 
-// `first` was the parent on its first ride. `is_mine` and `is_ready` are about the person who
+// `first` was the parent on its first ride. The last three fields are about the person who
 // asked.
 pub data TourCard {
   key id: Text,
@@ -23,6 +23,7 @@ pub data TourCard {
   ready: Rider?,  // for the next ride
   is_mine: Bool,
   is_ready: Bool,
+  may_stop: Bool,
 }
 
 pub fn card(db: State, user: User, outing_id: Str, id: Str) -> TourCard {
@@ -44,6 +45,7 @@ pub fn card(db: State, user: User, outing_id: Str, id: Str) -> TourCard {
     ready: tour.ready_id.map(ready_id => rides.rider(db, outing_id, ready_id)),
     is_mine: access.is_on(user, tour),
     is_ready: access.is_ready(user, tour),
+    may_stop: tour.ending is none and access.may_stop(db, user, outing_id, tour),
   }
 }
 

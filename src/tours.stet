@@ -57,6 +57,20 @@ Ready is backend.Change {
   }
 }
 
+export mutation stop(user: User, edit db: State, outing_id: Text, id: Text) {
+  tour = access.tour_to_stop(db, user, outing_id, id)
+  check_under_way(tour)
+
+  // This comes first, or calling off its sixth ride would finish it.
+  db.tours.put((outing_id, id), Tour { ..tour, ready_id: none, ending: :stopped })
+  if db.is_under_way(tour.latest_ride_id()) { rides.call_off(user, edit db, tour.latest_ride_id()) }
+}
+
+// Stops the tour, if any, of someone who is going from an outing.
+pub fn stop_for(edit db: State, user: User, outing_id: Str, person_id: Str) {
+  if db.current_tour(outing_id, person_id) is some(id) { stop(user, edit db, outing_id, id) }
+}
+
 fn check_under_way(tour: Tour) {
   if tour.ending is not none { fail calls.invalid("This tour is over.") }
 }

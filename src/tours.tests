@@ -2,6 +2,7 @@ import calls { ExportCall }
 import tasks
 import server/scenarios { TestClient, kill }
 import ../share/riding { Bump }
+import ./account { change_name, joined, signed_in }
 import ./courses { QueuedRolls, Rolls }
 import ./game { course_of, grip_of, move_of }
 import ./main { play, play_with_loaded_dice }
@@ -76,6 +77,8 @@ pub fn Touring.ready_for(self, number: LaterRide) -> ExportCall<()> {
   Server.tours.ready(@park.id, @id, number)
 }
 
+pub fn Touring.stopping(self) -> ExportCall<()> { Server.tours.stop(@park.id, @id) }
+
 // Both are ready, so the next ride starts.
 pub fn Touring.go_on(self) {
   number = LaterRide.of(@card().rides.size + 1) else panic("there's no seventh ride")
@@ -114,6 +117,14 @@ fn Touring.ride(self, grips: Str, moves: Str) {
     parent.send(Server.playing.choose_grip(id, i + 1, grip_of(letter)))
     child.send(Server.playing.choose_move(id, i + 1, move_of(moves[i])))
   }
+}
+
+// Shows `two_worlds` arguments that work for each of a tour's mutations, so that it tries them too.
+pub fn try_a_tour(park: Party) {
+  id = park.hana.send(tour_of(park, "Hana", "Oli"))
+  park.hana.send(Server.rides.call_off(park.hana.send(Server.rides.in_outing(park.id))[0].id))
+  park.hana.send(Server.tours.ready(park.id, id, 2))
+  park.hana.send(Server.tours.stop(park.id, id))
 }
 
 test "the host starts a tour, and its first ride begins at once" {
@@ -308,5 +319,130 @@ test "the second Ready starts one ride, even if the server crashes or its disk f
     _ = simulate(() => park.kit.post_call(tour.ready_for(2)))
     park.kit.send(tour.ready_for(2))
     expect all_rides(park).size == 2 and tour.stars() == [some(0), none]
+  })
+}
+
+// ## Stopping
+
+test "a rider or the host stops a tour, which calls off its ride and keeps its stars" {
+  play_with_loaded_dice(() => {
+    park = party()
+    tour = start_tour(park)
+    tour.earn("45?")
+    expect park.oli.send(tour.stopping()) fails e and e.kind is :forbidden
+    expect tour.card().ending is none and tour.stars()[2] is none
+
+    stopper = [copy park.pat, copy park.kit, copy park.hana][each(0..3)]
+    stopper.send(tour.stopping())
+    expect all_rides(park)[2].ending == some(:called_off)
+    for rider in [copy park.pat, copy park.kit] {
+      expect rider.send(tour.ready_for(4)) fails e and e.message == "This tour is over."
+      expect rider.send(tour.stopping()) fails e and e.message == "This tour is over."
+    }
+
+    expect tour.card().ending == some(:stopped) and tour.card().stars == 9
+    expect all_rides(park).size == 3
+    _ = start_ride(park)
+  })
+}
+
+test "a tour that ends early on its sixth ride is stopped, and a finished one can't be" {
+  play(() => {
+    park = party()
+    (tour, finished) = (start_tour(park), start_tour(park, is_hanas: true))
+    tour.earn("xxxxx?")
+    match each("stop", "leave", "remove") {
+      "stop" => park.kit.send(tour.stopping())
+      "leave" => park.kit.send(Server.outings.leave(park.id))
+      else => park.hana.send(Server.outings.remove_friend(park.id, park.id_of("Pat")))
+    }
+
+    expect tour.card().ending == some(:stopped) and tour.stars()[5] == 0
+
+    finished.earn("xxxxxx")
+    expect park.hana.send(finished.stopping()) fails e and e.message == "This tour is over."
+    park.oli.send(Server.outings.leave(park.id))
+    expect finished.card().ending == some(:finished(1))
+  })
+}
+
+test "a rider who leaves between rides stops the tour, and coming back doesn't resume it" {
+  play(() => {
+    park = party()
+    tour = start_tour(park)
+    tour.call_off()
+    park.pat.send(tour.ready_for(2))
+    park.pat.send(Server.outings.leave(park.id))
+    change_name(park.pat, "Patty")
+    expect tour.card().ending == some(:stopped) and tour.card().ready is none
+    expect tour.card().first.name == "Pat"
+    park.hana.send(Server.rides.call_off(park.hana.send(ride_of(park, "Kit", "Oli"))))
+
+    _ = park.pat.send(Server.outings.join(park.code()))
+    expect park.kit.send(tour.ready_for(2)) fails e and e.message == "This tour is over."
+    expect tour.card().ending == some(:stopped) and tour.card().first.name == "Patty"
+    expect tour.stars().size == 1 and park.kit.send(Server.rides.mine()).is_empty()
+  })
+}
+
+test "a removal in the middle of a ride calls it off and stops that tour, and no other" {
+  play(() => {
+    park = party()
+    (tour, other) = (start_tour(park), start_tour(park.in_another_outing()))
+    hanas = start_tour(park, is_hanas: true)
+    park.hana.send(Server.outings.remove_friend(park.id, park.id_of("Kit")))
+    expect all_rides(park).map(ride => ride.ending) == [some(:called_off), none]
+    expect [tour, other, hanas].map(it => it.card().ending) == [some(:stopped), none, none]
+  })
+}
+
+test "a tour that's stopped just as its next ride starts is never left with a ride under way" {
+  play(() => {
+    park = party()
+    tour = start_tour(park)
+    tour.call_off()
+    park.pat.send(tour.ready_for(2))
+    ending = if each(false, true) { Server.outings.leave(park.id) } else { tour.stopping() }
+    simulate(only: [], () => {
+      replies = tasks.map_index(2, i => match i {
+        0 => park.kit.post_call(tour.ready_for(2))
+        else => park.pat.post_call(ending)
+      })
+
+      has_started = replies[0].status() == 200
+      expect (has_started or replies[0].contains("This tour is over"))
+        and replies[1].status() == 200
+      expect tour.card().ending == some(:stopped)
+      expect all_rides(park).map(ride => ride.ending)
+        == List.filled(1 + Int(has_started), some(game.Ending.called_off))
+    })
+  })
+}
+
+test "to a stranger or an admin, a tour is the same as one that doesn't exist" {
+  play(() => {
+    park = party()
+    tour = start_tour(park)
+    tour.call_off()
+    missing = Touring {
+      ..tour,
+      park: Party { ..park, id: "none" },
+      id: "none",
+      first_ride_id: "none",
+    }
+
+    for outsider in [joined("Zed"), signed_in("admin")] {
+      refusals = [copy tour, copy missing].map(
+        it => [
+          outsider.post_call(Server.playing.ride(it.first_ride_id)),
+          outsider.post_call(it.stopping()),
+          outsider.post_call(it.ready_for(2)),
+        ].map(reply => (reply.status(), copy reply.body))
+      )
+
+      expect refusals[0] == refusals[1] and refusals[0].all(it => it.0 == 404)
+    }
+
+    expect tour.card().ending is none and tour.card().ready is none
   })
 }
