@@ -95,6 +95,12 @@ pub fn may_call_off(db: State, user: User, found: Ride) -> Bool {
 
 // ## Tours
 
+// The ids of an outing's tours, oldest first.
+pub fn tour_ids(db: State, user: User, outing_id: Str) -> List<Text> {
+  _ = outing(db, user, outing_id)
+  db.tours.all().under(outing_id).keys().map(key => key.1)
+}
+
 // Every friend in an outing may see its tours.
 pub fn tour(db: State, user: User, outing_id: Str, id: Str) -> Tour {
   if db.friends.has((outing_id, user.id)) and db.tours.get((outing_id, id)) is some(found) {

@@ -4,13 +4,15 @@ import test_tabs { css }
 import server/scenarios { TestClient, kill, start }
 import server/two_worlds
 import ./account { change_name }
+import ./courses { QueuedRolls, Rolls }
 import ./main { play }
 import ./outings { Party, party }
 import ./people { invited }
 import ./playing { ride_to_a_fall }
 import ./rides { start_ride }
+import ./tours { start_tour, try_a_tour }
 
-with scenarios, test_tabs
+with scenarios, test_tabs, Rolls = QueuedRolls {}
 
 // Pat is the parent, and Kit the child.
 fn finished_ride(park: Party) -> Text {
@@ -89,12 +91,20 @@ test "removing someone who has already left doesn't bring in their new name" {
 // This tries every route, including one that's added later.
 test "no route tells an outing's friends what someone who has gone now calls themselves" {
   set_time_limit(5m)
-  is_removed = each(false, true)
+  (is_removed, is_touring) = each((false, false), (true, false), (false, true))
   two_worlds.run(play, worlds => {
     _ = invited("ivy")  // so that it can try the route that sets a password
     park = party()
+    try_a_tour(park)
     ride_id = start_ride(park)
     park.pat.send(Server.playing.call_out(ride_id, 1, :got_you))
+    if is_touring {
+      park.hana.send(Server.rides.call_off(ride_id))
+      tour = start_tour(park)
+      tour.call_off()
+      park.pat.send(tour.ready_for(2))
+    }
+
     if is_removed {
       park.hana.send(Server.outings.remove_friend(park.id, park.id_of("Pat")))
     } else {

@@ -10,7 +10,7 @@ import ./outings { Party, party }
 import ./people { invited }
 import ./playing { parent_sight, ride_on }
 import ./rides { start_ride, start_ride_on }
-import ./tours { try_a_tour }
+import ./tours { start_tour, try_a_tour }
 
 with scenarios, Rolls = QueuedRolls {}
 
@@ -231,4 +231,38 @@ test "nobody can tell the wobbles that are still to come, even from a replay" {
 fn pair_and_tell(park: Party, witness: TestClient, wobbles: Str) -> Reply {
   _ = start_ride_on(park, course_of(bumps, wobbles: wobbles))
   witness.post_call(Server.outings.start("Wobbles {wobbles}"))
+}
+
+// ## Stars
+
+// Both rides are won with the same looks back, and differ in a hold that Kit didn't see.
+test "a tour's stars and the board tell the host and friends nothing that the child didn't see" {
+  set_time_limit(5m)
+  two_worlds.run(play_with_loaded_dice, worlds => {
+    park = gathered()
+    tour = start_tour(park)
+    id = tour.ride_id()
+    ride_on(park, id, "HHH-", "bssb")
+    park.kit.send(Server.playing.choose_move(id, 5, :pedal))
+    secretly_grip(edit worlds, park, id, 5, [copy park.hana, copy park.oli])
+    ride_on(park, id, "-------", "ppppppp")
+    expect tour.stars() == [some(5)]
+    park.pat.send(tour.ready_for(2))
+  })
+}
+
+// Calling the ride off and stopping the tour are left out, since the child then gets the replay.
+test "a tour tells the child nothing of the holds on the ride that they're on" {
+  set_time_limit(5m)
+  two_worlds.run(
+    play_with_loaded_dice,
+    worlds => {
+      park = gathered()
+      id = start_tour(park).ride_id()
+      ride_on(park, id, "HHH----", "sssppps")
+      park.kit.send(Server.playing.choose_move(id, 8, :pedal))
+      secretly_grip(edit worlds, park, id, 8, [copy park.kit])
+    },
+    except: ["POST /_calls/rides/call_off", "POST /_calls/tours/stop"],
+  )
 }
