@@ -10,6 +10,7 @@ import ./replay_story
 import ./ride_header { RideHeader }
 import ./scene { Picture, Scene }
 import ./shouting { Bubbles }
+import ./tour_panel { TourPanel }
 import ./trail { Mark, Trail }
 import ../../src/playing
 
@@ -27,6 +28,7 @@ view ReplayScreen(id: Text) at "/rides/{id}/replay" in Shell {
     } else {
       <p class="empty">"The replay is just for the two riders, once their ride is over."</p>
     }
+    if @ride.tour is some(tour) { <TourPanel key={id} ride_id={id} tour={tour}/> }
   </div>
 }
 

@@ -16,6 +16,7 @@ import ./ride_header { RideHeader }
 import ./ride_stars { RideStars }
 import ./scene { Behind, Picture, Scene }
 import ./shouting { Bubbles }
+import ./tour_panel { TourPanel }
 import ./trail { Mark, Trail }
 import ./turn_panel { TurnPanel }
 
@@ -39,7 +40,9 @@ view RideScreen(id: Text) at "/rides/{id}" in Shell {
   <title>"{@prompt}{ride_header.title_of(@card)}"</title>
   <div class="ride">
     <RideHeader card={@card}>
-      if @ride.may_call_off and @seen.ending is none { <CallOffButton id={id}/> }
+      if @ride.may_call_off and @seen.ending is none {
+        <CallOffButton id={id} is_on_tour={@ride.tour is not none}/>
+      }
     </RideHeader>
     <div class="card stage">
       <Scene picture={picture_of(@card, @seen)}>
@@ -61,6 +64,7 @@ view RideScreen(id: Text) at "/rides/{id}" in Shell {
     } else {
       <TurnPanel card={@card} seen={@seen} heard={@ride.heard}/>
     }
+    if @ride.tour is some(tour) { <TourPanel key={id} ride_id={id} tour={tour}/> }
   </div>
 }
 
@@ -104,6 +108,8 @@ fn marks_of(seen: Sight) -> List<Mark> {
   })
 }
 
+fn is_touring(ride: RidePage) -> Bool { ride.tour is some(tour) and tour.ending is none }
+
 // `next` is the ride that the viewer has since been paired for, if any.
 view Outcome(ride: RidePage, ending: Ending, next: RideCard?) {
   live card = ride.card
@@ -120,7 +126,7 @@ view Outcome(ride: RidePage, ending: Ending, next: RideCard?) {
       }
       if next is some(other) {
         <a class="button" href="/rides/{other.id}">"Go to your next ride"</a>
-      } else if ride.may_pair {
+      } else if ride.may_pair and not is_touring(ride) {
         <button
           on.click={
             id = await Server.rides.pair(
@@ -138,11 +144,16 @@ view Outcome(ride: RidePage, ending: Ending, next: RideCard?) {
   </section>
 }
 
-view CallOffButton(id: Str) {
+view CallOffButton(id: Str, is_on_tour: Bool) {
   <button
     class="ghost small"
     on.click={
       detail = "It ends for both riders, and can't be picked up again."
+        + if is_on_tour {
+          " It earns no stars, and still counts as one of the tour's six."
+        } else {
+          ""
+        }
       if await dialog.confirm(
         "Call off this ride?",
         detail: detail,

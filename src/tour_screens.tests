@@ -1,0 +1,142 @@
+// Tours played through the page, with a tab for each person.
+import test_tabs { BrowserTab, css }
+import server/scenarios { kill, start, wait }
+import ./courses { QueuedRolls, Rolls }
+import ./main { play, play_with_loaded_dice }
+import ./outings { party }
+import ./ride_screens { open_ride }
+import ./tours { all_rides, start_tour }
+
+with scenarios, test_tabs, Rolls = QueuedRolls {}
+
+const ready = "Ready for the next ride"
+
+// The heading of the tour's panel, and the line under it.
+fn panel(tab: BrowserTab) -> Text { tab.texts(css(".tour hgroup > *")).join(" ").trim() }
+
+test "each rider says that they're ready, and the second takes both to the next ride" {
+  play_with_loaded_dice(() => {
+    park = party()
+    tour = start_tour(park)
+    id = tour.ride_id()
+    (pat, kit, oli) = open_ride(park, id)
+    hana = park.hana.open_tab("/rides/{id}")
+    expect panel(pat) == "Ride 1 of 6 · 0 stars so far" and not pat.is_visible(ready)
+
+    tour.earn("4")
+    wait(2s)
+    expect panel(kit) == "Ride 1 of 6 · 4 stars so far Nobody is ready for ride 2 yet."
+    expect not oli.is_visible(ready) and not hana.is_visible(ready)
+    expect not hana.is_visible("Swap places and ride again")
+    (is_pat_replaying, is_kit_replaying) = each((false, true), (true, false))
+    if is_pat_replaying { pat.click("Watch the replay") }
+    if is_kit_replaying { kit.click("Watch the replay") }
+    pat.click(ready)
+    expect pat.is_disabled(ready) and pat.is_visible("You're ready. Waiting for Kit…")
+
+    kill()
+    start([])
+    wait(10s)
+    expect kit.is_visible("Pat is ready. Waiting for you…")
+    expect oli.is_visible("Pat is ready. Waiting for Kit…")
+    kit.click(ready)
+    wait(2s)
+    for tab in [copy pat, copy kit] {
+      expect tab.address() == "/rides/{tour.ride_id()}" and tab.is_visible("Kit is teaching Pat")
+      expect panel(tab) == "Ride 2 of 6 · 4 stars so far"
+    }
+
+    expect oli.address() == "/rides/{id}" and hana.address() == "/rides/{id}"
+    oli.click("Go to ride 2")
+    expect oli.is_visible("Kit is teaching Pat")
+  })
+}
+
+test "a rider who goes back to an earlier ride is left there, and isn't offered its Ready" {
+  play(() => {
+    park = party()
+    tour = start_tour(park)
+    id = tour.ride_id()
+    pat = park.pat.open_tab("/rides/{id}")
+    tour.earn("x?")
+    wait(2s)
+    expect pat.address() == "/rides/{tour.ride_id()}"
+    pat.back()
+    tour.call_off()
+    wait(2s)
+    expect pat.address() == "/rides/{id}" and not pat.is_visible(ready)
+    tour.go_on()
+    wait(2s)
+    expect pat.address() == "/rides/{id}" and pat.is_visible("Go to ride 3")
+  })
+}
+
+test "a Ready from an old page isn't spent on a later ride" {
+  play(() => {
+    park = party()
+    tour = start_tour(park)
+    tour.call_off()
+    (pat, kit, _) = open_ride(park, tour.ride_id())
+    for tab in [copy pat, copy kit] {
+      tab.set_network(:late_request(5s))
+      tab.click(ready)
+    }
+
+    tour.earn("x")
+    wait(30s)
+    expect all_rides(park).size == 2 and tour.card().ready is none
+    expect pat.is_visible("Nobody is ready for ride 3 yet.") and kit.is_enabled(ready)
+  })
+}
+
+test "a rider who is waiting in another tab is told by its title when the next ride begins" {
+  play(() => {
+    park = party()
+    tour = start_tour(park)
+    tour.call_off()
+    pat = park.pat.open_tab("/rides/{tour.ride_id()}{each("", "/replay")}")
+    pat.click(ready)
+    pat.hide()
+    wait(2m)
+    park.kit.send(tour.ready_for(2))
+    wait(15s)
+    expect pat.title() == "Your turn · Kit is teaching Pat"
+  })
+}
+
+test "a finished tour offers no seventh ride" {
+  play_with_loaded_dice(() => {
+    park = party()
+    tour = start_tour(park)
+    tour.earn("5304x3")
+    kit = park.kit.open_tab("/rides/{tour.ride_id()}{each("", "/replay")}")
+    expect panel(kit) == "Ride 6 of 6 · 15 stars in all The tour is finished."
+    expect not kit.is_visible(ready) and not kit.is_visible("Stop the tour")
+    kit.click("See the board")
+    expect kit.is_visible("4 of 5 rides won.")
+  })
+}
+
+test "stopping a tour asks first, and is offered to its riders and the host" {
+  play_with_loaded_dice(() => {
+    park = party()
+    tour = start_tour(park)
+    tour.earn("45?")
+    (pat, kit, oli) = open_ride(park, tour.ride_id())
+    expect park.hana.open_tab(pat.address()).is_visible("Stop the tour")
+    expect not oli.is_visible("Stop the tour")
+    was = tour.card()
+    kit.click("Stop the tour")
+    kit.click("Keep going")
+    wait(2s)
+    expect tour.card() == was and kit.is_enabled("Pedal")
+
+    kit.click("Stop the tour")
+    kit.click("Stop it")
+    wait(2s)
+    for tab in [pat, kit, oli] {
+      expect tab.is_visible("This ride was called off") and not tab.is_visible(ready)
+      expect panel(tab) == "Ride 3 of 6 · 9 stars in all The tour was stopped."
+    }
+  })
+}
