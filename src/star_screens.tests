@@ -60,11 +60,12 @@ test "a ride shows no stars until it's over" {
   })
 }
 
-test "How to play explains stars" {
+test "How to play explains stars and tours" {
   play(() => {
     tab = party().pat.open_tab("/")
     tab.click("How to play")
     expect tab.texts(css(".awards li")) == [for_winning, for_a_hold, for_a_letting_go]
     expect tab.screen().contains("stretches 1 to 9")
+      and tab.screen().contains("a tour of six rides")
   })
 }

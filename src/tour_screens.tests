@@ -6,6 +6,8 @@ import ./main { play, play_with_loaded_dice }
 import ./outings { party }
 import ./ride_screens { open_ride }
 import ./tours { all_rides, start_tour }
+import ./rides
+import ./tour_cards
 
 with scenarios, test_tabs, Rolls = QueuedRolls {}
 
@@ -13,6 +15,54 @@ const ready = "Ready for the next ride"
 
 // The heading of the tour's panel, and the line under it.
 fn panel(tab: BrowserTab) -> Text { tab.texts(css(".tour hgroup > *")).join(" ").trim() }
+
+test "the host starts a tour from the form, which doesn't offer its riders until it has ended" {
+  play(() => {
+    park = party()
+    host = park.hana.open_tab("/outings/{park.id}")
+    host.type("Parent", "#3 Kit")
+    host.type("Child", "#2 Pat")
+    host.click("Orchard Lane")
+    host.click("Start a tour")
+    expect host.texts(css(".who > *"))
+      == ["Kit is teaching Pat", "Duck Pond Loop · Stretch 1 of 12", "Ride 1 of 6 · 0 stars so far"]
+
+    park.kit.send(Server.rides.call_off(all_rides(park)[0].id))
+    wait(2s)
+    expect host.count(css(".who")) == 0
+    expect host.texts(css("option")) == ["#1 Hana", "#4 Oli", "#4 Oli"]
+
+    park.kit.send(Server.tours.stop(park.id, park.kit.send(Server.tour_cards.mine())[0].id))
+    wait(2s)
+    expect host.texts(css("option"))[..4] == ["#1 Hana", "#2 Pat", "#3 Kit", "#4 Oli"]
+  })
+}
+
+test "a rider's home screen and outing lead to their tour, between rides too" {
+  play_with_loaded_dice(() => {
+    park = party()
+    tour = start_tour(park)
+    tour.earn("45")
+    park.pat.send(tour.ready_for(3))
+    (address, outing) = each((Text("/"), "Sunday in the park · "), ("/outings/{park.id}", ""))
+    kit = park.kit.open_tab(address)
+    expect kit.texts(css(".who > *")) == [
+      "Pat and Kit are on a tour",
+      "{outing}Ride 2 of 6 · 9 stars so far",
+      "Pat is ready. Waiting for you…",
+    ]
+    expect not kit.screen().contains("as soon as the host pairs you")
+    expect not park.oli.open_tab(address).is_visible("Go to your tour")
+
+    kit.click("Go to your tour")
+    kit.click(ready)
+    wait(2s)
+    kit.visit(address)
+    expect kit.is_visible("Ride 3 of 6 · 9 stars so far") and not kit.is_visible("Go to your tour")
+    kit.click("Ride as the child")
+    expect kit.address() == "/rides/{tour.ride_id()}"
+  })
+}
 
 test "each rider says that they're ready, and the second takes both to the next ride" {
   play_with_loaded_dice(() => {

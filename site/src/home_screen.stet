@@ -3,15 +3,24 @@ import icons { Icon }
 import router
 import ../../src/outings { OutingCard }
 import ../../src/rides
+import ../../src/tour_cards
 import ./layout { Field, Shell }
-import ./ride_lists { RidesUnderWay }
+import ./ride_lists { RidesUnderWay, ToursBetweenRides }
+import ./tour_words { is_between_rides }
 
 view HomeScreen() at "/" in Shell {
   live my_outings = await Server.outings.mine()
   live my_rides = await Server.rides.mine()
+  live my_tours = await Server.tour_cards.mine()
+  live resting = @my_tours.filter(is_between_rides)
 
   <h1>"Your outings"</h1>
-  if not @my_rides.is_empty() { <RidesUnderWay rides={@my_rides} names_outing={true}/> }
+  if not @my_rides.is_empty() {
+    <RidesUnderWay rides={@my_rides} tours={@my_tours} names_outing={true}/>
+  }
+  if not @resting.is_empty() {
+    <ToursBetweenRides tours={@resting} names_outing={true}/>
+  }
   if @my_outings.is_empty() {
     <p class="empty">
       "It takes two to ride. Start an outing and invite a friend, or join one with its code."

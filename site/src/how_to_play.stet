@@ -56,6 +56,15 @@ pub view Rules() {
       <AwardList awards={Award.all}/>
       <p>"Only a look back on stretches 1 to {last_starred_stretch} earns a star."</p>
     </section>
+    <section>
+      <h3>"Tours"</h3>
+      <p>
+        "The host can send a pair on a tour of six rides, two on each path. You swap seats every time, and the next ride starts once you're both ready."
+      </p>
+      <p>
+        "A ride that's lost or called off is spent, and the tour goes on. Finish all six, and your stars earn a place on the outing's board. A tour that's stopped gets no place."
+      </p>
+    </section>
   </div>
 }
 

@@ -5,20 +5,29 @@ import icons { Icon }
 import router
 import widgets/dialog
 import widgets/toasts
+import ../../src/board
 import ../../src/outings { Friend }
 import ../../src/rides { RideCard }
+import ../../src/tour_cards { TourCard }
 import ./bibs { bib, bib_and_name }
 import ./layout { Shell }
 import ./pairing_form { PairingForm }
-import ./ride_lists { PastRides, RidesUnderWay }
+import ./ride_lists { PastRides, RidesUnderWay, ToursBetweenRides }
+import ./tour_words { is_between_rides }
 
 view OutingScreen(id: Text) at "/outings/{id}" in Shell {
   var removing: Friend? = none
   live outing = await Server.outings.one(id)
   live all_rides = await Server.rides.in_outing(id)
+  live standings = await Server.board.in_outing(id)
+  live touring = @standings.filter(it => it.tour.ending is none).map(it => copy it.tour)
+  live resting = @touring.filter(tour => tour.is_mine and is_between_rides(tour))
   live under_way = @all_rides.filter(ride => ride.ending is none)
   live past = @all_rides.filter(ride => ride.ending is not none)
-  live free = @outing.friends.filter(friend => not @under_way.any(ride => is_on(ride, friend)))
+  live free = @outing.friends.filter(friend => {
+    not @under_way.any(ride => is_on(ride, friend))
+      and not @touring.any(tour => is_touring(tour, friend))
+  })
 
   <title>{@outing.name}</title>
   <header>
@@ -26,10 +35,11 @@ view OutingScreen(id: Text) at "/outings/{id}" in Shell {
   </header>
   <div class="outing">
     <div class="stack">
-      if not @under_way.is_empty() { <RidesUnderWay rides={@under_way}/> }
+      if not @resting.is_empty() { <ToursBetweenRides tours={@resting}/> }
+      if not @under_way.is_empty() { <RidesUnderWay rides={@under_way} tours={@touring}/> }
       if @outing.is_hosting {
         <PairingForm outing_id={id} free={@free}/>
-      } else if @under_way.all(ride => ride.seat is :onlooker) {
+      } else if @resting.is_empty() and @under_way.all(ride => ride.seat is :onlooker) {
         <p class="empty">
           "Your ride will appear here as soon as the host pairs you with someone."
         </p>
@@ -65,6 +75,10 @@ view OutingScreen(id: Text) at "/outings/{id}" in Shell {
 
 fn is_on(ride: RideCard, friend: Friend) -> Bool {
   friend.id == ride.parent.id or friend.id == ride.child.id
+}
+
+fn is_touring(tour: TourCard, friend: Friend) -> Bool {
+  friend.id == tour.first.id or friend.id == tour.second.id
 }
 
 // A ride that was called off doesn't count against anyone.
@@ -137,7 +151,9 @@ view FriendRow(friend: Friend, may_remove: Bool, on.remove) {
 view RemovalDialog(outing_id: Str, friend: Friend, on.close) {
   <dialog.AlertDialog aria-label="Remove {bib_and_name(friend)}?" on.close={on.close()}>
     <h2>"Remove {bib_and_name(friend)}?"</h2>
-    <p>"Any ride that they're on is called off, and the outing gets a new code."</p>
+    <p>
+      "Any ride that they're on is called off, any tour is stopped, and the outing gets a new code."
+    </p>
     <footer>
       <button autofocus on.click={on.close()}>"Cancel"</button>
       <button
@@ -157,7 +173,7 @@ view LeaveButton(id: Str) {
   <button
     class="ghost"
     on.click={
-      detail = "Any ride that you're on is called off. You'll need the code to come back."
+      detail = "Any ride that you're on is called off, and any tour is stopped. You'll need the code to come back."
       if await dialog.confirm(
         "Leave this outing?",
         detail: detail,
@@ -177,7 +193,7 @@ view DeleteButton(id: Str) {
   <button
     class="ghost"
     on.click={
-      detail = "All of its rides and replays go too, for everyone."
+      detail = "All of its rides, replays and tours go too, for everyone."
       if await dialog.confirm(
         "Delete this outing?",
         detail: detail,

@@ -14,3 +14,5 @@
 .paths label:has(:checked) { border-color: var(--primary); background: var(--accent) }
 .paths span { display: grid }
 .paths small { color: var(--muted-foreground) }
+
+.tour-offer { display: flex; flex-wrap: wrap; gap: .5rem 1rem; align-items: center; justify-content: space-between; padding-top: 1rem; border-top: 1px solid var(--border) }

@@ -3,9 +3,10 @@ import icons { Icon }
 import ../../share/paths { Path }
 import ../../src/outings { Friend }
 import ../../src/rides
+import ../../src/tours
 import ./bibs { bib_and_name }
 
-// `free` has the friends who aren't on a ride.
+// `free` has the friends who aren't on a ride or a tour.
 pub view PairingForm(outing_id: Str, free: List<Friend>) {
   var picked_parent = ""
   var picked_child = ""
@@ -28,7 +29,7 @@ pub view PairingForm(outing_id: Str, free: List<Friend>) {
     <h2>"Pair two friends"</h2>
     if free.size < 2 {
       <p class="muted">
-        "It takes two people who aren't on a ride. Invite a friend, or wait for a ride to end."
+        "It takes two people who aren't on a ride or a tour. Invite a friend, or wait for one to end."
       </p>
     } else {
       <div class="pair">
@@ -50,6 +51,17 @@ pub view PairingForm(outing_id: Str, free: List<Friend>) {
       </div>
       <PathChoice path={edit @path}/>
       <button class="primary">"Start the ride"</button>
+      <div class="tour-offer">
+        <small class="muted">
+          "Or send them on six rides, two on each path, which they start by themselves."
+        </small>
+        <button
+          type="button"
+          on.click={_ = await Server.tours.start(outing_id, @parent_id, @child_id)}
+        >
+          "Start a tour"
+        </button>
+      </div>
     }
   </form>
 }

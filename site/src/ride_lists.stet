@@ -1,14 +1,18 @@
-// Rides as they're listed: a card for each that's under way, and a table of those that are over.
+// Rides as they're listed: a card for each that's under way or that a tour is waiting for, and a
+// table of those that are over.
 import fields
 import icons { Icon }
 import extra/data_table
 import widgets/relative_time { RelativeTime }
 import ../../share/riding { stretch_count }
 import ../../src/rides { RideCard }
+import ../../src/tour_cards { TourCard }
+import ./tour_words { latest_ride }
 
 fn pair_name(ride: RideCard) -> Text { "{ride.parent.name} and {ride.child.name}" }
 
-pub view RidesUnderWay(rides: List<RideCard>, names_outing: Bool = false) {
+// `tours` are those that are under way.
+pub view RidesUnderWay(rides: List<RideCard>, tours: List<TourCard>, names_outing: Bool = false) {
   <ul class="rides">
     for ride in rides.sorted_by(it => it.seat is :onlooker) {
       is_mine = ride.seat is not :onlooker
@@ -19,6 +23,9 @@ pub view RidesUnderWay(rides: List<RideCard>, names_outing: Bool = false) {
             if names_outing { "{ride.outing_name} · " }
             "{ride.path.label} · Stretch {ride.ridden + 1} of {stretch_count}"
           </small>
+          if tours.first_where(it => latest_ride(it).id == ride.id) is some(tour) {
+            <small>{tour_words.progress(tour, ride.id)}</small>
+          }
         </div>
         if ride.is_my_turn { <span class="badge warning">"Your turn"</span> }
         if is_mine {
@@ -29,6 +36,26 @@ pub view RidesUnderWay(rides: List<RideCard>, names_outing: Bool = false) {
         <div class="track" aria-hidden="true">
           <span style.width="{ride.ridden * 100 / stretch_count}%"><Icon name={icons.bike}/></span>
         </div>
+      </li>
+    }
+  </ul>
+}
+
+// The viewer's own tours, whose latest rides are over.
+pub view ToursBetweenRides(tours: List<TourCard>, names_outing: Bool = false) {
+  <ul class="rides">
+    for tour in tours {
+      latest_id = latest_ride(tour).id
+      <li class="card mine">
+        <div class="who">
+          <strong>"{tour_words.riders(tour)} are on a tour"</strong>
+          <small>
+            if names_outing { "{tour.outing_name} · " }
+            {tour_words.progress(tour, latest_id)}
+          </small>
+          <small>{tour_words.who_is_ready(tour)}</small>
+        </div>
+        <a class="button primary" href="/rides/{latest_id}">"Go to your tour"</a>
       </li>
     }
   </ul>
