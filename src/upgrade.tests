@@ -104,11 +104,13 @@ fn play_from_before_tours(scene: fn()) {
   )
 }
 
-test "a ride that was saved before there were stars shows its stars" with test_tabs {
+test "a ride that was saved before there were stars shows its stars, and isn't on the board"
+    with test_tabs {
   play_from_before_tours(() => {
     tab = returning("kit").open_tab("/")
     tab.click("Sunday in the park")
     expect tab.texts(css("tbody td"))[..5] == ["Won", "Hana", "Kit", "Duck Pond Loop", "4"]
+    expect not tab.is_visible("The board")
     tab.click("Won")
     expect tab.texts(css(".awards li"))
       == ["3 stars for winning", "1 star for looking back and seeing that the parent had let go"]

@@ -13,6 +13,7 @@ import ./bibs { bib, bib_and_name }
 import ./layout { Shell }
 import ./pairing_form { PairingForm }
 import ./ride_lists { PastRides, RidesUnderWay, ToursBetweenRides }
+import ./tour_board { TourBoard }
 import ./tour_words { is_between_rides }
 
 view OutingScreen(id: Text) at "/outings/{id}" in Shell {
@@ -44,6 +45,7 @@ view OutingScreen(id: Text) at "/outings/{id}" in Shell {
           "Your ride will appear here as soon as the host pairs you with someone."
         </p>
       }
+      if not @standings.is_empty() { <TourBoard standings={@standings}/> }
       if not @past.is_empty() {
         <section class="card stack">
           <h2>"Past rides"</h2>

@@ -23,12 +23,12 @@ view ReplayScreen(id: Text) at "/rides/{id}/replay" in Shell {
   <title>"Replay · {@card.parent.name} and {@card.child.name}"</title>
   <div class="ride">
     <RideHeader card={@card}><a class="button small" href="/rides/{id}">"Done"</a></RideHeader>
+    if @ride.tour is some(tour) { <TourPanel key={id} ride_id={id} tour={tour}/> }
     if @ride.replay is some(replay) {
       <Player card={@card} replay={replay} heard={@ride.heard}/>
     } else {
       <p class="empty">"The replay is just for the two riders, once their ride is over."</p>
     }
-    if @ride.tour is some(tour) { <TourPanel key={id} ride_id={id} tour={tour}/> }
   </div>
 }
 

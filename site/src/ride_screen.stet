@@ -44,6 +44,7 @@ view RideScreen(id: Text) at "/rides/{id}" in Shell {
         <CallOffButton id={id} is_on_tour={@ride.tour is not none}/>
       }
     </RideHeader>
+    if @ride.tour is some(tour) { <TourPanel key={id} ride_id={id} tour={tour}/> }
     <div class="card stage">
       <Scene picture={picture_of(@card, @seen)}>
         if @seen.ending is none {
@@ -64,7 +65,6 @@ view RideScreen(id: Text) at "/rides/{id}" in Shell {
     } else {
       <TurnPanel card={@card} seen={@seen} heard={@ride.heard}/>
     }
-    if @ride.tour is some(tour) { <TourPanel key={id} ride_id={id} tour={tour}/> }
   </div>
 }
 
@@ -117,7 +117,6 @@ view Outcome(ride: RidePage, ending: Ending, next: RideCard?) {
 
   <section class="card outcome" class.won={ending is :won} role="status">
     <hgroup><h2>{@words.0}</h2><p>{@words.1}</p></hgroup>
-    if @card.stars is some(stars) { <RideStars stars={stars} awards={ride.awards}/> }
     <div class="row">
       if ride.replay is not none {
         <a class="button primary" href="/rides/{@card.id}/replay">
@@ -141,6 +140,7 @@ view Outcome(ride: RidePage, ending: Ending, next: RideCard?) {
         <a class="button" href="/outings/{@card.outing_id}">"Back to the outing"</a>
       }
     </div>
+    if @card.stars is some(stars) { <RideStars stars={stars} awards={ride.awards}/> }
   </section>
 }
 

@@ -1,4 +1,6 @@
-.tour { display: flex; flex-wrap: wrap; gap: .6rem 1rem; align-items: center; justify-content: space-between; padding-block: .8rem; overflow-wrap: anywhere }
+.tour { display: flex; flex-wrap: wrap; gap: .6rem .5rem; align-items: center; justify-content: space-between; overflow-wrap: anywhere }
+.tour.card { padding-block: .8rem }
 .tour > * { margin: 0 }
 hgroup { gap: 0 }
-h2 { font-size: 1.1rem }
+h2 { font-size: clamp(1rem, 3vw, 1.15rem) }
+p:empty { margin: 0 }

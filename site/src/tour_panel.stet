@@ -29,7 +29,7 @@ pub view TourPanel(ride_id: Str, tour: TourCard) {
     }
   }
 
-  <section class="card tour" aria-label="Tour">
+  <section class="tour" class.card={is_between_rides(tour)} aria-label="Tour">
     <hgroup>
       <h2>{tour_words.progress(tour, ride_id)}</h2>
       <p role="status">
@@ -68,7 +68,7 @@ view ReadyButton(tour: TourCard) {
 
 pub view StopButton(tour: TourCard, ...button) {
   <button
-    class="ghost small"
+    class="small"
     on.click={
       detail = "Any ride of it that's under way is called off. It keeps its stars, but gets no place and can't be picked up again."
       if await dialog.confirm(
