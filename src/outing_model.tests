@@ -1,18 +1,23 @@
-// Runs any comings, goings and pairings on the server and on a plain model of NOTES.md, and
+// Runs any comings, goings, pairings and tours on the server and on a plain model of NOTES.md, and
 // compares what each person is shown after every step.
 import calls { ExportCall }
 import server/scenarios { TestClient, kill, start }
+import ../share/itinerary { LaterRide }
 import ./account { change_name }
+import ./board
 import ./main { play }
 import ./outings { Party, party }
 import ./playing
 import ./rides
+import ./tour_cards
+import ./tours
 
 with scenarios
 
 type Person = hana | pat | kit | oli
 
-// Hana is the host, who does the removing and the pairing. `call_off` is of the newest ride.
+// Hana is the host, who does the removing and the pairing. `call_off` is of the newest ride,
+// and `ready` and `stop` are for the oldest tour that's under way, or else the newest.
 type Action =
   | join(Person)
   | leave(Person)
@@ -21,13 +26,21 @@ type Action =
   | change_code(by: Person)
   | pair(parent: Person, child: Person)
   | call_off(by: Person)
+  | tour(parent: Person, child: Person)
+  | ready(by: Person, timing: Timing)
+  | stop(by: Person)
   | crash
 
-data ModelRide { parent: Person, child: Person, is_over: Bool = false }
+// Whether a Ready is for the tour's next ride, the one before that or the one after.
+type Timing = timely | late | early
+
+data ModelRide { parent: Person, child: Person, is_over: Bool = false, tour: Int? = none }
 
 fn ModelRide.has(self, person: Person) -> Bool { @parent == person or @child == person }
 
-// The newest ride is first.
+data ModelTour { riders: List<Person>, ready: List<Person> = [], is_stopped: Bool = false }
+
+// The newest ride is first, and the newest tour last. A tour is known by its position.
 type Model {
   present: List<Person> = [:hana, :pat, :kit, :oli],
   numbers: List<Int> = [1, 2, 3, 4],  // each person's latest
@@ -35,6 +48,8 @@ type Model {
   shown_names: List<Text> = ["Hana", "Pat", "Kit", "Oli"],
   code_count: Int = 1,
   rides: List<ModelRide> = [],
+  tours: List<ModelTour> = [],
+  finished: List<Int> = [],  // in the order that they finished
 }
 
 fn Model.number_of(self, person: Person) -> Int { @numbers[Int(person)] }
@@ -42,7 +57,54 @@ fn Model.number_of(self, person: Person) -> Int { @numbers[Int(person)] }
 fn Model.name_of(self, person: Person) -> Text { @shown_names[Int(person)] }
 
 fn Model.is_free(self, person: Person) -> Bool {
-  @present.has(person) and @rides.all(ride => ride.is_over or not ride.has(person))
+  @present.has(person)
+    and @rides.all(ride => ride.is_over or not ride.has(person))
+    and @tours_of(person).is_empty()
+}
+
+fn Model.tours_where(self, is_wanted: fn(Int) -> Bool) -> List<Int> {
+  List.filled_by(@tours.size, at => at).filter(at => is_wanted(at))
+}
+
+fn Model.under_way(self) -> List<Int> {
+  @tours_where(at => not @tours[at].is_stopped and not @finished.has(at))
+}
+
+fn Model.tours_of(self, person: Person) -> List<Int> {
+  @under_way().filter(at => @tours[at].riders.has(person))
+}
+
+// Oldest first.
+fn Model.rides_of(self, tour: Int) -> List<ModelRide> {
+  @rides.filter(ride => ride.tour == tour).reversed()
+}
+
+fn Model.chosen_tour(self) -> Int { @under_way().first() else @tours.size - 1 }
+
+fn Model.ride_number(self, timing: Timing) -> LaterRide {
+  (@rides_of(@chosen_tour()).size + [1, 0, 2][Int(timing)]).clamp(2, 6)
+}
+
+fn Model.stop(edit self, tour: Int) {
+  @tours[tour] = ModelTour { ..@tours[tour], ready: [], is_stopped: true }
+  for edit ride in @rides {
+    if ride.tour == tour { ride.is_over = true }
+  }
+}
+
+fn Model.say_ready(edit self, by: Person, tour: Int, number: Int) -> Bool {
+  if not @tours_of(by).has(tour) { return false }
+  so_far = @rides_of(tour)
+  if number <= so_far.size { return true }
+  if number != so_far.size + 1 or so_far.any(ride => not ride.is_over) { return false }
+  if not @tours[tour].ready.has(by) { @tours[tour].ready.push(by) }
+  if @tours[tour].ready.size == 2 {
+    @tours[tour].ready = []
+    last = so_far[number - 2]
+    @rides.insert(0, ModelRide { parent: last.child, child: last.parent, tour })
+  }
+
+  true
 }
 
 // Returns whether the action is allowed.
@@ -57,6 +119,7 @@ fn Model.apply(edit self, action: Action) -> Bool {
       if person is :hana or (action is :leave(_) and not @present.has(person)) { return false }
       if action is :remove(_) { @code_count += 1 }
       @present.retain(other => other != person)
+      for tour in @tours_of(person) { @stop(tour) }
       for edit ride in @rides {
         if ride.has(person) { ride.is_over = true }
       }
@@ -74,6 +137,21 @@ fn Model.apply(edit self, action: Action) -> Bool {
       if @rides.is_empty() or @rides[0].is_over or not @present.has(by) { return false }
       if by is not :hana and not @rides[0].has(by) { return false }
       @rides[0].is_over = true
+      if @rides[0].tour is some(tour) and @rides_of(tour).size == 6 { @finished.push(tour) }
+    }
+    :tour(parent, child) => {
+      if parent == child or not @is_free(parent) or not @is_free(child) { return false }
+      @rides.insert(0, ModelRide { parent, child, tour: @tours.size })
+      @tours.push(ModelTour { riders: [parent, child] })
+    }
+    :ready(by, timing) => return @say_ready(by, @chosen_tour(), @ride_number(timing))
+    :stop(by) => {
+      tour = @chosen_tour()
+      if not @under_way().has(tour) or (by is not :hana and not @tours_of(by).has(tour)) {
+        return false
+      }
+
+      @stop(tour)
     }
     :crash => {}
   }
@@ -103,8 +181,15 @@ fn Park.is_accepted<T: Owned>(self, by: Person, call: ExportCall<T>) -> Bool {
   status == 200
 }
 
-fn Park.apply(self, action: Action) -> Bool {
+// Oldest first.
+fn Park.tour_ids(self) -> List<Text> {
+  @party.hana.send(Server.board.in_outing(@party.id)).map(it => copy it.tour.id).sorted()
+}
+
+// `model` only says which tour and which ride the action is for.
+fn Park.apply(self, action: Action, model: Model) -> Bool {
   id = @party.id
+  tour_id = @tour_ids().get(model.chosen_tour()) else "none"
   match action {
     :join(person) => @is_accepted(person, Server.outings.join(@party.code()))
     :leave(person) => @is_accepted(person, Server.outings.leave(id))
@@ -124,6 +209,11 @@ fn Park.apply(self, action: Action) -> Bool {
       newest = @party.hana.send(Server.rides.in_outing(id)).first()?.id else "none"
       @is_accepted(by, Server.rides.call_off(newest))
     }
+    :tour(parent, child) =>
+      @is_accepted(:hana, Server.tours.start(id, @id_of(parent), @id_of(child)))
+    :ready(by, timing) =>
+      @is_accepted(by, Server.tours.ready(id, tour_id, model.ride_number(timing)))
+    :stop(by) => @is_accepted(by, Server.tours.stop(id, tour_id))
     :crash => {
       kill()
       start([])
@@ -137,7 +227,9 @@ fn Park.check_view_of(self, person: Person, model: Model) {
   expect client.send(Server.outings.mine()).size == Int(model.present.has(person))
   expect client.send(Server.rides.mine()).size
     == model.rides.count(ride => ride.has(person) and not ride.is_over)
+  expect client.send(Server.tour_cards.mine()).size == model.tours_of(person).size
   if not model.present.has(person) {
+    expect client.send(Server.board.in_outing(@party.id)) fails e and e.kind is :not_found
     expect client.send(Server.rides.in_outing(@party.id)) fails e and e.kind is :not_found
     for card in @party.hana.send(Server.rides.in_outing(@party.id)) {
       expect client.send(Server.playing.ride(card.id)) fails e and e.kind is :not_found
@@ -156,21 +248,37 @@ fn Park.check_view_of(self, person: Person, model: Model) {
     == model.rides.map(ride => (model.name_of(ride.parent), model.name_of(ride.child)))
   expect cards.map(card => client.send(Server.playing.ride(card.id)).replay is not none)
     == model.rides.map(ride => ride.is_over and ride.has(person))
+  @check_board_of(person, model)
 }
 
-test "comings, goings and pairings go as they do in a plain model" (actions: [Action; 14]) {
-  set_time_limit(5m)
+// No ride here earns a star, so all the finished tours share first place.
+fn Park.check_board_of(self, person: Person, model: Model) {
+  standings = @client(person).send(Server.board.in_outing(@party.id))
+  stopped = model.tours_where(at => model.tours[at].is_stopped)
+  (ids, order) = (@tour_ids(), model.under_way() + model.finished + stopped.reversed())
+  expect standings.map(it => copy it.tour.id) == order.map(at => copy ids[at])
+  for i, at in order {
+    (shown, tour) = (standings[i].tour, model.tours[at])
+    expect standings[i].place == if model.finished.has(at) { some(1) } else { none }
+    expect (shown.ending == some(:stopped)) == tour.is_stopped
+    expect [copy shown.first.name, copy shown.second.name]
+      == tour.riders.map(it => model.name_of(it))
+    expect shown.rides.map(ride => ride.stars is not none)
+      == model.rides_of(at).map(it => it.is_over)
+    expect shown.ready?.id == tour.ready.first().map(it => @id_of(it))
+  }
+}
+
+fn compare(steps: [Action]) {
   play(() => {
     gathered = party()
     park = Park { ids: gathered.page().friends.map(friend => friend.id), party: gathered }
     var model = Model {}
     var codes = Set.of([park.party.code()])
 
-    // Every run has a ride to interrupt, and a code that's been withdrawn.
-    var steps: List<Action> = [:pair(:pat, :kit), :change_code(:hana)]
-    steps.extend(actions)
     for action in steps {
-      expect park.apply(action) == model.apply(action)
+      is_accepted = park.apply(action, model)
+      expect is_accepted == model.apply(action)
       latest = park.party.code()
       codes.add(latest)
       expect codes.size == model.code_count
@@ -187,4 +295,32 @@ test "comings, goings and pairings go as they do in a plain model" (actions: [Ac
 
     expect park.is_accepted(:hana, Server.outings.delete(park.party.id))
   })
+}
+
+test "comings, goings and pairings go as they do in a plain model" (actions: [Action; 14]) {
+  set_time_limit(5m)
+
+  // Every run has a ride to interrupt, and a code that's been withdrawn.
+  var steps: List<Action> = [:pair(:pat, :kit), :change_code(:hana)]
+  steps.extend(actions)
+  compare(steps)
+}
+
+// A step of Pat and Kit's tour. By itself a run would seldom get past its first ride.
+type TourStep = go_on | end_ride | half_ready | other(Action)
+
+fn actions_of(step: TourStep) -> List<Action> {
+  match step {
+    :go_on => [:call_off(:hana), :ready(:kit, :timely), :ready(:pat, :timely)]
+    :end_ride => [:call_off(:pat)]
+    :half_ready => [:ready(:pat, :timely)]
+    :other(action) => [action]
+  }
+}
+
+test "tours go as they do in a plain model" (lead: u8, tour_steps: [TourStep; 10]) {
+  set_time_limit(5m)
+  var steps: List<Action> = [:tour(:pat, :kit)]
+  for _ in 0..lead % 6 { steps.append(actions_of(:go_on)) }
+  compare(steps + tour_steps.flat_map(step => actions_of(step)))
 }
