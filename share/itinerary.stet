@@ -11,3 +11,7 @@ pub table path_of(number: Int) -> Path {
   3..=4 => :orchard
   else  => :quarry
 }
+
+// The store's rules and the code both call that, so only this claim would notice a mistake in it.
+claim [1, 2, 3, 4, 5, 6].map(path_of)
+  == [:duck_pond, :duck_pond, :orchard, :orchard, :quarry, :quarry]

@@ -97,17 +97,24 @@ pub fn may_call_off(db: State, user: User, found: Ride) -> Bool {
 
 // The ids of an outing's tours, oldest first.
 pub fn tour_ids(db: State, user: User, outing_id: Str) -> List<Text> {
+  claim if succeeds { result.size == db.tours.count_under(outing_id) }
+  claim if succeeds {
+    (every id: Text {
+      result.has(id) == (db.tours.row((outing_id, id)) is not none)
+    })
+      and every i, id in result {
+        every later in i + 1..result.size { id < result[later] }
+      }
+  }
+
   _ = outing(db, user, outing_id)
   db.tours.all().under(outing_id).keys().map(key => key.1)
 }
 
 // Every friend in an outing may see its tours.
 pub fn tour(db: State, user: User, outing_id: Str, id: Str) -> Tour {
-  if db.friends.has((outing_id, user.id)) and db.tours.get((outing_id, id)) is some(found) {
-    return found
-  }
-
-  fail calls.not_found("This tour has been deleted, or you aren't in its outing.")
+  _ = outing(db, user, outing_id)
+  db.tours.get((outing_id, id)) else fail calls.not_found("This outing has no such tour.")
 }
 
 pub fn is_on(user: User, found: Tour) -> Bool { found.has_rider(user.id) }

@@ -169,6 +169,10 @@ export mutation leave(user: User, edit db: State, id: Text) {
     not db.is_in(user.id, id) and db.friends.differs_only_at((old db).friends, (id, user.id))
   }
 
+  claim if succeeds and (old db).current_tour(id, user.id) is some(tour_id) {
+    db.tours.row((id, tour_id))?.ending == some(:stopped)
+  }
+
   _ = access.outing_to_leave(db, user, id)
   tours.stop_for(edit db, user, id, user.id)
   rides.call_off_for(edit db, user, id, user.id)
@@ -193,6 +197,10 @@ Removal is backend.Change {
       not db.is_in(@friend_id, @id)
         and db.friends.differs_only_at((old db).friends, (@id, @friend_id))
         and db.outings.row(@id)?.code == @new_code
+    }
+
+    claim if succeeds and (old db).current_tour(@id, @friend_id) is some(tour_id) {
+      db.tours.row((@id, tour_id))?.ending == some(:stopped)
     }
 
     outing = access.hosted_outing(db, user, @id)

@@ -32,17 +32,27 @@ export query ride(user: User, db: State, id: Text) -> RidePage {
     result.sight == sight.of(saved.true_game(), saved.true_seat(user.id))
       and result.replay == sight.replay(saved.true_game(), saved.true_seat(user.id))
       and result.card == rides.card(db, user, id)
+      and every award: Award {
+        result.awards.has(award) == stars.is_due(award, saved.true_game())
+      }
+  }
+
+  claim if succeeds and db.rides.row(id) is some(saved) {
+    result.tour?.id == saved.tour_id
+      and (result.tour is not some(tour)
+        or (tour.outing_id == saved.outing_id and tour.is_true_for(db, user.id)))
   }
 
   found = access.ride(db, user, id)
   seen = access.sight_of(user, found)
+  proof stars.every_seat_sees_what_is_due(found.true_game(), found.true_seat(user.id))
   RidePage {
     card: rides.card(db, user, id),
     awards: stars.awards(seen),
     sight: seen,
     heard: heard_on(db.call_outs, id),
     replay: access.replay_of(user, found),
-    tour: found.tour_id.map(tour_id => tour_cards.card(db, user, found.outing_id, tour_id)),
+    tour: tour_cards.of_ride(db, user, found),
     may_call_off: access.may_call_off(db, user, found),
     may_pair: access.is_host(user, access.outing(db, user, found.outing_id)),
   }

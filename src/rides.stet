@@ -42,6 +42,7 @@ pub fn card(db: State, user: User, id: Str) -> RideCard {
 
   ride = access.ride(db, user, id)
   seen = access.sight_of(user, ride)
+  proof stars.every_seat_sees_what_is_due(ride.true_game(), ride.true_seat(user.id))
   RideCard {
     id,
     outing_id: ride.outing_id,
@@ -64,7 +65,7 @@ pub fn card(db: State, user: User, id: Str) -> RideCard {
 
 // Whether this is their current name while they're in the outing, and otherwise the one that they
 // left, if they left one.
-spec fn Rider.is_well_named(self, db: State, outing_id: Str) -> Bool {
+pub spec fn Rider.is_well_named(self, db: State, outing_id: Str) -> Bool {
   key = (outing_id, @id)
   name = if db.friends.row(key) is none { db.parting_names.row(key) } else { db.names.row(@id) }
   name is none or name == @name
@@ -90,6 +91,7 @@ spec fn RideCard.is_true_for(self, db: State, user_id: Str) -> Bool {
     and @seat == seat
     and @ridden == game.turns.size
     and @ending == game.ending()
+    and @stars == stars.due(game)
     and @is_my_turn == (is_waited_for and not game.is_over())
 }
 
@@ -196,6 +198,7 @@ pub fn save_progress(edit db: State, id: Str, ride: Ride) {
   db.rides.put(id, ride)
   key = (ride.outing_id[..], ride.tour_id else return)
   tour = db.tours.get(key) else panic("a tour is only deleted with its rides")
+  if not tour.has_riders_of(ride) { panic("a tour's rides have its riders") }
   if tour.ending is none and tour.ride_ids.get(tour_length - 1) == id and not db.is_under_way(id) {
     order = db.finished_tour_count(ride.outing_id) + 1
     db.tours.put(key, Tour { ..tour, ending: :finished(order) })

@@ -10,7 +10,10 @@ import ../share/shouts { Shout }
 import ./playing
 import ./rides
 import ./sight
+import ./stars
 import ./state { Ride, State }
+import ./tour_cards
+import ./tours
 
 // The two states are the same but for their games, and those agree on all that the user may know.
 spec fn differ_only_in_secrets(user: User, a: State, b: State) -> Bool {
@@ -48,6 +51,21 @@ proof fn sights_agree(user: User, a: State, b: State, id: Str) {
   }
 }
 
+proof fn stars_agree(user: User, a: State, b: State, id: Str) {
+  require differ_only_in_secrets(user, a, b)
+  claim if a.may_watch(user.id, id)
+      and a.rides.row(id) is some(one)
+      and b.rides.row(id) is some(other) {
+    stars.due(one.true_game()) == stars.due(other.true_game())
+  }
+
+  sights_agree(user, a, b, id)
+  if a.rides.row(id) is some(one) and b.rides.row(id) is some(other) {
+    stars.every_seat_sees_what_is_due(one.true_game(), one.true_seat(user.id))
+    stars.every_seat_sees_what_is_due(other.true_game(), one.true_seat(user.id))
+  }
+}
+
 type Outcome<T, E> = replied(T) | refused(E)
 
 fn outcome<T, E>(call: fn() -> T fails E) -> Outcome<T, E> {
@@ -68,6 +86,34 @@ pub fn card_keeps_secrets(user: User, a: State, b: State, id: Text) -> ProofOnly
   proof_only(identical(one, other))
 }
 
+// The board and the list of your own tours claim the same of this card.
+pub fn tour_card_keeps_secrets(
+  user: User,
+  a: State,
+  b: State,
+  outing_id: Text,
+  id: Text,
+) -> ProofOnly<Bool> fails nothing {
+  proved require differ_only_in_secrets(user, a, b)
+  claim result
+
+  if a.tours.get((outing_id, id)) is some(tour) {
+    prove every ride_id in tour.ride_ids {
+      if a.may_watch(user.id, ride_id)
+          and a.rides.row(ride_id) is some(one)
+          and b.rides.row(ride_id) is some(other) {
+        stars.due(one.true_game()) == stars.due(other.true_game())
+      }
+    } by {
+      stars_agree(user, a, b, ride_id)
+    }
+  }
+
+  one = outcome(() => tour_cards.card(a, user, outing_id, id))
+  other = outcome(() => tour_cards.card(b, user, outing_id, id))
+  proof_only(identical(one, other))
+}
+
 pub fn ride_page_keeps_secrets(user: User, a: State, b: State, id: Text) -> ProofOnly<Bool>
     fails nothing {
   proved require differ_only_in_secrets(user, a, b)
@@ -75,6 +121,10 @@ pub fn ride_page_keeps_secrets(user: User, a: State, b: State, id: Text) -> Proo
 
   proof sights_agree(user, a, b, id)
   _ = card_keeps_secrets(user, a, b, id)
+  if a.rides.get(id) is some(ride) and ride.tour_id is some(tour_id) {
+    _ = tour_card_keeps_secrets(user, a, b, ride.outing_id, tour_id)
+  }
+
   one = outcome(() => playing.ride(user, a, id))
   other = outcome(() => playing.ride(user, b, id))
   proof_only(identical(one, other))
@@ -147,6 +197,21 @@ pub fn calling_off_keeps_secrets(
   proof sights_agree(user, a, b, id)
   one = outcome(() => rides.call_off(user, edit a, id))
   other = outcome(() => rides.call_off(user, edit b, id))
+  proof_only(identical(one, other))
+}
+
+pub fn stopping_keeps_secrets(
+  user: User,
+  edit a: State,
+  edit b: State,
+  outing_id: Text,
+  id: Text,
+) -> ProofOnly<Bool> fails nothing {
+  proved require differ_only_in_secrets(user, a, b)
+  claim result
+
+  one = outcome(() => tours.stop(user, edit a, outing_id, id))
+  other = outcome(() => tours.stop(user, edit b, outing_id, id))
   proof_only(identical(one, other))
 }
 

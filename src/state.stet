@@ -106,14 +106,24 @@ pub fn Tour.has_rider(self, person_id: Str) -> Bool {
   person_id == @first_id or person_id == @second_id
 }
 
+pub fn Tour.has_riders_of(self, ride: Ride) -> Bool {
+  @has_rider(ride.parent_id) and @has_rider(ride.child_id)
+}
+
 pub fn Tour.latest_ride_id(self) -> Str { @ride_ids[@ride_ids.size - 1] }
 
 pub fn Tour.partner_of(self, rider_id: Str) -> Str {
+  claim if @has_rider(rider_id) { result != rider_id and @has_rider(result) }
+
   if rider_id == @first_id { @second_id } else { @first_id }
 }
 
 // The parent and the child of the ride with this number.
 pub fn Tour.seats(self, number: Int) -> (Text, Text) {
+  // The rules and the code both call this, so only this claim would notice a mistake in it.
+  claim if number is 1 | 3 | 5 { result.0 == @first_id and result.1 == @second_id }
+  claim if number is 2 | 4 | 6 { result.0 == @second_id and result.1 == @first_id }
+
   if number % 2 == 1 { (@first_id, @second_id) } else { (@second_id, @first_id) }
 }
 
@@ -181,11 +191,23 @@ pub fn State.current_ride(self, outing_id: Str, person_id: Str) -> Text? {
 
 // Everyone may know this, so it asks the index and doesn't open the game.
 pub fn State.is_under_way(self, ride_id: Str) -> Bool {
+  claim result == (@rides.row(ride_id) is some(ride) and not ride.true_game().is_over())
+
   @rides.get(ride_id) is some(ride) and @current_ride(ride.outing_id, ride.parent_id) == ride_id
+}
+
+pub spec fn State.is_touring(self, user_id: Str, outing_id: Str, tour_id: Str) -> Bool {
+  @tours.row((outing_id, tour_id)) is some(tour)
+    and (tour.first_id == user_id or tour.second_id == user_id)
+    and tour.ending is none
 }
 
 // The id of the tour that this person is on in this outing, if any, between its rides too.
 pub fn State.current_tour(self, outing_id: Str, person_id: Str) -> Text? {
+  claim every id: Text {
+    (result == some(id)) == @is_touring(person_id, outing_id, id)
+  }
+
   @tours.find(it => it.under_way, (outing_id, person_id)).map(((key, _)) => copy key.1)
 }
 

@@ -2,7 +2,8 @@
 import server/backend { User }
 import ./access
 import ./rides { Rider }
-import ./state { State }
+import ./stars
+import ./state { Ride, State }
 
 pub type TourEnding = state.TourEnding
 
@@ -27,12 +28,13 @@ pub data TourCard {
 }
 
 pub fn card(db: State, user: User, outing_id: Str, id: Str) -> TourCard {
-  tour = access.tour(db, user, outing_id, id)
-  ridden = tour.ride_ids.map(ride_id => TourRide {
-    id: ride_id,
-    stars: rides.card(db, user, ride_id).stars,
-  })
+  claim succeeds == (db.is_in(user.id, outing_id) and db.tours.row((outing_id, id)) is not none)
+  claim if succeeds {
+    result.id == id and result.outing_id == outing_id and result.is_true_for(db, user.id)
+  }
 
+  tour = access.tour(db, user, outing_id, id)
+  ridden = tour_rides(db, user, tour.ride_ids)
   TourCard {
     id,
     outing_id,
@@ -49,9 +51,68 @@ pub fn card(db: State, user: User, outing_id: Str, id: Str) -> TourCard {
   }
 }
 
+pub fn tour_rides(db: State, user: User, ids: [Text]) -> List<TourRide> {
+  claim result.size == ids.size
+    and every i, ride in result { ride.id == ids[i] and ride.is_true_for(db, user.id) }
+
+  ids.map(id => {
+    shown = rides.card(db, user, id) catch _ { panic("a tour's rides are in its outing") }
+    TourRide { id, stars: shown.stars }
+  })
+}
+
+// The tour, if any, of a ride that the user may watch.
+pub fn of_ride(db: State, user: User, ride: Ride) -> TourCard? {
+  card(db, user, ride.outing_id, try ride.tour_id) catch _ {
+    panic("a tour is only deleted with its rides")
+  }
+}
+
+// Whether this person is in the card's outing, and the card tells them the truth about its tour.
+pub spec fn TourCard.is_true_for(self, db: State, user_id: Str) -> Bool {
+  tour = db.tours.row((@outing_id, @id)) else return false
+  is_rider = user_id == tour.first_id or user_id == tour.second_id
+  db.is_in(user_id, @outing_id)
+    and @first.id == tour.first_id
+    and @second.id == tour.second_id
+    and @first.is_well_named(db, @outing_id)
+    and @second.is_well_named(db, @outing_id)
+    and @rides.size == tour.ride_ids.size
+    and (every i, ride in @rides {
+      ride.id == tour.ride_ids[i] and ride.is_true_for(db, user_id)
+    })
+    and @stars == @rides.sum(ride => ride.stars else 0)
+    and @ending == tour.ending
+    and @ready?.id == tour.ready_id
+    and @is_mine == is_rider
+    and @is_ready == (tour.ready_id == user_id)
+}
+
+spec fn TourRide.is_true_for(self, db: State, user_id: Str) -> Bool {
+  db.may_watch(user_id, @id)
+    and db.rides.row(@id) is some(ride)
+    and @stars == stars.due(ride.true_game())
+}
+
 // The tours that the user is on now, in any outing.
 export query mine(user: User, db: State) -> List<TourCard> {
-  access.outing_ids(db, user).filter_map(outing_id => {
-    card(db, user, outing_id, try db.current_tour(outing_id, user.id))
-  })
+  claim if succeeds {
+    every listed in result {
+      listed == card(db, user, listed.outing_id, listed.id)
+        and db.is_touring(user.id, listed.outing_id, listed.id)
+    }
+  }
+
+  claim if succeeds {
+    every key: (Text, Text) {
+      if db.is_in(user.id, key.0) and db.is_touring(user.id, key.0, key.1) {
+        result.any(listed => listed.outing_id == key.0 and listed.id == key.1)
+      }
+    }
+  }
+
+  keys = access.outing_ids(db, user)
+    .filter_map(outing_id => { (outing_id, try db.current_tour(outing_id, user.id)) })
+
+  keys.map(key => card(db, user, key.0, key.1))
 }
