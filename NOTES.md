@@ -1,7 +1,9 @@
 # Notes
 
 ## Open questions
-There are none.
+- **Should "Up to 5 stars" give the parent's secrets away?** As the ticket words it, the number and its marks go by every hold on the last three stretches and by the parent's breath. Only the parent may know those, so the rules below were kept: the parent is shown the ticket's answer, and everyone else goes by the holds that the child saw. They differ in two cases, and the ticket's own cases have neither.
+  - After an unseen hold on stretch 10 or 11, the parent is shown "No stars this time". The others keep their number until the child sees a hold or the ride ends.
+  - After five unseen holds, "See a hold" is "Missed" for the parent. For the others it's "By stretch 9", and still counts, until stretch 9 has been ridden.
 
 ## Rules that always hold
 
@@ -15,7 +17,7 @@ There are none.
 - Only the **child** pedals, steadies or looks back. Until the ride is over, only they see their balance.
 - Only a ride's two riders see its replay, and only once it's over. It shows them everything, including every hold and the child's balance. Everyone else still sees only the holds that the child looked back at.
 - Only its riders or the host can call a ride off, or stop a tour. Only its riders can say that they're ready.
-- Stars and the board tell nobody anything about a ride that they couldn't already see.
+- Stars, including those that a ride can still earn, and the board tell nobody anything about a ride that they couldn't already see.
 - The site's **staff and admins** look after accounts. That shows them no outing, ride or tour.
 
 ### The outing
@@ -34,6 +36,7 @@ There are none.
 - A bump never costs balance while the parent holds on.
 - Any hold resets the count of stretches ridden alone.
 - The pair win exactly when they finish all twelve stretches upright, with a count of three or more. So the stretches alone are the last three.
+- The number of stars that someone is shown a ride can still earn never rises, and the ride never earns more than a number that was shown for it.
 - Nothing more happens on a ride that's over.
 - A ride, and what was called out on it, is kept for as long as its outing is.
 - The host is always in their outing, and so are both riders of a ride that's under way.
@@ -59,6 +62,9 @@ There are none.
 - If a friend whom the host has picked leaves or begins another ride or a tour, the pairing form offers the next who is free.
 - A ride can be called off at any time. It still has a replay, without any choice that was still sealed, and doesn't count in the outing's tally.
 - A won ride earns 3 stars, 1 more if the child looked back on any of stretches 1 to 9 and saw a hold, and 1 more if they saw a letting go on any of those. Any other ending earns 0, and a ride under way has none. Single rides earn them too, including those saved before there were stars.
+- A ride under way says "Up to 5 stars", with the most that it can still earn, on its page and on its cards. That goes by the stretches that have been ridden, so a sealed hold changes nothing, and it assumes that the child stays upright. It counts only the holds that the viewer knows of: all of them for the parent, and for anyone else those that the child looked back at.
+- That number is 0, or "No stars this time", after a hold on any of the last three stretches. Otherwise it's 3, plus the look-back stars in hand, plus as many more as can still be got. Each of those needs a stretch of its own, no later than 9, and seeing a hold also needs breath for another hold.
+- Unless it's 0, the ride's page follows it with "See a hold" and "See a letting go", each marked "Done", "By stretch 9" or "Missed". With one stretch left for two stars, both say "By stretch 9". From 360 pixels wide, all of that takes three lines at most, with none of it off the side.
 - A tour is six ordinary rides, each on a newly drawn course: Duck Pond Loop twice, Orchard Lane twice, then Old Quarry Road twice, whichever path the form has chosen. The chosen parent is the parent on rides 1, 3 and 5. A ride that's lost or called off is spent, and the tour goes on.
 - A Ready is for one ride, and is refused until the ride before it is over, and once the tour has ended. One that's repeated, or is for a ride that has already begun, changes nothing. Everyone in the outing can see who is ready.
 - The second Ready takes both riders to the next ride, if they're on the last one's page or replay, even in a hidden tab. Nobody else is moved, and nor is a rider who opens an earlier ride later.
