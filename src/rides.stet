@@ -8,6 +8,7 @@ import ./access
 import ./account
 import ./courses
 import ./game { Course, Ending, Game }
+import ./outlook { Outlook }
 import ./parting
 import ./quotas
 import ./sight { Seat }
@@ -31,7 +32,8 @@ pub data RideCard {
   started: Moment,
   ridden: Int,
   ending: Ending?,
-  stars: Int?,  // once it's over
+  stars: Int?,        // once it's over
+  outlook: Outlook?,  // until then
   seat: Seat,
   is_my_turn: Bool,
 }
@@ -54,6 +56,7 @@ pub fn card(db: State, user: User, id: Str) -> RideCard {
     ridden: seen.steps.size,
     ending: seen.ending,
     stars: stars.of(seen),
+    outlook: outlook.of(seen),
     seat: access.seat(user, ride),
     is_my_turn: seen.ending is none and match seen.own {
       :parent(own) => own.choice is none

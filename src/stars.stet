@@ -26,7 +26,8 @@ fn is_earned(award: Award, seen: Sight) -> Bool {
   }
 }
 
-fn was_glimpsed(grip: Grip, seen: Sight) -> Bool {
+// Whether the child has seen this grip early enough for a star.
+pub fn was_glimpsed(grip: Grip, seen: Sight) -> Bool {
   seen.steps.find_where(step => step.glimpse == some(grip)) is some(at)
     and at < last_starred_stretch
 }
