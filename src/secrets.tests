@@ -266,3 +266,19 @@ test "a tour tells the child nothing of the holds on the ride that they're on" {
     except: ["POST /_calls/rides/call_off", "POST /_calls/tours/stop"],
   )
 }
+
+// A hold there would leave the ride no stars. Calling it off is left out, as above.
+test "nobody else can tell a hold on stretch 10 from the stars that the ride can still earn" {
+  set_time_limit(5m)
+  two_worlds.run(
+    play_with_loaded_dice,
+    worlds => {
+      park = gathered()
+      id = start_ride_on(park, course_of("111222300000"))
+      ride_on(park, id, "--HHHH---", "pppbppppp")
+      park.kit.send(Server.playing.choose_move(id, 10, :pedal))
+      secretly_grip(edit worlds, park, id, 10, [copy park.kit, copy park.hana, copy park.oli])
+    },
+    except: ["POST /_calls/rides/call_off"],
+  )
+}

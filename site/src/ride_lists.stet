@@ -7,6 +7,7 @@ import widgets/relative_time { RelativeTime }
 import ../../share/riding { stretch_count }
 import ../../src/rides { RideCard }
 import ../../src/tour_cards { TourCard }
+import ./ride_outlook { MostStars }
 import ./tour_words { latest_ride }
 
 fn pair_name(ride: RideCard) -> Text { "{ride.parent.name} and {ride.child.name}" }
@@ -27,6 +28,7 @@ pub view RidesUnderWay(rides: List<RideCard>, tours: List<TourCard>, names_outin
             <small>{tour_words.progress(tour, ride.id)}</small>
           }
         </div>
+        if ride.outlook is some(outlook) { <MostStars outlook={outlook}/> }
         if ride.is_my_turn { <span class="badge warning">"Your turn"</span> }
         if is_mine {
           <a class="button primary" href="/rides/{ride.id}">"Ride as the {ride.seat.name}"</a>

@@ -6,6 +6,7 @@ import ../../src/sight { OwnSight, Sight }
 import ./choices { ChildChoices, ParentChoices }
 import ./meters { AloneMeter, BalanceMeter, BreathMeter }
 import ./narration
+import ./ride_outlook { RideOutlook }
 import ./shouting { ShoutButtons }
 
 // How long the bicycle takes to cover a stretch.
@@ -18,6 +19,7 @@ pub view TurnPanel(card: RideCard, seen: Sight, heard: List<Shouted>) {
     <section class="card stack" aria-label="So far">
       <p class="story" role="status">{narration.last_stretch(card, seen)}</p>
       <OwnMeters own={seen.own}/>
+      if card.outlook is some(outlook) { <RideOutlook outlook={outlook}/> }
     </section>
     <section class="card stack" aria-label="This stretch">
       <hgroup>
