@@ -9,6 +9,7 @@ import server/scenarios { TestClient, anonymous, checkpoint, kill, start }
 import ./account { change_name, mailed_code, signed_in }
 import ./main { play_on }
 import ./outings
+import ./outlook_screens { outlook_on, up_to }
 import ./playing
 import ./reset
 import ./rides
@@ -114,5 +115,33 @@ test "a ride that was saved before there were stars shows its stars, and isn't o
     tab.click("Won")
     expect tab.texts(css(".awards li"))
       == ["3 stars for winning", "1 star for looking back and seeing that the parent had let go"]
+  })
+}
+
+// ## From the last release that didn't show what a ride can still earn
+// Pat and Kit have ridden nine stretches. Pat held on only on 6, and Kit looked back only there.
+
+const before_outlooks_0: [u8] = embed "../test/before_outlooks/state.0"
+const before_outlooks_1: [u8] = embed "../test/before_outlooks/state.1"
+const before_outlooks_end: [u8] = embed "../test/before_outlooks/state.end"
+
+test "a ride that was saved under way shows what it can still earn" with test_tabs {
+  files: List<(Str, [u8])> = [
+    ("data/state.0", before_outlooks_0),
+    ("data/state.1", before_outlooks_1),
+    ("data/state.end", before_outlooks_end),
+  ]
+  play_on(files, () => {
+    for (name, link) in [
+      ("pat", "Ride as the parent"),
+      ("kit", "Ride as the child"),
+      ("oli", "Watch Pat and Kit"),
+    ] {
+      tab = returning(name).open_tab("/")
+      tab.click("Sunday in the park")
+      expect outlook_on(tab) == ["Up to 4 stars"]
+      tab.click(link)
+      expect outlook_on(tab) == up_to(4, "Done", "Missed")
+    }
   })
 }

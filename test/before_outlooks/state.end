@@ -1,0 +1,2 @@
+
+1550587421 26295 44 2 5552
