@@ -11,6 +11,7 @@ const card = RideCard {
   ridden: 3,
   ending: :called_off,
   stars: 0,
+  outlook: none,
   seat: :child,
   is_my_turn: false,
 }
