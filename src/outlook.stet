@@ -3,7 +3,9 @@
 // else may be shown a higher number than the parent is.
 import ../share/awards { Award, last_starred_stretch }
 import ../share/riding { Grip, alone_to_win, stretch_count }
-import ./sight { Sight }
+import ./fair_play
+import ./game { Game }
+import ./sight { Seat, Sight }
 import ./stars
 
 // How things stand with one of the two look-back stars.
@@ -40,4 +42,56 @@ fn knows_of_late_hold(seen: Sight) -> Bool {
   late_steps = seen.steps[min(stretch_count - alone_to_win, seen.steps.size)..]
   if seen.own is :parent(own) { return own.alone < late_steps.size }
   late_steps.any(step => step.glimpse == some(:hold))
+}
+
+// ## The truth
+// What each seat has to be shown, worked out from the turns alone.
+
+pub spec fn is_due(shown: Outlook?, game: Game, seat: Seat) -> Bool {
+  outlook = shown else return game.is_over()
+  not game.is_over()
+    and outlook.most_stars == most_due(game, seat)
+    and outlook.seeing_hold == chance_due(:hold, game, seat)
+    and outlook.seeing_letting_go == chance_due(:let_go, game, seat)
+}
+
+spec fn most_due(game: Game, seat: Seat) -> Int {
+  if has_known_late_hold(game, seat) { return 0 }
+  (hold, letting_go) = (chance_due(:hold, game, seat), chance_due(:let_go, game, seat))
+  if hold is :open and letting_go is :open and game.turns.size == 8 { return 4 }
+  3 + Int(hold is not :missed) + Int(letting_go is not :missed)
+}
+
+spec fn has_known_late_hold(game: Game, seat: Seat) -> Bool {
+  any i in 9..game.turns.size {
+    game.turns[i].grip is :hold and (seat is :parent or game.turns[i].move is :look_back)
+  }
+}
+
+// Someone who has seen no hold can't know that any breath has been spent.
+spec fn chance_due(grip: Grip, game: Game, seat: Seat) -> Chance {
+  if stars.child_saw(grip, game) { return :done }
+  is_winded = seat is :parent and game.turns.count(turn => turn.grip is :hold) == 5
+  if game.turns.size >= 9 or (grip is :hold and is_winded) { :missed } else { :open }
+}
+
+pub proof fn every_seat_sees_what_is_due(game: Game, seat: Seat) {
+  claim is_due(of(sight.of(game, seat)), game, seat)
+}
+
+// ## Over a whole ride
+// `later` is any game that `earlier` could become, since the store lets no change rewrite history.
+
+pub proof fn number_never_rises(earlier: Game, later: Game, seat: Seat) {
+  require fair_play.keeps_history(earlier, later)
+  claim if of(sight.of(later, seat)) is some(now) {
+    of(sight.of(earlier, seat)) is some(was) and now.most_stars <= was.most_stars
+  }
+}
+
+pub proof fn ride_never_earns_more(earlier: Game, later: Game, seat: Seat) {
+  require fair_play.keeps_history(earlier, later)
+  claim if of(sight.of(earlier, seat)) is some(shown) and stars.due(later) is some(earned) {
+    earned <= shown.most_stars
+  }
 }

@@ -45,6 +45,7 @@ pub fn card(db: State, user: User, id: Str) -> RideCard {
   ride = access.ride(db, user, id)
   seen = access.sight_of(user, ride)
   proof stars.every_seat_sees_what_is_due(ride.true_game(), ride.true_seat(user.id))
+  proof outlook.every_seat_sees_what_is_due(ride.true_game(), ride.true_seat(user.id))
   RideCard {
     id,
     outing_id: ride.outing_id,
@@ -95,6 +96,7 @@ spec fn RideCard.is_true_for(self, db: State, user_id: Str) -> Bool {
     and @ridden == game.turns.size
     and @ending == game.ending()
     and @stars == stars.due(game)
+    and outlook.is_due(@outlook, game, seat)
     and @is_my_turn == (is_waited_for and not game.is_over())
 }
 

@@ -47,7 +47,7 @@ pub spec fn is_due(award: Award, game: Game) -> Bool {
     and (award is not :saw_letting_go or child_saw(:let_go, game))
 }
 
-spec fn child_saw(grip: Grip, game: Game) -> Bool {
+pub spec fn child_saw(grip: Grip, game: Game) -> Bool {
   any i in 0..9 {
     i < game.turns.size and game.turns[i].move is :look_back and game.turns[i].grip == grip
   }
