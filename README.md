@@ -2,7 +2,7 @@
 
 A cooperative game for two. A parent secretly decides when to let go of the bicycle, and the child can only check by risking a wobble.
 
-Anyone can start an *outing*, invite friends with its code, and as its host pair them up on one of three paths. The two riders seal a choice on each of twelve stretches, call out to each other (truthfully or not), and then watch a replay of what really happened. The other friends can watch. A won ride earns stars, and more of them for looking back. The host can also send a pair on a *tour* of six rides, which they go through by themselves, and the outing's board ranks its tours. Two friends may have one name, so everyone in an outing has a number there, which is shown in "Who's here" and when the host pairs or removes them. Rides show names alone. SPEC.md is the brief, and NOTES.md has the rules.
+Anyone can start an *outing*, invite friends with its code, and as its host pair them up on one of three paths. The two riders seal a choice on each of twelve stretches, call out to each other (truthfully or not), and then watch a replay of what really happened. The other friends can watch. A won ride earns stars, and more of them for looking back. Until it's over, it shows each person the most that it can still earn, as far as they can tell. The host can also send a pair on a *tour* of six rides, which they go through by themselves, and the outing's board ranks its tours. Two friends may have one name, so everyone in an outing has a number there, which is shown in "Who's here" and when the host pairs or removes them. Rides show names alone. SPEC.md is the brief, and NOTES.md has the rules.
 
     stet run --watch    # serves it at http://127.0.0.1:8081, and prints the codes that it would mail
     stet test           # checks the code and runs its tests
@@ -17,6 +17,7 @@ About the game, for every course and every choice:
 - Each move costs what NOTES.md says. A bump costs nothing while the parent holds on, and being held never leaves the child worse off. Looking back always costs balance.
 - The count of stretches alone is the run since the last hold. A ride is won exactly when it has twelve stretches, ends upright, wasn't called off, and had no hold on the last three.
 - A ride's stars, and what's said to have earned them, are as NOTES.md says, and are the same for every viewer. A ride has at most 5, and has some exactly if it's won.
+- The stars that a ride can still earn, and its two marks, are as NOTES.md says for each seat, and are given exactly while it's under way. A seat's number never rises, and the ride never earns more than any number that a seat was given.
 - Whatever the child feels on a stretch alone, a wobble could have felt the same while they were held.
 - What each viewer is sent is true: the moves, a past grip just where the child looked back, the child's balances, and the parent's bumps, count and breath, which is five less their holds. A replay has a frame for each stretch that was ridden, with its true bump, wobble, choices, balance and count.
 
@@ -26,7 +27,7 @@ About the routes, for every caller, whether a member, staff or an admin:
 - Exactly its host can get an outing a new code. That saves the code that was drawn for it, and changes nothing else.
 - A ride's page and its card in a list don't depend on the current name of anyone outside its outing. A rider who is there has their current name, and one who has gone the name that was saved as they went, if any.
 - Any friend but the host can leave. The host can remove anyone else, even if they've just left, and that saves the code that was drawn for it. A pairing that's accepted saves the riders, the seats and the path that it was given.
-- A ride's page has the sight of your own seat, and a replay exactly if you rode it and it's over.
+- A ride's page has the sight of your own seat, and a replay exactly if you rode it and it's over. It and the ride's cards are sent your own seat's number and marks for the stars that it can still earn.
 - A ride's page, its card in a list, a tour's row on the board, and the refusal of a choice, a call, a calling off or a stop depend on nothing that's hidden from you (src/secrecy.stet). Everyone in the outing may know the child's moves, what they saw on looking back, who has chosen and how the ride ended. The child may also know their balance and their own choice, the parent the bumps and their own grips, and both of them everything once it's over.
 - A choice is accepted exactly when it's that rider's to make, for the current stretch of a ride under way, they haven't chosen yet, and it isn't a sixth hold. A call is accepted exactly when it's a rider's own line and their first on that stretch. Each is saved as it was sent. Exactly its riders and the host can call off a ride that's under way.
 - A tour that's accepted saves the riders that it was given. Exactly its riders and the host can stop one that's under way, and a rider's leaving or removal stops it too, even on its sixth ride.
@@ -62,7 +63,8 @@ The store refuses a change that would put someone on two rides or two tours at o
 - That staff, admins and strangers can't tell by any route that an outing or a tour exists, unless they have its code (src/access.tests).
 - That starting, joining, pairing, touring and deleting work when they should, right up to the limits, and that a removal or the host's request draws a new code. src/outing_model.tests compares most of that with a plain model.
 - That losing or calling off a ride leaves its tour going, and finishes it rather than stops it if it's the sixth.
-- That a ride which the last release without tours saved shows its stars (src/upgrade.tests).
+- That a ride which the last release without tours saved shows its stars, and that one which an earlier release saved under way shows what it can still earn (src/upgrade.tests).
+- That some way of riding on really earns the number that's shown, for all that the viewer knows and if the child stays upright. src/outlook.tests compares it with a model that tries every way.
 - That the host is number 1, that "Who's here" leaves nobody out, and that outings from before there were numbers get theirs in order. src/upgrade.tests starts on a store that such a release wrote.
 - That no route at all shows an outing's friends the new name of someone who has gone (src/parting.tests).
 - That a new code is too long to guess, that only its letters and digits count, that a ride has its path's bumps in a new order, and that the search for a win is right.
@@ -73,7 +75,7 @@ The store refuses a change that would put someone on two rides or two tours at o
 Nothing stops two friends in one room from simply telling each other, or one person from making many accounts. There's no limit on how fast someone who is signed in makes calls.
 
 ## Finding your way
-- share/riding.stet has one stretch's arithmetic, src/game.stet a whole ride, src/sight.stet what each person sees of it, and src/stars.stet what it earns.
+- share/riding.stet has one stretch's arithmetic, src/game.stet a whole ride, src/sight.stet what each person sees of it, src/stars.stet what it earns, and src/outlook.stet what it can still earn.
 - src/state.stet has the saved data and its rules, with src/fair_play.stet and src/fair_tours.stet, src/quotas.stet each account's share of it, and src/access.stet says who may do what. outings, rides, playing, tours, tour_cards and board.stet are what the page calls, and src/secrecy.stet has only proofs about them. src/numbers.stet gives out numbers, and src/parting.stet keeps the names of those who go.
 - site/ is the page, which starts in site/src/app.stet. Its scenes are in src/*_screens.tests.
 - People join with a code that's mailed to them. At /people, staff invite and disable members, and admins give roles, and can demote or disable each other. The game needs neither.
