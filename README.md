@@ -13,46 +13,62 @@ Anyone can start an *outing*, invite friends with its code, and as its host pair
 It needs Node 22.15 or later, and a few tests need Chromium. To try it alone, make two accounts in two browser profiles. A built server starts with no settings, but nobody can join until it can send mail, so on your own machine give it `SMTP=log`.
 
 ## What's proved
+The proofs are about the server. What the page draws from its answers is only tested.
+
 About the game, for every course and every choice:
 - Each move costs what NOTES.md says. A bump costs nothing while the parent holds on, and being held never leaves the child worse off. Looking back always costs balance.
 - The count of stretches alone is the run since the last hold. A ride is won exactly when it has twelve stretches, ends upright, wasn't called off, and had no hold on the last three.
 - A ride's stars, and what's said to have earned them, are as NOTES.md says, and are the same for every viewer. A ride has at most 5, and has some exactly if it's won.
-- The stars that a ride can still earn, and its two marks, are as NOTES.md says for each seat, and are given exactly while it's under way. A seat's number never rises, and the ride never earns more than any number that a seat was given.
+- While a ride is under way, and only then, each viewer is sent the "Up to 5 stars" figure and the two marks that NOTES.md gives them. Their figure never rises, and the ride never earns more. It counts only the holds that they know of, so the child and watchers may be shown stars that are already lost.
 - Whatever the child feels on a stretch alone, a wobble could have felt the same while they were held.
-- What each viewer is sent is true: the moves, a past grip just where the child looked back, the child's balances, and the parent's bumps, count and breath, which is five less their holds. A replay has a frame for each stretch that was ridden, with its true bump, wobble, choices, balance and count.
+- What each viewer is sent is true. Everyone gets the child's moves, and what the parent did on just the stretches where the child looked back. The child also gets their balance, and the parent the bumps, their breath and the count of stretches alone.
+- A replay has each stretch that was ridden, with its true bump, wobble, choices, balance and count.
 
-About the routes, for every caller, whether a member, staff or an admin:
-- An outing's page, its list of rides, its board and a ride's page are given to exactly the people in that outing, and only its host is shown the code. Joining takes its latest code, and so does seeing an invitation. Your own lists have just the outings that you're in, and the rides and tours that you're on.
-- Whoever joins gets the lowest number that nobody in that outing has, and joining again changes nothing. Each friend that the outing's page is sent has their saved number, and is marked as you just if they are.
-- Exactly its host can get an outing a new code. That saves the code that was drawn for it, and changes nothing else.
-- A ride's page and its card in a list don't depend on the current name of anyone outside its outing. A rider who is there has their current name, and one who has gone the name that was saved as they went, if any.
-- Any friend but the host can leave. The host can remove anyone else, even if they've just left, and that saves the code that was drawn for it. A pairing that's accepted saves the riders, the seats and the path that it was given.
-- A ride's page has the sight of your own seat, and a replay exactly if you rode it and it's over. It and the ride's cards are sent your own seat's number and marks for the stars that it can still earn.
-- A ride's page, its card in a list, a tour's row on the board, and the refusal of a choice, a call, a calling off or a stop depend on nothing that's hidden from you (src/secrecy.stet). Everyone in the outing may know the child's moves, what they saw on looking back, who has chosen and how the ride ended. The child may also know their balance and their own choice, the parent the bumps and their own grips, and both of them everything once it's over.
-- A choice is accepted exactly when it's that rider's to make, for the current stretch of a ride under way, they haven't chosen yet, and it isn't a sixth hold. A call is accepted exactly when it's a rider's own line and their first on that stretch. Each is saved as it was sent. Exactly its riders and the host can call off a ride that's under way.
-- A tour that's accepted saves the riders that it was given. Exactly its riders and the host can stop one that's under way, and a rider's leaving or removal stops it too, even on its sixth ride.
-- Only a rider of a tour under way can be ready. A Ready that's repeated, or is for a ride that has begun, changes nothing, and one that's early is refused. The first for a ride is saved, and starts nothing. The other rider's, if it's accepted, starts that ride on the course that was drawn for it. That only the limit on rides refuses it is only tested.
-- A tour is shown with its own riders, named as in its rides, with each ride's true stars, their total, and who is ready. The board has each of its outing's tours once, in the order and with the places that NOTES.md gives. That goes by the tours' ids and their saved order of finishing, and that those follow what really happened is only tested.
+About who sees what, for anyone who is signed in, including staff and admins:
+- An outing's page, its list of rides, its board and a ride's page are given to exactly the people in that outing. Only its host is shown the code.
+- Your own lists have just the outings that you're in, and the rides and tours that you're on.
+- You get a ride's replay exactly if you rode it and it's over.
+- A ride's page, its card in a list and a tour's row on the board give away nothing that's hidden from you. Nor does being refused when you choose, call out, call off a ride or stop a tour (src/secrecy.stet). This is what isn't hidden:
+  - from anyone in the outing, the child's moves, what they saw on looking back, who has chosen and how the ride ended
+  - from the child, their balance and their own choice
+  - from the parent, the bumps and their own choices
+  - from both riders, everything, once the ride is over.
+- A ride shows a rider by their current name while they're in the outing, and afterward by the name that was saved as they went, if one was. A later change of name doesn't show on its page or its card.
+- Each friend in "Who's here" has their own number, and only your row is marked as you.
+- A tour is shown with its own riders, named as in its rides, with each ride's true stars, their total, and who is ready.
+- The board has each of its outing's tours once, in the order and with the places that NOTES.md gives. That's by the saved record of which tour started or finished first. Keeping that record right is only tested.
 
-About the saved data, for every mutation, including any that's added later:
+About what those people can do:
+- Joining an outing, or seeing its invitation, takes a code that matches its latest one. How codes are matched is only tested.
+- Whoever joins gets the lowest number that nobody in that outing has, and joining again changes nothing.
+- The host, and nobody else, can get an outing a new code, which changes nothing else. Any friend but the host can leave. The host can remove anyone else, even if they've just left, and that sets a new code too. That a new code differs from the old one is only tested.
+- A ride that the host starts has the parent, the child and the path that they asked for, and a tour has the riders.
+- A choice is accepted exactly when it's that rider's to make, for the current stretch of a ride under way, they haven't chosen yet, and it isn't a sixth hold. Calling out is accepted exactly when it's one of that rider's own lines, and their first on the current stretch. Each is saved as it was sent.
+- Its riders and the host, and nobody else, can call off a ride or stop a tour that's under way. A rider's leaving or removal stops their tour too, even on its sixth ride.
+- Only a rider of a tour under way can press Ready, and one that's early is refused. One that's repeated, or is for a ride that has begun, changes nothing.
+- The first rider's Ready is saved, and starts nothing. The other's either starts the ride or is refused. That only the host's limit on rides refuses it is only tested.
+
+About every change to the saved data, even by code that's added later:
 - Only its host changes or deletes an outing, or pairs two of its friends. Only you can put yourself in one, and only you or its host can take you out.
 - Whoever joins an outing gets a number, which doesn't change until they go.
 - When someone who has ridden in an outing goes, the name that they have then is saved. Only going again changes it, and only deleting the outing removes it.
-- The host is always in their outing, and nobody goes from one with a ride or a tour under way.
+- The host is always in their outing. Nobody goes from an outing and leaves their ride or their tour under way.
 - Only the host starts a tour, for two friends who are on no ride or tour there. Nobody on a tour is given a ride outside it.
-- A tour gains a ride only when its last is over, one rider is ready and the other acts. That's one new ride, with the seats and the path that come next, and its earlier rides stay. No other ride is made without the host. Only a rider makes themselves ready, and they stay so until that ride starts or the tour is stopped.
+- A tour's next ride starts only when its last is over, one rider is ready and the other acts. It's one new ride, with the parent, the child and the path that come next, and the earlier rides stay. No other ride is made without the host.
+- Nobody can be made ready by someone else. A rider stays ready until that ride starts or the tour is stopped.
 - A tour is finished only when its sixth ride is over, and never stays under way after that. Only its riders or the host stop it, and its latest ride is then over. One that has ended never changes.
-- Only the parent chooses a grip, and only the child a move. Neither can be changed, and a stretch is ridden only when both are in. The riders, the course, the past stretches and a finished ride never change.
-- A call is a rider's own line, on the stretch that they're on, and is never changed.
-- A ride or a tour is only deleted with its outing, and a call with its ride. A deleted outing leaves no friend, saved name, ride, call or tour behind.
-- Nobody is added to an outing if they're already in 100, and no ride is added if its host already keeps 5,000. Adding up a host's rides is only tested.
+- Only the parent holds on or lets go, and only the child chooses a move. Neither choice can be changed, and a stretch is ridden only when both are in. The riders, the course, the past stretches and a finished ride never change.
+- What a rider calls out is one of their own lines, on the stretch that they're on, and is never changed.
+- A ride, a tour and what was called out are only deleted with their outing. A deleted outing leaves none of them behind, and no friend or saved name.
+- Nobody joins more outings than the limit, and no host is given more rides than theirs. That the limits are 100 and 5,000, and adding up a host's rides, are only tested.
 
 ### Where the proofs stop
-- They take the store's word for how it keeps rows, and the server library's for who the caller is and for sending what an export returns. They say nothing of a call that panics, or of how long one takes.
+- They trust the store to keep its rows, and the server library to say who is asking and to send the answer. They say nothing of a request that panics, or of how long one takes.
+- Starting an outing, joining, pairing, starting a tour and listing your own outings, rides and tours are proved right when they succeed. That they succeed when they should is only tested.
 - The rules about saved data are about each change, so they don't cover rows that another release saved.
-- The claims about routes are about today's routes. The compiler checks that no other route opens a game (src/main.stet). But a new one could still show an outing or who is on a ride, or compare a game with a guess without opening it, and only the tests could notice.
+- The rules about who sees and does what are about today's routes. The compiler checks that no other route looks inside a game (src/main.stet). But a new one could still show an outing or who is on a ride, or compare a game with a guess without looking inside it, and only the tests could notice.
 - The secrecy proofs are about what's sent, and not about what a player can work out. A child who feels a hard jolt has very likely been let go, and one who counts the calm stretches can sometimes be sure.
-- Pairing, starting a tour, a Ready, removing and getting a new code first draw a course or a code, and their claims are about the save that follows. That the route hands it the right values is only tested.
+- Pairing, starting a tour, a Ready, removing and getting a new code each draw a random course or code, and then save. Only the saving is proved. That it's handed the right values is only tested.
 - Pairing, starting a tour and a Ready can tell whether a ride is under way. That they give away nothing more is only tested, as is the order of your own rides. A Ready that's refused for the limit tells a rider that their host has reached it.
 
 ## What's checked as it runs
