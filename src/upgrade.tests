@@ -145,3 +145,28 @@ test "a ride that was saved under way shows what it can still earn" with test_ta
     }
   })
 }
+
+// ## From the last version that could be built but not released
+// Pat and Kit are on a tour, and have earned 4, 4 and 0. Neither is ready for ride 4.
+
+const before_releases_0: [u8] = embed "../test/before_releases/state.0"
+const before_releases_1: [u8] = embed "../test/before_releases/state.1"
+const before_releases_end: [u8] = embed "../test/before_releases/state.end"
+
+test "a tour that was saved between rides goes on" with test_tabs {
+  files: List<(Str, [u8])> = [
+    ("data/state.0", before_releases_0),
+    ("data/state.1", before_releases_1),
+    ("data/state.end", before_releases_end),
+  ]
+  play_on(files, () => {
+    (pat, kit) = (returning("pat").open_tab("/"), returning("kit").open_tab("/"))
+    for tab in [pat, copy kit] {
+      tab.click("Go to your tour")
+      tab.click("Ready for the next ride")
+    }
+
+    expect kit.is_visible("Ride 4 of 6 · 8 stars so far")
+    expect kit.is_visible("Orchard Lane · You're the parent")
+  })
+}
