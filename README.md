@@ -111,3 +111,12 @@ For a hosting service, run `stet release --verify --target x86_64-linux-gnu` and
 - DATA is the folder that it saves in, which has to be on a disk that lasts. After the first start, set DATA_THERE=1, so that it won't start empty if that disk is missing. Back it up with `out/backup --from FOLDER --to NEW_FOLDER`, and never with cp.
 - ADMIN_EMAIL and ADMIN_PASSWORD add an admin. Use an address that's yours, since its mail can reset the password. If no admin can sign in, a new address adds another.
 - SMTP is the mail relay's HOST:PORT, and SMTP_LOGIN is user:password@HOST if it needs a login. MAIL_FROM is the sender's address, and SITE_URL is where a mail's links lead.
+
+### What has been tried
+slow/release.sh takes the first step in a clean clone, and starts that server on saved data, with PORT, DATA, DATA_THERE and `SMTP=log`. `stet test --scripts` makes a release too (test/release.sh). These haven't been tried:
+- The verifying that `--verify` asks for. It needs one of Stet's extra tools, and without that the step writes the server and ends "passed, but not verified".
+- `stet deploy docker`, which stops for want of another of those tools. So the Dockerfile, out/backup and restoring a backup are untried too.
+- Serving other machines, with HOST, HOSTS or STET_BEHIND_PROXY, and sending mail through a real relay. The admin's and the mail's settings have only been tried in scenes.
+- Going back to an older release.
+
+Some copies of Stet leave out the pages DEPLOY, BACKUPS and KNOWN.pages.

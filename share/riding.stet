@@ -34,6 +34,9 @@ pub table Move | label: Str        | past: Str {
   look_back    | "Look back"       | "Looked back"
 }
 
+// How a ride ends.
+pub type Ending = won | fell | not_alone | called_off
+
 // `wobble` is the child's own unsteadiness there, which nobody knows in advance.
 pub data Stretch { bump: Bump, wobble: Jolt }
 

@@ -1,10 +1,14 @@
 // One ride's game, with all of its secrets. Only this module can change one.
+//
+// Keep any type that the page needs out of this file. Its guards are proved with claims, which a
+// release can't use for a module that's also in the page.
 must not panic
 
 import calls
 import server/store
 import ../share/riding {
-  Balance, Grip, Move, Stretch, alone_to_win, balance_after, full_balance, max_holds, stretch_count,
+  Balance, Ending, Grip, Move, Stretch, alone_to_win, balance_after, full_balance, max_holds,
+  stretch_count,
 }
 
 pub type Course = List<Stretch> where it.size == stretch_count
@@ -15,8 +19,6 @@ pub data Turn { grip: Grip, move: Move, balance: Balance }
 // The choice of whoever has acted first on this stretch. There are never two, since the second
 // choice rides the stretch.
 pub type Sealed = nothing | grip(Grip) | move(Move)
-
-pub type Ending = won | fell | not_alone | called_off
 
 pub type Game {
   pub readonly course: Course,

@@ -4,10 +4,11 @@ import server/backend { After, Tx, User }
 import server/private_rows { Private }
 import ../share/itinerary { tour_length }
 import ../share/paths { Path }
+import ../share/riding { Ending }
 import ./access
 import ./account
 import ./courses
-import ./game { Course, Ending, Game }
+import ./game { Course, Game }
 import ./outlook { Outlook }
 import ./parting
 import ./quotas

@@ -1,6 +1,6 @@
 // What each person sees of a game. Nothing else about one is ever sent to a page.
-import ../share/riding { Balance, Bump, Grip, Jolt, Move }
-import ./game { Ending, Game, Turn, alone_count }
+import ../share/riding { Balance, Bump, Ending, Grip, Jolt, Move }
+import ./game { Game, Turn, alone_count }
 
 pub type Seat = parent | child | onlooker
 

@@ -414,7 +414,7 @@ test "a tour that's stopped just as its next ride starts is never left with a ri
         and replies[1].status() == 200
       expect tour.card().ending == some(:stopped)
       expect all_rides(park).map(ride => ride.ending)
-        == List.filled(1 + Int(has_started), some(game.Ending.called_off))
+        == List.filled(1 + Int(has_started), some(riding.Ending.called_off))
     })
   })
 }

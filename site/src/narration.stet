@@ -1,6 +1,5 @@
 // Puts a ride into words, for whoever is looking at it.
-import ../../share/riding { Bump, Grip, full_balance }
-import ../../src/game { Ending }
+import ../../share/riding { Bump, Ending, Grip, full_balance }
 import ../../src/rides { RideCard }
 import ../../src/sight { Sight }
 

@@ -3,8 +3,7 @@ import icons { Icon }
 import router
 import tab
 import widgets/dialog
-import ../../share/riding { alone_to_win, full_balance, stretch_count }
-import ../../src/game { Ending }
+import ../../share/riding { Ending, alone_to_win, full_balance, stretch_count }
 import ../../src/playing { RidePage }
 import ../../src/rides { RideCard }
 import ../../src/sight { Sight }

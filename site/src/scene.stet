@@ -1,7 +1,6 @@
 // The picture of a ride. The bicycle stays in the middle, and the park slides past it.
 import ../../share/paths { Path }
-import ../../share/riding { Bump, Move, full_balance }
-import ../../src/game { Ending }
+import ../../share/riding { Bump, Ending, Move, full_balance }
 import ./figures { Cyclist, FallenCyclist, Mist, Parent, Stance }
 import ./scenery { Backdrop, Ground }
 
