@@ -1,0 +1,37 @@
+// What someone has in view, in a window that's shorter than the page. These need Chromium.
+import test_tabs { BoundingBox, BrowserTab, css }
+
+with test_tabs
+
+pub data Viewport { tab: BrowserTab, height: F64 }
+
+pub fn of(tab: BrowserTab, width: Int, height: Int) -> Viewport {
+  tab.resize(width, height)
+  Viewport { tab, height: F64(height) }
+}
+
+// It stays at the top of the window, over whatever has been scrolled under it.
+fn header() -> Text { css(".shell > header") }
+
+pub fn bottom_of(box: BoundingBox) -> F64 { box.y + box.height }
+
+// Whether some match is wholly in view. Scrolling is by whole pixels, and boxes aren't.
+pub fn Viewport.shows(self, target: Str) -> Bool {
+  if @tab.count(target) == 0 { return false }
+  bar = @tab.bounding_box(header())
+  @tab.bounding_boxes(target).any(box => {
+    box.y > bottom_of(bar) - 1.0
+      and bottom_of(box) < @height + 1.0
+      and box.x >= 0.0
+      and box.x + box.width <= bar.width
+  })
+}
+
+pub fn Viewport.scroll_by(self, pixels: F64) { @tab.scroll_by(header(), 0.0, pixels) }
+
+pub fn Viewport.scroll_to_end(self) { @scroll_by(5000.0) }
+
+// Scrolls so that the target's foot is at the window's, or as near as the page allows.
+pub fn Viewport.scroll_just_to(self, target: Str) {
+  @scroll_by(bottom_of(@tab.bounding_box(target)) - @height)
+}
