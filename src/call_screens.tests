@@ -1,13 +1,15 @@
 // What a rider who is at their choices sees of the other's calls.
 import test_tabs { css }
 import server/scenarios { wait }
+import ../share/shouts { Shout }
+import ./account { change_name }
 import ./main { play }
 import ./outings { party }
 import ./playing { ride_on }
 import ./ride_screens { open_ride }
 import ./rides { start_ride }
 import ./tours { start_tour }
-import ./viewport
+import ./viewport { longest_name, window_sizes }
 
 with scenarios, test_tabs
 
@@ -63,5 +65,50 @@ test "a call stays by the choices for as long as its bubble lasts" {
     ride_on(park, id, "H", "p")
     wait(2s)
     expect kit.is_visible("Stretch 6 of 12") and not kit.screen().contains("Eyes forward!")
+  })
+}
+
+test "every call is seen from the choices, and leaves them alone, whatever the window and the names" {
+  set_time_limit(5m)
+  play(() => {
+    park = party()
+    id = start_ride(park)
+    is_parent = each(false, true)
+    (hearer, caller) = if is_parent {
+      (copy park.pat, copy park.kit)
+    } else {
+      (copy park.kit, copy park.pat)
+    }
+
+    tab = hearer.open_tab("/rides/{id}")
+    for at, shout in Shout.all.filter(it => it.is_parents != is_parent) {
+      name: Text = if at % 2 == 0 { longest_name } else { "Bo" }
+      change_name(caller, name)
+      wait(2s)
+      choices = window_sizes.map(size => {
+        viewport.of(tab, size.0, size.1).scroll_just_to(css(".choices"))
+        tab.bounding_boxes(css(".choice"))
+      })
+
+      caller.send(Server.playing.call_out(id, at + 1, shout))
+      wait(2s)
+      for i, (width, height) in window_sizes {
+        window = viewport.of(tab, width, height)
+        window.scroll_to_end()
+        expect window.shows(call_of(name, shout.words))
+        window.scroll_just_to(css(".choices"))
+        expect window.shows(call_of(name, shout.words))
+        expect not tab.overflows_horizontally(call_of(name, shout.words))
+        expect tab.bounding_boxes(css(".choice")) == choices[i]
+        expect not tab.bounding_box(call_of(name, shout.words))
+          .overlaps(tab.bounding_box(css(".choices")))
+      }
+
+      // A screen reader has just the bubble to say.
+      expect tab.count(css(":is([aria-live], [role=status], [role=alert])", showing: shout.words))
+        == 1
+      expect tab.attribute(call_of(name, shout.words), "aria-hidden") == "true"
+      ride_on(park, id, "H", "s")
+    }
   })
 }

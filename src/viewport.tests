@@ -3,6 +3,12 @@ import test_tabs { BoundingBox, BrowserTab, css }
 
 with test_tabs
 
+// From the smallest phone up, with each of the page's layouts at its lowest.
+pub const window_sizes: List<(Int, Int)> = [(360, 640), (390, 664), (720, 640), (1280, 640)]
+
+// No name takes more room in Latin letters.
+pub const longest_name: Text = "W".repeat(100)
+
 pub data Viewport { tab: BrowserTab, height: F64 }
 
 pub fn of(tab: BrowserTab, width: Int, height: Int) -> Viewport {
