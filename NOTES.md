@@ -56,6 +56,7 @@
 - Each ride has its path's bumps in a new order, and can be won by perfect play.
 - A parent who is out of breath still has to choose to let go, so the child can't tell. A hold on the last three stretches is allowed, after a warning, and the ride goes on to its end.
 - Each rider can call out one of four fixed lines on each stretch, which everyone hears at once. The replay counts "I've got you!" on a stretch where the parent let go as a white lie.
+- A call's bubble lasts through the next stretch, unless that rider calls again. For as long as it does, the other rider also has the call just above their choices, after its caller's name, which is cut short if it's long. That never covers or moves the choices, and a screen reader says only the bubble.
 - From 360 pixels wide, all four of a rider's calls are in view without scrolling sideways.
 - In the trail, a hold is a fist on a solid block, and a letting go is open lines of wind, so neither relies on color. The parent's buttons and the rules use the same two drawings.
 - There's no time limit on a choice. A ride's tab says "Your turn" in its title, even while it's hidden.

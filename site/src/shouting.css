@@ -22,4 +22,26 @@
 .from-parent { top: 3%; right: 56%; border-bottom-right-radius: .1em; color: #2b548f }
 .from-child { bottom: 68%; left: 53%; max-width: 44%; border-bottom-left-radius: .1em }
 .fading { opacity: .6 }
+
+.echo { display: flex; height: 1.75rem }
+
+.echo p {
+  display: flex;
+  gap: .3em;
+  align-items: center;
+  min-width: 0;
+  margin: 0;
+  padding-inline: .7em;
+  border: 1px solid var(--alone);
+  border-radius: 1em 1em 1em .2em;
+  background: var(--sunny);
+  font-size: .9rem;
+  white-space: nowrap;
+  animation: pop .25s ease-out;
+}
+
+.echo .lingering { border-color: var(--border); background: none }
+.echo strong { font-family: var(--font-heading) }
+.caller { overflow: hidden; text-overflow: ellipsis }
+
 @keyframes pop { from { scale: .6; opacity: 0 } }

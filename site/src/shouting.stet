@@ -1,6 +1,7 @@
 // Calling out to the other rider.
 import ../../share/shouts { Shout, Shouted }
 import ../../src/playing
+import ../../src/rides { Rider }
 
 // What the parent, or else the child, called out on this stretch.
 pub fn on_stretch(heard: [Shouted], stretch: Int, is_parent: Bool) -> Shout? {
@@ -25,20 +26,38 @@ pub view ShoutButtons(id: Str, stretch: Int, is_parent: Bool, heard: List<Shoute
   </div>
 }
 
-// Speech bubbles, to go over the picture. A call lingers for one more stretch, since the other
-// rider's choice may have ended its own straight away.
+// The call that's in the parent's bubble, or else the child's. It lingers for one more stretch,
+// since the other rider's choice may have ended its own straight away.
+fn in_the_air(heard: [Shouted], stretch: Int, is_parent: Bool, lingers: Bool) -> Shouted? {
+  if on_stretch(heard, stretch, is_parent) is some(shout) { return Shouted { stretch, shout } }
+  if not lingers { return none }
+  Shouted { stretch: stretch - 1, shout: try on_stretch(heard, stretch - 1, is_parent) }
+}
+
+// Speech bubbles, to go over the picture.
 pub view Bubbles(heard: List<Shouted>, stretch: Int, lingers: Bool) {
   <div class="bubbles" aria-live="polite">
     for is_parent in [true, false] {
-      fresh = on_stretch(heard, stretch, is_parent)
-      earlier = if lingers { on_stretch(heard, stretch - 1, is_parent) } else { none }
-      shout = fresh else earlier else continue
+      call = in_the_air(heard, stretch, is_parent, lingers) else continue
       <p
-        key={shout}
+        key={call.stretch}
         class={if is_parent { "bubble from-parent" } else { "bubble from-child" }}
-        class.fading={fresh is none}
+        class.fading={call.stretch < stretch}
       >
-        {shout.words}
+        {call.shout.words}
+      </p>
+    }
+  </div>
+}
+
+// The other rider's call again, for a rider who has scrolled past the picture. Its room is kept
+// while there's no call, so that one moves nothing. A screen reader is told by the bubble.
+pub view Echo(heard: List<Shouted>, stretch: Int, caller: Rider, is_from_parent: Bool) {
+  <div class="echo">
+    if in_the_air(heard, stretch, is_from_parent, true) is some(call) {
+      <p key={call.stretch} class.lingering={call.stretch < stretch} aria-hidden="true">
+        <span class="caller">"{caller.name}: "</span>
+        <strong>{call.shout.words}</strong>
       </p>
     }
   </div>

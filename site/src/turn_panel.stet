@@ -7,7 +7,7 @@ import ./choices { ChildChoices, ParentChoices }
 import ./meters { AloneMeter, BalanceMeter, BreathMeter }
 import ./narration
 import ./ride_outlook { RideOutlook }
-import ./shouting { ShoutButtons }
+import ./shouting { Echo, ShoutButtons }
 
 // How long the bicycle takes to cover a stretch.
 const rolling_time = 900ms
@@ -32,6 +32,12 @@ pub view TurnPanel(card: RideCard, seen: Sight, heard: List<Shouted>) {
           stretch={@stretch}
           is_parent={card.seat is :parent}
           heard={heard}
+        />
+        <Echo
+          heard={heard}
+          stretch={@stretch}
+          caller={if card.seat is :parent { card.child } else { card.parent }}
+          is_from_parent={card.seat is :child}
         />
         <OwnChoices id={card.id} stretch={@stretch} own={seen.own}/>
       }
