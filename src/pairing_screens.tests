@@ -1,0 +1,99 @@
+// The host's form for pairing two friends, once they've started a ride or a tour with it.
+import test_tabs { BrowserTab, css }
+import server/scenarios { wait }
+import ./main { play }
+import ./outings { Party, party }
+import ./tours { all_rides }
+import ./board
+import ./rides
+import ./viewport
+
+with scenarios, test_tabs
+
+const start_ride = "Start the ride"
+const start_tour = "Start a tour"
+
+// What's in Parent and Child, with "" for one that's empty.
+fn picks(park: Party, tab: BrowserTab) -> List<Text> {
+  friends = park.page().friends
+  ["Parent", "Child"].map(
+    label => friends.first_where(it => it.id == tab.value(label))?.name else ""
+  )
+}
+
+// Oldest first, as in "Pat Kit".
+fn pairs(park: Party) -> List<Text> {
+  all_rides(park).map(ride => "{ride.parent.name} {ride.child.name}")
+}
+
+// `click` won't try a button that's marked as disabled, but a person can.
+fn press(tab: BrowserTab, button: Str) {
+  tab.press_in(button, "enter")
+  wait(1s)
+}
+
+test "a second tap on a phone starts nothing, and the host is told in view who has begun" {
+  set_time_limit(3m)
+  play(() => {
+    park = party()
+    host = park.hana.open_tab("/outings/{park.id}")
+    expect picks(park, host) == ["Hana", "Pat"]
+    phone = viewport.of(host, 390, 664)
+    phone.scroll_by(viewport.bottom_of(host.bounding_box("Child")))
+    (button, what) = each((start_ride, "ride"), (start_tour, "tour"))
+    expect phone.shows(button) and not phone.shows("Parent")
+
+    host.tap(button)
+    wait(500ms)
+    host.finger_down(button, 20.0, 10.0)
+    host.finger_up()
+    wait(1s)
+    expect pairs(park) == ["Hana Pat"]
+    expect park.hana.send(Server.board.in_outing(park.id)).size == Int(button == start_tour)
+    expect phone.shows(css("*", text: "The {what} has begun. Hana is teaching Pat."))
+    expect phone.shows(css("p", text: "Pick a parent and a child first."))
+    expect picks(park, host) == ["", ""]
+  })
+}
+
+test "after a start, the form waits for both picks, and keeps them and the path" {
+  play(() => {
+    park = party()
+    host = park.hana.open_tab("/outings/{park.id}")
+    host.type("Parent", "#2 Pat")
+    host.type("Child", "#3 Kit")
+    host.click("Orchard Lane")
+    host.click(start_ride)
+    host.type("Parent", "#4 Oli")
+    for button in [start_ride, start_tour] { press(host, button) }
+    expect pairs(park) == ["Pat Kit"] and host.is_visible("Pick a child first.")
+
+    host.type("Child", "#1 Hana")
+    park.pat.send(Server.rides.call_off(all_rides(park)[0].id))
+    wait(2s)
+    expect picks(park, host) == ["Oli", "Hana"] and host.is_checked("Orchard Lane")
+    host.click(start_ride)
+    expect pairs(park) == ["Pat Kit", "Oli Hana"] and all_rides(park)[1].path is :orchard
+
+    host.reload()
+    expect picks(park, host) == ["Pat", "Kit"]
+  })
+}
+
+test "a refused start keeps the picks, and puts nobody in the place of one who is now riding" {
+  play(() => {
+    park = party()
+    host = park.hana.open_tab("/outings/{park.id}")
+    host.set_network(:late_request(5s))
+    host.click(each(start_ride, start_tour))
+    id = park.hana.send(tours.ride_of(park, "Pat", "Kit"))
+    wait(10s)
+    host.set_network(:ok)
+    expect host.is_visible("Pat is already on a ride.") and not host.screen().contains("has begun")
+    expect picks(park, host) == ["Hana", ""]
+
+    park.pat.send(Server.rides.call_off(id))
+    wait(2s)
+    expect picks(park, host) == ["Hana", "Pat"]
+  })
+}
