@@ -97,3 +97,95 @@ test "a refused start keeps the picks, and puts nobody in the place of one who i
     expect picks(park, host) == ["Hana", "Pat"]
   })
 }
+
+// ## Any steps after a start
+
+type Who = hana | pat | kit | oli
+
+type Step =
+  | pick_parent(Who)
+  | pick_child(Who)
+  | swap
+  | press_ride
+  | press_tour
+  | end_everything
+  | pair_from_another_tab(Who, Who)
+
+fn Who.label(self) -> Str { ["Hana", "Pat", "Kit", "Oli"][Int(self)] }
+
+// What the host has picked since the last start, and who is on a ride.
+data Model { parent: Who? = none, child: Who? = none, busy: List<Who> }
+
+fn Model.is_free(self, who: Who?) -> Bool { who is some(it) and not @busy.has(it) }
+
+// A pick counts while that friend is free, and nobody is both riders.
+fn Model.shown(self) -> (Who?, Who?) {
+  (
+    if @is_free(@parent) { @parent } else { none },
+    if @is_free(@child) and @child != @parent { @child } else { none },
+  )
+}
+
+fn end_everything(park: Party) {
+  for standing in park.hana.send(Server.board.in_outing(park.id))
+      .filter(it => it.tour.ending is none) {
+    park.hana.send(Server.tours.stop(park.id, standing.tour.id))
+  }
+
+  for ride in all_rides(park).filter(it => it.ending is none) {
+    park.hana.send(Server.rides.call_off(ride.id))
+  }
+}
+
+test "after a start, the form starts just the pairs that the host picks" (steps: [Step; 16]) {
+  set_time_limit(5m)
+  play(() => {
+    park = party()
+    host = park.hana.open_tab("/outings/{park.id}")
+    host.click(start_ride)
+    var model = Model { busy: [:hana, :pat] }
+    var started: List<Text> = ["Hana Pat"]
+    for step in steps {
+      (parent, child) = model.shown()
+      has_form = model.busy.size < 4
+      match step {
+        :pick_parent(who) if model.is_free(who) => {
+          host.type("Parent", "#{Int(who) + 1} {who.label()}")
+          model.parent = who
+        }
+        :pick_child(who) if model.is_free(who) and parent != some(who) => {
+          host.type("Child", "#{Int(who) + 1} {who.label()}")
+          model.child = who
+        }
+        :swap if has_form => {
+          host.click("Swap them")
+          (model.parent, model.child) = (child, parent)
+        }
+        :press_ride | :press_tour if has_form => {
+          press(host, if step is :press_ride { start_ride } else { start_tour })
+          if parent is some(first) and child is some(second) {
+            started.push("{first.label()} {second.label()}")
+            model = Model { busy: model.busy + [first, second] }
+          }
+        }
+        :end_everything => {
+          end_everything(park)
+          model.busy = []
+        }
+        :pair_from_another_tab(a, b) if a != b and model.is_free(a) and model.is_free(b) => {
+          _ = park.hana.send(tours.ride_of(park, a.label(), b.label()))
+          started.push("{a.label()} {b.label()}")
+          model.busy.extend([a, b])
+        }
+        else => continue
+      }
+
+      wait(2s)
+      expect pairs(park) == started
+      if model.busy.size < 4 {
+        shown = model.shown()
+        expect picks(park, host) == [shown.0, shown.1].map(who => Text(who?.label() else ""))
+      }
+    }
+  })
+}
