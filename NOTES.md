@@ -24,6 +24,7 @@
 - No two people in an outing have the same number, and nobody's number changes while they're in it.
 - Once someone has gone from an outing, nothing that they do, short of rejoining, changes what its friends see there.
 - Only an outing's latest code lets anyone in.
+- After a start, the pairing form starts nothing more until the host has picked both riders.
 
 ### The ride
 - A ride has two different friends from one outing, and a path of twelve stretches. None of that changes once it has begun.
@@ -60,7 +61,8 @@
 - From 360 pixels wide, all four of a rider's calls are in view without scrolling sideways.
 - In the trail, a hold is a fist on a solid block, and a letting go is open lines of wind, so neither relies on color. The parent's buttons and the rules use the same two drawings.
 - There's no time limit on a choice. A ride's tab says "Your turn" in its title, even while it's hidden.
-- If a friend whom the host has picked leaves or begins another ride or a tour, the pairing form offers the next who is free.
+- A newly opened pairing form offers the first two who are free. If a friend whom the host has picked leaves or begins another ride or a tour, it offers the next who is free, but only until the host first presses "Start the ride" or "Start a tour". From then on, that place is empty while its pick isn't free.
+- After a start, a toast tells the host who has begun. Parent and Child are emptied, and the path stays. While either is empty, neither button starts anything, and the form says who is still to be picked. A refused start keeps the picks.
 - A ride can be called off at any time. It still has a replay, without any choice that was still sealed, and doesn't count in the outing's tally.
 - A won ride earns 3 stars, 1 more if the child looked back on any of stretches 1 to 9 and saw a hold, and 1 more if they saw a letting go on any of those. Any other ending earns 0, and a ride under way has none. Single rides earn them too, including those saved before there were stars.
 - A ride under way says "Up to 5 stars", with the most that it can still earn, on its page and on its cards. That goes by the stretches that have been ridden, so a sealed hold changes nothing, and it assumes that the child stays upright. It counts only the holds that the viewer knows of: all of them for the parent, and for anyone else those that the child looked back at.

@@ -76,8 +76,10 @@ test "the host pairs everyone up, and is only offered the friends who are free" 
     host.click("Orchard Lane")
     host.click("Start the ride")
     expect host.texts(css(".who small")) == ["Orchard Lane · Stretch 1 of 12"]
-    expect host.texts(css("option")) == ["#1 Hana", "#4 Oli", "#4 Oli"]
+    expect host.texts(css("option")) == ["", "#1 Hana", "#4 Oli", "", "#1 Hana", "#4 Oli"]
 
+    host.type("Parent", "#1 Hana")
+    host.type("Child", "#4 Oli")
     host.click("Start the ride")
     expect host.texts(css(".who strong")) == ["Hana is teaching Oli", "Pat is teaching Kit"]
     expect not host.is_visible("Start the ride")

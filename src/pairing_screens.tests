@@ -1,5 +1,5 @@
 // The host's form for pairing two friends, once they've started a ride or a tour with it.
-import test_tabs { BrowserTab, css }
+import test_tabs { BrowserTab, css, role }
 import server/scenarios { wait }
 import ./main { play }
 import ./outings { Party, party }
@@ -17,7 +17,7 @@ const start_tour = "Start a tour"
 fn picks(park: Party, tab: BrowserTab) -> List<Text> {
   friends = park.page().friends
   ["Parent", "Child"].map(
-    label => friends.first_where(it => it.id == tab.value(label))?.name else ""
+    label => friends.first_where(it => it.id == tab.value(role(:field, label)))?.name else ""
   )
 }
 
@@ -150,11 +150,11 @@ test "after a start, the form starts just the pairs that the host picks" (steps:
       has_form = model.busy.size < 4
       match step {
         :pick_parent(who) if model.is_free(who) => {
-          host.type("Parent", "#{Int(who) + 1} {who.label()}")
+          host.type(role(:field, "Parent"), "#{Int(who) + 1} {who.label()}")
           model.parent = who
         }
         :pick_child(who) if model.is_free(who) and parent != some(who) => {
-          host.type("Child", "#{Int(who) + 1} {who.label()}")
+          host.type(role(:field, "Child"), "#{Int(who) + 1} {who.label()}")
           model.child = who
         }
         :swap if has_form => {

@@ -30,11 +30,11 @@ test "the host starts a tour from the form, which doesn't offer its riders until
     park.kit.send(Server.rides.call_off(all_rides(park)[0].id))
     wait(2s)
     expect host.count(css(".who")) == 0
-    expect host.texts(css("option")) == ["#1 Hana", "#4 Oli", "#4 Oli"]
+    expect host.texts(css("option")) == ["", "#1 Hana", "#4 Oli", "", "#1 Hana", "#4 Oli"]
 
     park.kit.send(Server.tours.stop(park.id, park.kit.send(Server.tour_cards.mine())[0].id))
     wait(2s)
-    expect host.texts(css("option"))[..4] == ["#1 Hana", "#2 Pat", "#3 Kit", "#4 Oli"]
+    expect host.texts(css("option"))[..5] == ["", "#1 Hana", "#2 Pat", "#3 Kit", "#4 Oli"]
   })
 }
 

@@ -1,5 +1,6 @@
 // The host's form for pairing two friends.
 import icons { Icon }
+import widgets/toasts
 import ../../share/paths { Path }
 import ../../src/outings { Friend }
 import ../../src/rides
@@ -8,24 +9,38 @@ import ./bibs { bib_and_name }
 
 // `free` has the friends who aren't on a ride or a tour.
 pub view PairingForm(outing_id: Str, free: List<Friend>) {
-  var picked_parent = ""
-  var picked_child = ""
+  var picked_parent: Text? = none
+  var picked_child: Text? = none
   var path = Path.duck_pond
 
-  // Whoever was picked may since have left or begun a ride, and then the next in line stands in.
-  live parent_id = pick_from(free, @picked_parent)
-  live children = free.filter(friend => friend.id != @parent_id)
-  live child_id = pick_from(@children, @picked_child)
+  // Until the host first starts something, the next in line stands in for a pick who isn't free.
+  var has_stand_ins = true
+  live parent = pick_from(free, @picked_parent, @has_stand_ins)
+  live children = free.filter(friend => friend.id != @parent?.id)
+  live child = pick_from(@children, @picked_child, @has_stand_ins)
+  live why_not = still_to_pick(@parent is not none, @child is not none)
 
   fn swap() {
-    (@picked_parent, @picked_child) = (copy @child_id, copy @parent_id)
+    (@picked_parent, @picked_child) = (@child?.id, @parent?.id)
   }
 
-  <form
-    class="card"
-    aria-label="Pair two friends"
-    on.submit={_ = await Server.rides.pair(outing_id, @parent_id, @child_id, @path)}
-  >
+  fn start(is_tour: Bool) {
+    (first, second) = (copy @parent else return, copy @child else return)
+
+    // This can't wait for the answer, since a start whose answer is lost may still have been saved.
+    (@picked_parent, @picked_child, @has_stand_ins) = (first.id, second.id, false)
+    if is_tour {
+      _ = await Server.tours.start(outing_id, first.id, second.id)
+    } else {
+      _ = await Server.rides.pair(outing_id, first.id, second.id, @path)
+    }
+
+    (@picked_parent, @picked_child) = (none, none)
+    what = if is_tour { "tour" } else { "ride" }
+    toasts.show("The {what} has begun. {first.name} is teaching {second.name}.", kind: :success)
+  }
+
+  <form class="card" aria-label="Pair two friends" on.submit={await start(false)}>
     <h2>"Pair two friends"</h2>
     if free.size < 2 {
       <p class="muted">
@@ -36,7 +51,7 @@ pub view PairingForm(outing_id: Str, free: List<Friend>) {
         <FriendSelect
           label="Parent"
           friends={free}
-          chosen={@parent_id}
+          chosen={@parent}
           on.pick={@picked_parent = value}
         />
         <button type="button" class="ghost icon" aria-label="Swap them" on.click={swap()}>
@@ -45,19 +60,24 @@ pub view PairingForm(outing_id: Str, free: List<Friend>) {
         <FriendSelect
           label="Child"
           friends={@children}
-          chosen={@child_id}
+          chosen={@child}
           on.pick={@picked_child = value}
         />
       </div>
       <PathChoice path={edit @path}/>
-      <button class="primary">"Start the ride"</button>
+      <button class="primary" aria-disabled={@why_not is not none} aria-description={@why_not}>
+        "Start the ride"
+      </button>
+      if @why_not is some(why) { <p class="muted">{why}</p> }
       <div class="tour-offer">
         <small class="muted">
           "Or send them on six rides, two on each path, which they start by themselves."
         </small>
         <button
           type="button"
-          on.click={_ = await Server.tours.start(outing_id, @parent_id, @child_id)}
+          aria-disabled={@why_not is not none}
+          aria-description={@why_not}
+          on.click={await start(true)}
         >
           "Start a tour"
         </button>
@@ -66,14 +86,25 @@ pub view PairingForm(outing_id: Str, free: List<Friend>) {
   </form>
 }
 
-fn pick_from(friends: [Friend], picked: Str) -> Text {
-  if friends.any(friend => friend.id == picked) { picked } else { friends.first()?.id else "" }
+fn pick_from(friends: [Friend], picked: Text?, has_stand_ins: Bool) -> Friend? {
+  if friends.first_where(friend => friend.id == picked) is some(friend) { return friend }
+  if has_stand_ins { friends.first() } else { none }
 }
 
-view FriendSelect(label: Str, friends: List<Friend>, chosen: Text, on.pick: Text) {
+table still_to_pick(has_parent: Bool, has_child: Bool) -> Text? {
+  false | false => "Pick a parent and a child first."
+  false | true  => "Pick a parent first."
+  true  | false => "Pick a child first."
+  true  | true  => none
+}
+
+view FriendSelect(label: Str, friends: List<Friend>, chosen: Friend?, on.pick: Text) {
+  live chosen_id = chosen?.id else ""
+
   <label>
     {label}
-    <select value={chosen} on.change={on.pick(value)}>
+    <select value={@chosen_id} on.change={on.pick(value)}>
+      if chosen is none { <option value="" hidden></option> }
       for friend in friends {
         <option value={friend.id}>{bib_and_name(friend)}</option>
       }
