@@ -71,6 +71,8 @@
 - A tour is six ordinary rides, each on a newly drawn course: Duck Pond Loop twice, Orchard Lane twice, then Old Quarry Road twice, whichever path the form has chosen. The chosen parent is the parent on rides 1, 3 and 5. A ride that's lost or called off is spent, and the tour goes on.
 - A Ready is for one ride, and is refused until the ride before it is over, and once the tour has ended. One that's repeated, or is for a ride that has already begun, changes nothing. Everyone in the outing can see who is ready.
 - The second Ready takes both riders to the next ride, if they're on the last one's page or replay, even in a hidden tab. Nobody else is moved, and nor is a rider who opens an earlier ride later.
+- Once a tour's ride is over, its riders have the tour's panel under the picture, just above how the ride ended. As it ends, their page scrolls there. From 360 by 640 pixels up, they then see how it ended, the Ready button and who is ready, or after the sixth ride, the total and "See the board".
+- For 0.7 seconds after any ride ends, a tap on a rider's page of it presses nothing.
 - Each of a tour's rides shows the whole tour's stars as they stand now, and not as they stood then.
 - Stopping a tour asks first, and calls off its ride if one is under way. It's then stopped and not finished, even on its sixth ride.
 - The board has the tours under way, oldest first, then the finished ones, most stars first, then the stopped ones, latest started first. Only a finished tour has a place. Equal totals share one, as in 1, 2, 2, 4, and the earlier to finish is listed first. A long board is in pages, as "Past rides" is.

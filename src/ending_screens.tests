@@ -1,5 +1,5 @@
 // What a tour's riders have in view as a ride ends under their fingers.
-import test_tabs { BoundingBox, BrowserTab, css }
+import test_tabs { BrowserTab, css }
 import server/scenarios { wait }
 import ./account { change_name }
 import ./courses { QueuedRolls, Rolls }
@@ -21,16 +21,6 @@ fn at_choices(tab: BrowserTab, width: Int, height: Int) -> Viewport {
   window
 }
 
-// Taps a point of the window, whatever is there by now.
-fn tap_at(tab: BrowserTab, x: F64, y: F64) {
-  tab.finger_down(css("html"), x, y - tab.bounding_box(css("html")).y)
-  tab.finger_up()
-}
-
-fn tap_middle(tab: BrowserTab, box: BoundingBox) {
-  tap_at(tab, box.x + box.width / 2.0, box.y + box.height / 2.0)
-}
-
 test "a child who wins on a phone sees that, the Ready button and who is ready" {
   set_time_limit(3m)
   play_with_loaded_dice(() => {
@@ -42,10 +32,7 @@ test "a child who wins on a phone sees that, the Ready button and who is ready" 
     park.pat.send(Server.playing.choose_grip(id, 12, :let_go))
     kit = park.kit.open_tab("/rides/{id}")
     phone = at_choices(kit, 360, 640)
-    spot = kit.bounding_box("Pedal")
-    tap_middle(kit, spot)
-    wait(400ms)
-    tap_middle(kit, spot)
+    kit.double_click("Pedal")
     wait(2s)
     expect kit.address() == "/rides/{id}" and tour.stars() == [4, 5, 5]
     expect phone.shows(words("Kit can ride a bike!")) and phone.shows(ready)
@@ -81,11 +68,11 @@ test "however a ride ends, and whatever the window and the names, each rider see
   play_with_loaded_dice(() => {
     park = party()
     riders = [copy park.pat, copy park.kit]
+    tour = start_tour(park)
     if each(false, true) {
       for rider in riders { change_name(rider, longest_name) }
     }
 
-    tour = start_tour(park)
     tabs = riders.map(rider => rider.open_tab("/rides/{tour.ride_id()}"))
     for at, stars in ["5", "0", "x", "3", "4", "5"] {
       (width, height) = window_sizes[at % window_sizes.size]
@@ -113,8 +100,17 @@ fn expect_ending_in_view(window: Viewport, way_on: Str) {
   expect window.shows(css(".tour h2")) and window.shows(css(".tour [role=status]"))
 }
 
+// Taps where a control is, even if it takes no taps.
+fn tap_over(tab: BrowserTab, control: Str) {
+  (box, page) = (tab.bounding_box(control), tab.bounding_box(css("html")))
+  tab.finger_down(css("html"), box.x + box.width / 2.0, box.y - page.y + box.height / 2.0)
+  tab.finger_up()
+}
+
+// Pat's choice lands between Kit's taps. If Kit's own tap ended the ride, a scene would put off the
+// next one for 0.7 seconds.
 test "no tap presses what has taken the choices' place, until half a second has passed" {
-  set_time_limit(5m)
+  set_time_limit(3m)
   play_with_loaded_dice(() => {
     park = party()
     tour = start_tour(park)
@@ -122,22 +118,20 @@ test "no tap presses what has taken the choices' place, until half a second has 
     ride_on(park, id, "HHHHH------", "bssssbppppp")
     kit = park.kit.open_tab("/rides/{id}")
     _ = at_choices(kit, 360, 640)
-    let_go = Server.playing.choose_grip(id, 12, :let_go)
-    is_kit_last = each(false, true)
-    if is_kit_last { park.pat.send(let_go) }
     kit.tap("Pedal")
-    if not is_kit_last { park.pat.send(let_go) }
-    wait(400ms)
+    park.pat.send(Server.playing.choose_grip(id, 12, :let_go))
+    wait(300ms)
     expect kit.is_visible("Kit can ride a bike!")
 
+    // Each tap takes 50ms, so the last begins half a second after the one on "Pedal".
     was = kit.screen()
-    for control in [ready, "Stop the tour", "Watch the replay", "Back to the outing"] {
-      tap_middle(kit, kit.bounding_box(control))
+    for control in ["Back to the outing", "Watch the replay", "Stop the tour", ready] {
+      tap_over(kit, control)
     }
 
     wait(1s)
     expect kit.screen() == was and tour.card().ready is none
-    tap_middle(kit, kit.bounding_box(ready))
+    tap_over(kit, ready)
     expect kit.is_visible("You're ready. Waiting for Pat…")
   })
 }

@@ -19,12 +19,27 @@ import ./tour_panel { TourPanel }
 import ./trail { Mark, Trail }
 import ./turn_panel { TurnPanel }
 
+// A second tap may begin half a second after the first, and the finger then has to lift.
+const double_tap_time = 700ms
+
 view RideScreen(id: Text) at "/rides/{id}" in Shell {
   live ride = await Server.playing.ride(id)
   live my_rides = await Server.rides.mine()
   live card = @ride.card
   live seen = @ride.sight
   live prompt = if @card.is_my_turn { "Your turn · " } else { "" }
+  live is_my_tour_ride_over = @ride.tour?.is_mine == true and @seen.ending is not none
+  var was_riding = @card.seat is not :onlooker and @seen.ending is none
+  live has_just_ended = @was_riding and @seen.ending is not none
+
+  // The ending takes the choices' place, perhaps under a finger that's about to tap again.
+  task show_ending {
+    run while @has_just_ended
+
+    if @is_my_tour_ride_over { Window.scroll_to(tour_panel.panel_id) }
+    await sleep(double_tap_time)
+    @was_riding = false
+  }
 
   // A hidden tab doesn't follow changes, but that's when a rider is watching its title.
   task keep_title_fresh {
@@ -37,7 +52,7 @@ view RideScreen(id: Text) at "/rides/{id}" in Shell {
   }
 
   <title>"{@prompt}{ride_header.title_of(@card)}"</title>
-  <div class="ride">
+  <div class="ride" class.tour-by-outcome={@is_my_tour_ride_over} class.untappable={@has_just_ended}>
     <RideHeader card={@card}>
       if @ride.may_call_off and @seen.ending is none {
         <CallOffButton id={id} is_on_tour={@ride.tour is not none}/>

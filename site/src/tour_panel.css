@@ -1,4 +1,5 @@
 .tour { display: flex; flex-wrap: wrap; gap: .6rem .5rem; align-items: center; justify-content: space-between; overflow-wrap: anywhere }
+.tour { scroll-margin-top: var(--look-bars) }
 .tour.card { padding-block: .8rem }
 .tour > * { margin: 0 }
 hgroup { gap: 0 }

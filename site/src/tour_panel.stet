@@ -7,6 +7,8 @@ import ../../src/tour_cards { TourCard }
 import ../../src/tours
 import ./tour_words { is_between_rides, latest_ride }
 
+pub const panel_id = "tour"
+
 pub view TourPanel(ride_id: Str, tour: TourCard) {
   // Someone who opens an earlier ride has come to look at it, and is left there.
   var began_as_latest = latest_ride(tour).id == ride_id
@@ -29,7 +31,7 @@ pub view TourPanel(ride_id: Str, tour: TourCard) {
     }
   }
 
-  <section class="tour" class.card={is_between_rides(tour)} aria-label="Tour">
+  <section id={panel_id} class="tour" class.card={is_between_rides(tour)} aria-label="Tour">
     <hgroup>
       <h2>{tour_words.progress(tour, ride_id)}</h2>
       <p role="status">
