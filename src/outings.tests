@@ -8,9 +8,9 @@ with scenarios
 // Hana hosts an outing, which Pat, Kit and Oli have joined.
 pub data Party { id: Text, hana: TestClient, pat: TestClient, kit: TestClient, oli: TestClient }
 
-pub fn party() -> Party {
+pub fn party(outing_name: OutingName = "Sunday in the park") -> Party {
   hana = joined("Hana")
-  id = hana.send(Server.outings.start("Sunday in the park"))
+  id = hana.send(Server.outings.start(outing_name))
   gather(Party { id, hana, pat: joined("Pat"), kit: joined("Kit"), oli: joined("Oli") })
 }
 
