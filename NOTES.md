@@ -23,6 +23,7 @@
 ### The outing
 - No two people in an outing have the same number, and nobody's number changes while they're in it.
 - Once someone has gone from an outing, nothing that they do, short of rejoining, changes what its friends see there.
+- No person's or outing's name changes the order of any words but its own.
 - Only an outing's latest code lets anyone in.
 - After a start, the pairing form starts nothing more until the host has picked both riders.
 
@@ -76,6 +77,7 @@
 - Each of a tour's rides shows the whole tour's stars as they stand now, and not as they stood then.
 - Stopping a tour asks first, and calls off its ride if one is under way. It's then stopped and not finished, even on its sixth ride.
 - The board has the tours under way, oldest first, then the finished ones, most stars first, then the stopped ones, latest started first. Only a finished tour has a place. Equal totals share one, as in 1, 2, 2, 4, and the earlier to finish is listed first. A long board is in pages, as "Past rides" is.
+- A name is saved as it's given. It's drawn without any invisible direction marks, and with a space for a line break or another control character. A Hebrew or Arabic name reads from right to left.
 - A name is any text, so two may look alike, or show nothing. Friends are told apart by their numbers. The host is 1, and whoever joins gets the lowest number that nobody there has, so someone who comes back may get another. Joining again while you're in changes nothing. "Who's here" is in the order that they joined, and marks your own row "You".
 - In an outing that was saved before there were numbers, friends are numbered from 1 in the order that they joined.
 - Leaving an outing, or being removed, calls off your ride there and stops your tour, and you no longer see its replays. A removal also changes the code, even if you've only just left. Leaving doesn't, so you can come back with it.

@@ -69,7 +69,10 @@ fn expect_order(tabs: [BrowserTab]) {
   wait(2s)
   for tab in tabs {
     expect tab.screen().contains("אב")
-    lines = tab.screen().lines().map(line => Text(line)) + [tab.title()]
+
+    // An avatar's label is the name alone, and isn't drawn.
+    screen = tab.screen().replace("({unruly})", "")
+    lines = screen.lines().map(line => Text(line)) + [tab.title()]
     expect (lines + tab.texts(css("h1, h2, p, td, option"))).filter(it => not is_orderly(it)) == []
   }
 }

@@ -3,6 +3,7 @@ import calls
 import server/backend { After, Tx, User }
 import server/private_rows { Private }
 import ../share/itinerary { tour_length }
+import ../share/names
 import ../share/paths { Path }
 import ../share/riding { Ending }
 import ./access
@@ -217,11 +218,11 @@ fn check_free(db: State, outing_id: Str, person_id: Str) {
   }
 
   if db.current_tour(outing_id, person_id) is not none {
-    fail calls.invalid("{account.name_of(db, person_id)} is already on a tour.")
+    fail calls.invalid("{names.shown(account.name_of(db, person_id))} is already on a tour.")
   }
 
   if db.current_ride(outing_id, person_id) is not none {
-    fail calls.invalid("{account.name_of(db, person_id)} is already on a ride.")
+    fail calls.invalid("{names.shown(account.name_of(db, person_id))} is already on a ride.")
   }
 }
 

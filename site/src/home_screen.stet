@@ -1,6 +1,7 @@
 // The first screen, which has someone's outings and the ways into a new one.
 import icons { Icon }
 import router
+import ../../share/names
 import ../../src/outings { OutingCard }
 import ../../src/rides
 import ../../src/tour_cards
@@ -38,16 +39,16 @@ view HomeScreen() at "/" in Shell {
 
 view OutingLink(outing: OutingCard) {
   <li>
-    <a class="card" href="/outings/{outing.id}" aria-label={outing.name}>
+    <a class="card" href="/outings/{outing.id}" aria-label={names.shown(outing.name)}>
       <Icon name={icons.trees}/>
-      <strong>{outing.name}</strong>
+      <strong>{names.shown(outing.name)}</strong>
       <small class="muted">{host_and_size(outing)}</small>
     </a>
   </li>
 }
 
 fn host_and_size(outing: OutingCard) -> Text {
-  "Hosted by {outing.host} · {outing.friend_count.with_noun("person", "people")}"
+  "Hosted by {names.shown(outing.host)} · {outing.friend_count.with_noun("person", "people")}"
 }
 
 view StartForm() {
@@ -98,10 +99,10 @@ view CodeForm() {
 view InvitationScreen(code: Text) at "/join/{code}" in Shell {
   live outing = await Server.outings.invitation(code)
 
-  <title>"Join {@outing.name}"</title>
+  <title>"Join {names.shown(@outing.name)}"</title>
   <div class="card stack invitation">
     <Icon name={icons.trees}/>
-    <hgroup><h1>{@outing.name}</h1><p>{host_and_size(@outing)}</p></hgroup>
+    <hgroup><h1>{names.shown(@outing.name)}</h1><p>{host_and_size(@outing)}</p></hgroup>
     <button
       class="primary"
       on.click={

@@ -4,6 +4,7 @@ import icons { Icon }
 import widgets/dialog
 import widgets/toasts
 import widgets/tooltips
+import ../../share/names
 import ../../src/account
 import ./how_to_play { RulesButton }
 import ./sign_in { SignInAgain }
@@ -37,7 +38,7 @@ pub view Shell(children: view()) in Layout {
         <RulesButton/>
         <a class="account-link" href="/account" aria-label="Your account">
           <Avatar name={@name}/>
-          <span class="wide-only">{@name}</span>
+          <span class="wide-only">{names.shown(@name)}</span>
         </a>
         <button class="ghost small" aria-label="Sign out" on.click={Server.sign_out("/")}>
           <Icon name={icons.log_out}/>

@@ -1,11 +1,12 @@
 // Puts a ride into words, for whoever is looking at it.
+import ../../share/names
 import ../../share/riding { Bump, Ending, Grip, full_balance }
 import ../../src/rides { RideCard }
 import ../../src/sight { Sight }
 
 // What the ride is waiting for.
 pub fn waiting_for(card: RideCard, seen: Sight) -> Text {
-  (parent, child) = (card.parent.name[..], card.child.name[..])
+  (parent, child) = (names.shown(card.parent.name), names.shown(card.child.name))
   match (card.seat, seen.has_parent_chosen, seen.has_child_chosen) {
     (:parent, true, _) => "Your choice is sealed. Waiting for {child}…"
     (:child, _, true) => "Your choice is sealed. Waiting for {parent}…"
@@ -21,7 +22,7 @@ pub fn waiting_for(card: RideCard, seen: Sight) -> Text {
 // What happened on the stretch that was ridden last.
 pub fn last_stretch(card: RideCard, seen: Sight) -> Text {
   step = seen.steps.last() else return opening(card)
-  child = if card.seat is :child { "You" } else { card.child.name[..] }
+  child = if card.seat is :child { Text("You") } else { names.shown(card.child.name) }
   var told = "{child} {step.move.past.lower_ascii()}."
   if step.glimpse is some(grip) { told.add(" {truth(card, grip)}") }
   if seen.own is :child(own) {
@@ -32,20 +33,22 @@ pub fn last_stretch(card: RideCard, seen: Sight) -> Text {
 }
 
 fn opening(card: RideCard) -> Text {
+  (parent, child) = (names.shown(card.parent.name), names.shown(card.child.name))
   match card.seat {
-    :parent => "Only you can see the bumps. To win, {card.child.name} has to ride the last three stretches alone."
-    :child =>
-      "Only you can feel your balance. Stay upright to the finish, and trust {card.parent.name}."
-    :onlooker => "You'll see what {card.child.name} does, and what they see if they look back."
+    :parent =>
+      "Only you can see the bumps. To win, {child} has to ride the last three stretches alone."
+    :child => "Only you can feel your balance. Stay upright to the finish, and trust {parent}."
+    :onlooker => "You'll see what {child} does, and what they see if they look back."
   }
 }
 
 fn truth(card: RideCard, grip: Grip) -> Text {
+  parent = names.shown(card.parent.name)
   match (card.seat is :parent, grip) {
     (true, :hold) => "You were holding on."
     (true, :let_go) => "You were caught letting go!"
-    (false, :hold) => "{card.parent.name} was holding on."
-    (false, :let_go) => "{card.parent.name} had let go!"
+    (false, :hold) => "{parent} was holding on."
+    (false, :let_go) => "{parent} had let go!"
   }
 }
 
@@ -65,7 +68,7 @@ pub table bump_ahead(bump: Bump) -> Str {
 
 // A headline and a sentence.
 pub fn ending(card: RideCard, how: Ending) -> (Text, Text) {
-  (parent, child) = (card.parent.name[..], card.child.name[..])
+  (parent, child) = (names.shown(card.parent.name), names.shown(card.child.name))
   match how {
     :won => (
       "{child} can ride a bike!",

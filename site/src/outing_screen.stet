@@ -5,6 +5,7 @@ import icons { Icon }
 import router
 import widgets/dialog
 import widgets/toasts
+import ../../share/names
 import ../../src/board
 import ../../src/outings { Friend }
 import ../../src/rides { RideCard }
@@ -30,9 +31,9 @@ view OutingScreen(id: Text) at "/outings/{id}" in Shell {
       and not @touring.any(tour => is_touring(tour, friend))
   })
 
-  <title>{@outing.name}</title>
+  <title>{names.shown(@outing.name)}</title>
   <header>
-    <hgroup><h1>{@outing.name}</h1><p class="tally">{tally(@past)}</p></hgroup>
+    <hgroup><h1>{names.shown(@outing.name)}</h1><p class="tally">{tally(@past)}</p></hgroup>
   </header>
   <div class="outing">
     <div class="stack">
@@ -131,7 +132,7 @@ view FriendRow(friend: Friend, may_remove: Bool, on.remove) {
   <li>
     <span class="bib">{bib(friend)}</span>
     <Avatar name={friend.name}/>
-    <div class="name">{friend.name}</div>
+    <div class="name">{names.shown(friend.name)}</div>
     <span class="badges">
       if friend.is_you { <span class="badge you">"You"</span> }
       if friend.is_host { <span class="badge primary">"Host"</span> }

@@ -1,6 +1,7 @@
 // The host's form for pairing two friends.
 import icons { Icon }
 import widgets/toasts
+import ../../share/names
 import ../../share/paths { Path }
 import ../../src/outings { Friend }
 import ../../src/rides
@@ -20,9 +21,7 @@ pub view PairingForm(outing_id: Str, free: List<Friend>) {
   live child = pick_from(@children, @picked_child, @has_stand_ins)
   live why_not = still_to_pick(@parent is not none, @child is not none)
 
-  fn swap() {
-    (@picked_parent, @picked_child) = (@child?.id, @parent?.id)
-  }
+  fn swap() { (@picked_parent, @picked_child) = (@child?.id, @parent?.id) }
 
   fn start(is_tour: Bool) {
     (first, second) = (copy @parent else return, copy @child else return)
@@ -37,7 +36,8 @@ pub view PairingForm(outing_id: Str, free: List<Friend>) {
 
     (@picked_parent, @picked_child) = (none, none)
     what = if is_tour { "tour" } else { "ride" }
-    toasts.show("The {what} has begun. {first.name} is teaching {second.name}.", kind: :success)
+    who = "{names.shown(first.name)} is teaching {names.shown(second.name)}"
+    toasts.show("The {what} has begun. {who}.", kind: :success)
   }
 
   <form class="card" aria-label="Pair two friends" on.submit={await start(false)}>

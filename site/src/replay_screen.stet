@@ -1,5 +1,6 @@
 // The replay, where the two riders at last see what the other one knew.
 import icons { Icon }
+import ../../share/names
 import ../../share/riding { full_balance, max_holds, stretch_count }
 import ../../share/shouts { Shouted }
 import ../../src/rides { RideCard }
@@ -20,7 +21,7 @@ view ReplayScreen(id: Text) at "/rides/{id}/replay" in Shell {
   live ride = await Server.playing.ride(id)
   live card = @ride.card
 
-  <title>"Replay · {@card.parent.name} and {@card.child.name}"</title>
+  <title>"Replay · {names.shown(@card.parent.name)} and {names.shown(@card.child.name)}"</title>
   <div class="ride">
     <RideHeader card={@card}><a class="button small" href="/rides/{id}">"Done"</a></RideHeader>
     if @ride.tour is some(tour) { <TourPanel key={id} ride_id={id} tour={tour}/> }

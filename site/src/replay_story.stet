@@ -1,4 +1,5 @@
 // Puts a replay into words, with nothing held back.
+import ../../share/names
 import ../../share/riding { Bump, Grip }
 import ../../share/shouts { Shouted }
 import ../../src/rides { RideCard }
@@ -8,7 +9,7 @@ import ./narration
 // Tells of the last of these stretches.
 pub fn of_stretch(card: RideCard, so_far: [Frame], heard: [Shouted]) -> Text {
   frame = so_far.last() else return "Here's what really happened."
-  (parent, child) = (card.parent.name[..], card.child.name[..])
+  (parent, child) = (names.shown(card.parent.name), names.shown(card.child.name))
   var told = "{parent} {deed(frame.grip, frame.bump)}"
   told.add(
     if is_white_lie(so_far.size, frame, heard) { ", but said “I've got you!” " } else { ". " }
@@ -43,7 +44,7 @@ pub fn white_lies(frames: [Frame], heard: [Shouted]) -> Int {
 
 // Answers the question in the game's name.
 pub fn last_word(card: RideCard, replay: Replay) -> Text {
-  (parent, ridden) = (card.parent.name[..], replay.frames.size)
+  (parent, ridden) = (names.shown(card.parent.name), replay.frames.size)
   last = replay.frames.last() else return "They never set off."
   if last.alone == 0 { return "{parent} was still holding on." }
   if last.alone == ridden { return "{parent} was never holding on at all." }

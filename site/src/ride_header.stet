@@ -1,9 +1,10 @@
 // The heading of a ride and of its replay. `children` are the screen's buttons.
 import icons { Icon }
+import ../../share/names
 import ../../src/rides { RideCard }
 
 pub fn title_of(card: RideCard) -> Text {
-  (parent, child) = (card.parent.name[..], card.child.name[..])
+  (parent, child) = (names.shown(card.parent.name), names.shown(card.child.name))
   if card.ending is none { "{parent} is teaching {child}" } else { "{parent} and {child}'s ride" }
 }
 
@@ -17,7 +18,7 @@ pub view RideHeader(card: RideCard, children: view()) {
     <a
       class="button ghost icon"
       href="/outings/{card.outing_id}"
-      aria-label="Back to {card.outing_name}"
+      aria-label="Back to {names.shown(card.outing_name)}"
     >
       <Icon name={icons.arrow_left}/>
     </a>

@@ -4,13 +4,16 @@ import fields
 import icons { Icon }
 import extra/data_table
 import widgets/relative_time { RelativeTime }
+import ../../share/names
 import ../../share/riding { stretch_count }
 import ../../src/rides { RideCard }
 import ../../src/tour_cards { TourCard }
 import ./ride_outlook { MostStars }
 import ./tour_words { latest_ride }
 
-fn pair_name(ride: RideCard) -> Text { "{ride.parent.name} and {ride.child.name}" }
+fn pair_name(ride: RideCard) -> Text {
+  "{names.shown(ride.parent.name)} and {names.shown(ride.child.name)}"
+}
 
 // `tours` are those that are under way.
 pub view RidesUnderWay(rides: List<RideCard>, tours: List<TourCard>, names_outing: Bool = false) {
@@ -19,9 +22,11 @@ pub view RidesUnderWay(rides: List<RideCard>, tours: List<TourCard>, names_outin
       is_mine = ride.seat is not :onlooker
       <li class="card" class.mine={is_mine}>
         <div class="who">
-          <strong>"{ride.parent.name} is teaching {ride.child.name}"</strong>
+          <strong>
+            "{names.shown(ride.parent.name)} is teaching {names.shown(ride.child.name)}"
+          </strong>
           <small>
-            if names_outing { "{ride.outing_name} · " }
+            if names_outing { "{names.shown(ride.outing_name)} · " }
             "{ride.path.label} · Stretch {ride.ridden + 1} of {stretch_count}"
           </small>
           if tours.first_where(it => latest_ride(it).id == ride.id) is some(tour) {
@@ -52,7 +57,7 @@ pub view ToursBetweenRides(tours: List<TourCard>, names_outing: Bool = false) {
         <div class="who">
           <strong>"{tour_words.riders(tour)} are on a tour"</strong>
           <small>
-            if names_outing { "{tour.outing_name} · " }
+            if names_outing { "{names.shown(tour.outing_name)} · " }
             {tour_words.progress(tour, latest_id)}
           </small>
           <small>{tour_words.who_is_ready(tour)}</small>
@@ -109,6 +114,8 @@ pub view PastRides(rides: List<RideCard>) {
         "result" => <a class="row-link" class.won={row.result == "Won"} href="/rides/{row.id}">
           {row.result}
         </a>
+        "parent" => "{names.shown(row.parent)}"
+        "child" => "{names.shown(row.child)}"
         "started" => <RelativeTime at={row.started} is_past={true}/>
         else => "{@table.cell_text(row, field)}"
       }

@@ -52,7 +52,11 @@ view RideScreen(id: Text) at "/rides/{id}" in Shell {
   }
 
   <title>"{@prompt}{ride_header.title_of(@card)}"</title>
-  <div class="ride" class.tour-by-outcome={@is_my_tour_ride_over} class.untappable={@has_just_ended}>
+  <div
+    class="ride"
+    class.tour-by-outcome={@is_my_tour_ride_over}
+    class.untappable={@has_just_ended}
+  >
     <RideHeader card={@card}>
       if @ride.may_call_off and @seen.ending is none {
         <CallOffButton id={id} is_on_tour={@ride.tour is not none}/>

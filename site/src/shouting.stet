@@ -1,4 +1,5 @@
 // Calling out to the other rider.
+import ../../share/names
 import ../../share/shouts { Shout, Shouted }
 import ../../src/playing
 import ../../src/rides { Rider }
@@ -56,7 +57,7 @@ pub view Echo(heard: List<Shouted>, stretch: Int, caller: Rider, is_from_parent:
   <div class="echo">
     if in_the_air(heard, stretch, is_from_parent, true) is some(call) {
       <p key={call.stretch} class.lingering={call.stretch < stretch} aria-hidden="true">
-        <span class="caller">"{caller.name}: "</span>
+        <span class="caller">"{names.shown(caller.name)}: "</span>
         <strong>{call.shout.words}</strong>
       </p>
     }
