@@ -1,6 +1,7 @@
 // The host's form for pairing two friends, once they've started a ride or a tour with it.
 import test_tabs { BrowserTab, css, role }
 import server/scenarios { wait }
+import ./account { change_name }
 import ./main { play }
 import ./outings { Party, party }
 import ./tours { all_rides }
@@ -53,6 +54,19 @@ test "a second tap on a phone starts nothing, and the host is told in view who h
     expect phone.shows(css("*", text: "The {what} has begun. Hana is teaching Pat."))
     expect phone.shows(css("p", text: "Pick a parent and a child first."))
     expect picks(park, host) == ["", ""]
+  })
+}
+
+test "the news of a start fits a phone, however long a name is" {
+  set_time_limit(3m)
+  play(() => {
+    park = party()
+    change_name(park.pat, viewport.longest_name)
+    host = park.hana.open_tab("/outings/{park.id}")
+    phone = viewport.of(host, 360, 640)
+    host.click(start_ride)
+    news = css("*", text: "The ride has begun. Hana is teaching {viewport.longest_name}.")
+    expect phone.shows(news) and not host.overflows_horizontally(news)
   })
 }
 
