@@ -1,10 +1,5 @@
 # Notes
 
-## Open questions
-- **Should "Up to 5 stars" give the parent's secrets away?** As the ticket words it, the number and its marks go by every hold on the last three stretches and by the parent's breath. Only the parent may know those, so the rules below were kept: the parent is shown the ticket's answer, and everyone else goes by the holds that the child saw. They differ in two cases, and the ticket's own cases have neither.
-  - After an unseen hold on stretch 10 or 11, the parent is shown "No stars this time". The others keep their number until the child sees a hold or the ride ends.
-  - After five unseen holds, "See a hold" is "Missed" for the parent. For the others it's "By stretch 9", and still counts, until stretch 9 has been ridden.
-
 ## Rules that always hold
 
 ### Who may see and do what

@@ -80,12 +80,16 @@ The store refuses a change that would put someone on two rides or two tours at o
 - That starting, joining, pairing, touring and deleting work when they should, right up to the limits, and that a removal or the host's request draws a new code. src/outing_model.tests compares most of that with a plain model.
 - That losing or calling off a ride leaves its tour going, and finishes it rather than stops it if it's the sixth.
 - That a ride which the last release without tours saved shows its stars, and that one which an earlier release saved under way shows what it can still earn (src/upgrade.tests).
+- That a tour which an earlier version saved between rides goes on (src/upgrade.tests, slow/release.sh).
 - That some way of riding on really earns the number that's shown, for all that the viewer knows and if the child stays upright. src/outlook.tests compares it with a model that tries every way.
 - That the host is number 1, that "Who's here" leaves nobody out, and that outings from before there were numbers get theirs in order. src/upgrade.tests starts on a store that such a release wrote.
 - That no route at all shows an outing's friends the new name of someone who has gone (src/parting.tests).
 - That a new code is too long to guess, that only its letters and digits count, that a ride has its path's bumps in a new order, and that the search for a win is right.
 - That the calls on a ride's page are those that were made.
 - Choices, pairings, Readies and joins made at the same moment, from an old screen, over a bad network or across a crash.
+- That after a start, the pairing form starts only a pair whom the host has picked. src/pairing_screens.tests compares it with a plain model.
+- That no name reorders the words around it. src/name_screens.tests checks each screen's text, and trusts the browser to order it as Unicode says.
+- That a rider at their choices sees the other's calls, and how a tour's ride ended. That's in Chromium alone, in four windows from 360 by 640 up. A second tap less than 0.7 seconds after the one that ends a ride is only tested as a double click, and was tried by hand at 0.4 and 0.48 seconds.
 - The whole page, and accounts. That a hold and a letting go can be told apart without color was judged by eye.
 
 Nothing stops two friends in one room from simply telling each other, or one person from making many accounts. There's no limit on how fast someone who is signed in makes calls.
@@ -93,7 +97,7 @@ Nothing stops two friends in one room from simply telling each other, or one per
 ## Finding your way
 - share/riding.stet has one stretch's arithmetic, src/game.stet a whole ride, src/sight.stet what each person sees of it, src/stars.stet what it earns, and src/outlook.stet what it can still earn.
 - src/state.stet has the saved data and its rules, with src/fair_play.stet and src/fair_tours.stet, src/quotas.stet each account's share of it, and src/access.stet says who may do what. outings, rides, playing, tours, tour_cards and board.stet are what the page calls, and src/secrecy.stet has only proofs about them. src/numbers.stet gives out numbers, and src/parting.stet keeps the names of those who go.
-- site/ is the page, which starts in site/src/app.stet. Its scenes are in src/*_screens.tests.
+- site/ is the page, which starts in site/src/app.stet. Its scenes are in src/*_screens.tests, and src/viewport.tests says what's in view in them. share/names.stet makes a name safe to put among other words.
 - People join with a code that's mailed to them. At /people, staff invite and disable members, and admins give roles, and can demote or disable each other. The game needs neither.
 
 The page uses Stet's look, data table, dialogs, toasts, tooltips, avatars and icons. It leaves out shortcuts, since a stray key would seal a choice for good, and the combobox, since a host picks from a handful of friends. The trail under the picture is a list and not a data table, since it's a drawing of the path, with nothing to sort.
