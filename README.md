@@ -120,7 +120,7 @@ For a hosting service, run `stet release --verify --target x86_64-linux-gnu` and
 slow/release.sh takes the first step in a clean clone, and starts that server on saved data, with PORT, DATA, DATA_THERE and `SMTP=log`. `stet test --scripts` makes a release too (test/release.sh). These haven't been tried:
 - The verifying that `--verify` asks for. It needs one of Stet's extra tools, and without that the step writes the server and ends "passed, but not verified".
 - `stet deploy docker`, which stops for want of another of those tools. So the Dockerfile, out/backup and restoring a backup are untried too.
-- Serving other machines, with HOST, HOSTS or STET_BEHIND_PROXY, and sending mail through a real relay. The admin's and the mail's settings have only been tried in scenes.
+- A release with any of the other settings. That's serving other machines, with or without a proxy, adding an admin, and sending mail through a real relay.
 - Going back to an older release.
 
 Some copies of Stet leave out the pages DEPLOY, BACKUPS and KNOWN.pages.
