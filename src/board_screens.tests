@@ -1,5 +1,5 @@
 // The board, as an outing's page shows it.
-import test_tabs { BrowserTab, css }
+import test_tabs { BrowserTab, css, role }
 import server/scenarios { wait }
 import ./account { UserName, change_name }
 import ./board { ride_six_tours }
@@ -53,6 +53,18 @@ test "the board appears with the first tour, keeps up, and links to each ride" {
       expect oli.address() == "/rides/{all_rides(park)[at + 1].id}"
       oli.back()
     }
+  })
+}
+
+test "sorting Past rides by stars leaves a tour's rides in their order on the board" {
+  play_with_loaded_dice(() => {
+    park = party()
+    start_tour(park).earn("5304x3")
+    oli = park.oli.open_tab("/outings/{park.id}")
+    oli.click(role(:button, "Stars"))
+    past = oli.texts(css("section:not(.board) tbody td")).chunks(6)
+    expect past.map(row => copy row[4]) == ["0", "0", "3", "3", "4", "5"]
+    expect rows(oli) == ["1: Pat and Kit, 530403, 15 stars"]
   })
 }
 

@@ -68,6 +68,26 @@ test "a call stays by the choices for as long as its bubble lasts" {
   })
 }
 
+test "only the other rider has a call by their choices, where it's older until a new one comes" {
+  play(() => {
+    park = party()
+    id = start_ride(park)
+    (pat, kit, _) = open_ride(park, id)
+    (any_call, older_call) = (css(".echo p"), css(".echo .lingering"))
+    kit.click("I'm wobbling!")
+    wait(2s)
+    expect pat.texts(any_call) == ["Kit: I'm wobbling!"] and pat.count(older_call) == 0
+    expect kit.count(any_call) == 0
+
+    ride_on(park, id, "H", "p")
+    wait(2s)
+    expect pat.texts(older_call) == ["Kit: I'm wobbling!"]
+    kit.click("Don't let go!")
+    wait(2s)
+    expect pat.texts(any_call) == ["Kit: Don't let go!"] and pat.count(older_call) == 0
+  })
+}
+
 test "every call is seen from the choices, and leaves them alone, whatever the window and the names" {
   set_time_limit(5m)
   play(() => {

@@ -1,11 +1,13 @@
-// What a tour's riders have in view as a ride ends under their fingers.
+// What riders have in view as a ride ends under their fingers.
 import test_tabs { BrowserTab, css }
 import server/scenarios { wait }
 import ./account { change_name }
 import ./courses { QueuedRolls, Rolls }
+import ./game { course_of }
 import ./main { play_with_loaded_dice }
 import ./outings { party }
 import ./playing { ride_on }
+import ./rides { start_ride_on }
 import ./tours { start_tour }
 import ./viewport { Viewport, longest_name, window_sizes }
 
@@ -100,6 +102,31 @@ fn expect_ending_in_view(window: Viewport, way_on: Str) {
   expect window.shows(css(".tour h2")) and window.shows(css(".tour [role=status]"))
 }
 
+fn is_above(tab: BrowserTab, upper: Str, lower: Str) -> Bool {
+  viewport.bottom_of(tab.bounding_box(css(upper))) <= tab.bounding_box(css(lower)).y
+}
+
+test "the tour's panel goes under the picture just for its riders, and not in the replay" {
+  set_time_limit(3m)
+  play_with_loaded_dice(() => {
+    park = party()
+    tour = start_tour(park)
+    address: Text = "/rides/{tour.ride_id()}"
+    (kit, oli) = (park.kit.open_tab(address), park.oli.open_tab(address))
+    for tab in [copy kit, copy oli] {
+      tab.resize(360, 640)
+      expect is_above(tab, ".tour", ".stage")
+    }
+
+    tour.earn("5")
+    wait(2s)
+    expect is_above(kit, ".stage", ".tour") and is_above(kit, ".tour", ".outcome")
+    expect is_above(oli, ".tour", ".stage") and oli.bounding_box(css("html")).y == 0.0
+    kit.click("Watch the replay")
+    expect is_above(kit, ".tour", ".stage")
+  })
+}
+
 // Taps where a control is, even if it takes no taps.
 fn tap_over(tab: BrowserTab, control: Str) {
   (box, page) = (tab.bounding_box(control), tab.bounding_box(css("html")))
@@ -133,5 +160,25 @@ test "no tap presses what has taken the choices' place, until half a second has 
     expect kit.screen() == was and tour.card().ready is none
     tap_over(kit, ready)
     expect kit.is_visible("You're ready. Waiting for Pat…")
+  })
+}
+
+test "a single ride's ending takes no taps at first either" {
+  set_time_limit(3m)
+  play_with_loaded_dice(() => {
+    park = party()
+    id = start_ride_on(park, course_of("322211100000"))
+    ride_on(park, id, "--", "bb")
+    kit = park.kit.open_tab("/rides/{id}")
+    _ = at_choices(kit, 360, 640)
+    kit.tap("Look back")
+    park.pat.send(Server.playing.choose_grip(id, 3, :let_go))
+    wait(300ms)
+    expect kit.is_visible("Kit took a tumble")
+    tap_over(kit, "Watch the replay")
+    wait(1s)
+    expect kit.address() == "/rides/{id}"
+    tap_over(kit, "Watch the replay")
+    expect kit.address() == "/rides/{id}/replay"
   })
 }

@@ -33,6 +33,29 @@ fn press(tab: BrowserTab, button: Str) {
   wait(1s)
 }
 
+test "a new form stands someone in for a pick who leaves, until the host presses a start button" {
+  play(() => {
+    park = party()
+    host = park.hana.open_tab("/outings/{park.id}")
+    host.type("Parent", "#2 Pat")
+    host.type("Child", "#3 Kit")
+    park.pat.send(Server.outings.leave(park.id))
+    wait(2s)
+    expect picks(park, host) == ["Hana", "Kit"]
+
+    host.click(start_ride)
+    expect pairs(park) == ["Hana Kit"]
+    expect host.is_visible(
+      "It takes two people who aren't on a ride or a tour. Invite a friend, or wait for one to end."
+    )
+
+    park.kit.send(Server.rides.call_off(all_rides(park)[0].id))
+    wait(2s)
+    host.type(role(:field, "Child"), "#4 Oli")
+    expect picks(park, host) == ["", "Oli"] and host.is_visible("Pick a parent first.")
+  })
+}
+
 test "a second tap on a phone starts nothing, and the host is told in view who has begun" {
   set_time_limit(3m)
   play(() => {

@@ -6,6 +6,7 @@ import ./main { play }
 import ./outings { Party, party }
 import ./playing { child_sight, careful_ride, parent_sight, ride_on, ride_to_a_fall, sight_of }
 import ./rides { start_ride }
+import ./tours { start_tour }
 
 with scenarios, test_tabs
 
@@ -147,6 +148,45 @@ test "everyone is told how a ride ended" {
       (pat, kit, oli) = open_ride(park, id)
       expect [pat, kit, oli].all(tab => tab.is_visible(words) and tab.count(css(".choice")) == 0)
     }
+  })
+}
+
+test "an onlooker is told what they'll see, who has chosen, and how far a called-off ride got" {
+  play(() => {
+    park = party()
+    id = start_ride(park)
+    (pat, kit, oli) = open_ride(park, id)
+    expect oli.is_visible("You'll see what Kit does, and what they see if they look back.")
+    expect oli.is_visible("They're both making up their minds.")
+    kit.click("Pedal")
+    wait(2s)
+    expect oli.is_visible("Kit has chosen. Waiting for Pat…")
+
+    pat.click("Hold on")
+    park.kit.send(Server.rides.call_off(id))
+    wait(2s)
+    expect oli.is_visible("Pat and Kit had ridden 1 stretch.")
+    oli.click("Back to the outing")
+    expect oli.is_visible("Nobody has finished a ride yet.")
+  })
+}
+
+test "calling off warns that it's for good, and on a tour that the ride is spent" {
+  play(() => {
+    park = party()
+    for_good = "It ends for both riders, and can't be picked up again."
+    (id, warning) = if each(false, true) {
+      (
+        start_tour(park).ride_id(),
+        for_good + " It earns no stars, and still counts as one of the tour's six.",
+      )
+    } else {
+      (start_ride(park), Text(for_good))
+    }
+
+    kit = park.kit.open_tab("/rides/{id}")
+    kit.click("Call off")
+    expect kit.texts(css("dialog p")) == [warning]
   })
 }
 

@@ -1,6 +1,7 @@
 // Tours played through the page, with a tab for each person.
 import test_tabs { BrowserTab, css }
 import server/scenarios { kill, start, wait }
+import ./account { joined, signed_in }
 import ./courses { QueuedRolls, Rolls }
 import ./main { play, play_with_loaded_dice }
 import ./outings { party }
@@ -8,6 +9,7 @@ import ./ride_screens { open_ride }
 import ./tours { all_rides, start_tour }
 import ./rides
 import ./tour_cards
+import ./people
 
 with scenarios, test_tabs, Rolls = QueuedRolls {}
 
@@ -187,6 +189,28 @@ test "stopping a tour asks first, and is offered to its riders and the host" {
     for tab in [pat, kit, oli] {
       expect tab.is_visible("This ride was called off") and not tab.is_visible(ready)
       expect panel(tab) == "Ride 3 of 6 · 9 stars in all The tour was stopped."
+    }
+  })
+}
+
+test "once the host's account is disabled, friends still join and a tour goes on" {
+  play(() => {
+    park = party()
+    tour = start_tour(park)
+    tour.call_off()
+    (code, id) = (park.code(), tour.ride_id())
+    signed_in("admin").send(Server.people.set_disabled(park.id_of("Hana"), true))
+
+    zed = joined("Zed").open_tab("/join/{code}")
+    zed.click("Join the outing")
+    expect zed.texts(css(".friends :is(.bib, .name)")).join(" ")
+      == "#1 Hana #2 Pat #3 Kit #4 Oli #5 Zed"
+
+    (pat, kit, _) = open_ride(park, id)
+    for tab in [copy pat, copy kit] { tab.click(ready) }
+    wait(2s)
+    for tab in [pat, kit] {
+      expect panel(tab) == "Ride 2 of 6 · 0 stars so far" and tab.is_visible("Kit is teaching Pat")
     }
   })
 }
