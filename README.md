@@ -96,7 +96,7 @@ Nothing stops two friends in one room from simply telling each other, or one per
 
 ## Finding your way
 - share/riding.stet has one stretch's arithmetic, src/game.stet a whole ride, src/sight.stet what each person sees of it, src/stars.stet what it earns, and src/outlook.stet what it can still earn.
-- src/state.stet has the saved data and its rules, with src/fair_play.stet and src/fair_tours.stet, src/quotas.stet each account's share of it, and src/access.stet says who may do what. outings, rides, playing, tours, tour_cards and board.stet are what the page calls, and src/secrecy.stet has only proofs about them. src/numbers.stet gives out numbers, and src/parting.stet keeps the names of those who go.
+- src/state.stet has the saved data, src/state_rules.stet its rules, with src/fair_play.stet and src/fair_tours.stet, src/quotas.stet each account's share of it, and src/access.stet says who may do what. outings, rides, playing, tours, tour_cards and board.stet are what the page calls, and src/secrecy.stet has only proofs about them. src/numbers.stet gives out numbers, and src/parting.stet keeps the names of those who go.
 - site/ is the page, which starts in site/src/app.stet. Its scenes are in src/*_screens.tests, and src/viewport.tests says what's in view in them. share/names.stet makes a name safe to put among other words.
 - People join with a code that's mailed to them. At /people, staff invite and disable members, and admins give roles, and can demote or disable each other. The game needs neither.
 

@@ -1,4 +1,4 @@
-// How a saved game may change, for `State.rules`. These only compare a game before and after, so
+// How a saved game may change, for state_rules.stet. These only compare a game before and after, so
 // they hold whichever mutation made the change.
 import ../share/riding { Grip, Move, balance_after }
 import ./game { Game }

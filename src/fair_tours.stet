@@ -1,4 +1,4 @@
-// How a saved tour may change, for `State.rules`. These only compare the saved data before and
+// How a saved tour may change, for state_rules.stet. These only compare the saved data before and
 // after, so they hold whichever mutation made the change.
 import ../share/itinerary { path_of, tour_length }
 import ./state { Ride, State, Tour }

@@ -1,6 +1,7 @@
-// These tests break each of the store's rules about tours on purpose, as state.tests does the rest.
+// These tests break each of the store's rules about tours on purpose, as state_rules.tests does the
+// rest.
 import ./game { flat, played }
-import ./state { broken_by, numbered, ride_with, sample_state }
+import ./state_rules { broken_by, numbered, ride_with, sample_state }
 
 const forward = "only the host starts a tour, and it only goes on when both are ready"
 const next_one = "a tour's new ride is its next one"

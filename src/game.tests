@@ -81,7 +81,7 @@ test "calling a ride off ends it, but can't undo a win" {
   expect played(flat, "------------", pedalling).called_off() fails _
 }
 
-// These two cheat, so that state.tests can check that the rules notice.
+// These two cheat, so that state_rules.tests can check that the rules notice.
 pub fn marked_called_off(game: Game) -> Game { Game { ..game, is_called_off: true } }
 
 pub fn with_last_balance(game: Game, balance: Balance) -> Game {

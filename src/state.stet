@@ -1,5 +1,5 @@
-// What the server saves, and the rules that it follows. Rows are held in memory, and each change is
-// synced to a log on disk before the reply is sent.
+// What the server saves, and the questions that can be asked of it. Rows are held in memory, and each
+// change is synced to a log on disk before the reply is sent.
 import server/members
 import server/private_rows { Private }
 import server/saved_state
@@ -7,13 +7,11 @@ import server/store
 import ../share/itinerary { tour_length }
 import ../share/paths { Path }
 import ../share/shouts { Shout }
-import ./fair_play
-import ./fair_tours
 import ./game { Game }
 import ./invite_codes
-import ./quotas
 import ./roles { Role }
 import ./sight { Seat }
+import ./state_rules
 
 // A form shows the message that follows each `where`.
 pub type UserName = Text
@@ -47,7 +45,7 @@ pub MembershipIndexes is store.Indexes<(Text, Text), Membership> {
   }
 }
 
-// Only access.stet and the rules below can look inside `game`.
+// Only access.stet and state_rules.stet can look inside `game`.
 pub data Ride {
   outing_id: Text,
   parent_id: Text,
@@ -165,13 +163,26 @@ pub type State {
 
 pub State is store.Tables
 
-// Whether this ride exists, in an outing that this person is in. Their role makes no difference.
-pub spec fn State.may_watch(self, user_id: Str, ride_id: Str) -> Bool {
-  @rides.row(ride_id) is some(ride) and @is_in(user_id, ride.outing_id)
-}
+// ## Questions about outings
 
 pub spec fn State.is_in(self, user_id: Str, outing_id: Str) -> Bool {
   @outings.row(outing_id) is not none and @friends.row((outing_id, user_id)) is not none
+}
+
+pub fn State.is_hosted_by(self, outing_id: Str, user_id: Str) -> Bool {
+  // The rules and the code both call this, so only this claim would notice a mistake in it.
+  claim result == (@outings.row(outing_id)?.host_id == user_id)
+
+  @outings.get(outing_id) is some(outing) and outing.host_id == user_id
+}
+
+pub fn State.outing_count(self, user_id: Str) -> Int { @friends.count_by(it => it.person, user_id) }
+
+// ## Questions about rides
+
+// Whether this ride exists, in an outing that this person is in. Their role makes no difference.
+pub spec fn State.may_watch(self, user_id: Str, ride_id: Str) -> Bool {
+  @rides.row(ride_id) is some(ride) and @is_in(user_id, ride.outing_id)
 }
 
 // Whether this ride is under way in this outing, with this person as its parent or its child.
@@ -196,6 +207,27 @@ pub fn State.is_under_way(self, ride_id: Str) -> Bool {
   @rides.get(ride_id) is some(ride) and @current_ride(ride.outing_id, ride.parent_id) == ride_id
 }
 
+pub fn State.has_ridden(self, outing_id: Str, person_id: Str) -> Bool {
+  // The rules and the code both call this, so only this claim would notice a mistake in it.
+  claim result == any id: Text {
+    @rides.row(id) is some(ride)
+      and ride.outing_id == outing_id
+      and ride.true_seat(person_id) is not :onlooker
+  }
+
+  @rides.count_by(it => it.rider, (outing_id, person_id)) > 0
+}
+
+pub fn State.hosted_ride_count(self, user_id: Str) -> Int {
+  @friends
+    .all_with_key(it => it.person, user_id)
+    .keys()
+    .filter(key => @is_hosted_by(key.0, user_id))
+    .sum(key => @rides.count_by(it => it.outing, key.0))
+}
+
+// ## Questions about tours
+
 pub spec fn State.is_touring(self, user_id: Str, outing_id: Str, tour_id: Str) -> Bool {
   @tours.row((outing_id, tour_id)) is some(tour)
     and (tour.first_id == user_id or tour.second_id == user_id)
@@ -210,6 +242,12 @@ pub fn State.current_tour(self, outing_id: Str, person_id: Str) -> Text? {
 
   @tours.find(it => it.under_way, (outing_id, person_id)).map(((key, _)) => copy key.1)
 }
+
+pub fn State.finished_tour_count(self, outing_id: Str) -> Int {
+  @tours.count_by(it => it.finished, outing_id)
+}
+
+// ## The store
 
 pub const database = saved_state.Database<State>.new()
 
@@ -230,270 +268,20 @@ pub State is saved_state.Stored {
   staff_role = Role.staff.rank()  // The lowest rank for an export that takes `Staff`.
 
   // This runs after every change, whichever mutation, job or sign-up made it. If a rule is broken,
-  // nothing is saved. state.tests breaks each of them on purpose.
+  // nothing is saved, and the log names the first.
   fn rules(before: State, after: State, edit tx: saved_state.Tx) {
-    State { names, outings, friends, parting_names, rides, call_outs, tours } = after
+    // A new table won't compile until it's listed here, as a reminder to give it rules.
+    State { names: _, outings: _, friends: _, parting_names: _, rides: _, call_outs: _, tours: _ } =
+      after
 
-    only_own_name = names.all_changes(before.names, (member_id, _, _) => member_id == tx.user_id)
-    tx.guard_rule(
-      "only staff can set someone else's name",
-      only_own_name or tx.role >= Role.staff.rank(),
-    )
-
-    only_host = outings.all_old_rows(before.outings, outing => outing.host_id == tx.user_id)
-      and outings.all_new_values(before.outings, outing => outing.host_id, id => id == tx.user_id)
-    kept_only_host = tx.keeps_rule("only its host can start, change or delete an outing", only_host)
-    proved require kept_only_host
-
-    by_choice = friends.all_changes(before.friends, (key, was, now) => {
-      key.1 == tx.user_id
-        or (now is none and before.is_hosted_by(key.0, tx.user_id))
-        or is_first_number(was, now)
-    })
-
-    kept_by_choice = tx.keeps_rule(
-      "you join an outing yourself, and only you or its host can take you out",
-      by_choice,
-    )
-    proved require kept_by_choice
-
-    numbered = friends.all_changes(before.friends, (_, was, now) => {
-      number = (now else return true).number
-      number is not none and (was?.number is none or was?.number == number)
-    })
-
-    kept_numbered =
-      tx.keeps_rule("whoever joins gets a number, and keeps it until they go", numbered)
-    proved require kept_numbered
-
-    host_pairs =
-      rides.all_changes(before.rides, (_, was, now) => before.may_arrange(tx.user_id, was, now))
-    kept_host_pairs = tx.keeps_rule(
-      "only the host makes a single ride or deletes any, and a ride's two friends never change",
-      host_pairs,
-    )
-    proved require kept_host_pairs
-
-    tour_is_fair = tours.all_changes(before.tours, (key, was, now) => {
-      fair_tours.may_change(before, after, tx.user_id, key, was, now)
-    })
-
-    kept_tour_fair = tx.keeps_rule(
-      "only the host starts a tour, and it only goes on when both are ready",
-      tour_is_fair,
-    )
-    proved require kept_tour_fair
-
-    in_order = rides.all_changes(before.rides, (id, was, now) => {
-      was is not none or fair_tours.follows_itinerary(before, after, id, now else return true)
-    })
-
-    kept_in_order = tx.keeps_rule("a tour's new ride is its next one", in_order)
-    proved require kept_in_order
-
-    six_at_most = rides.all_changes(before.rides, (id, _, now) => {
-      fair_tours.ends_with_last_ride(after, id, now else return true)
-    })
-
-    kept_six_at_most = tx.keeps_rule("a tour ends when its sixth ride does", six_at_most)
-    proved require kept_six_at_most
-
-    rides_apart = rides.all_changes(before.rides, (_, was, now) => {
-      was is not none or fair_tours.is_on_no_other_tour(after, now else return true)
-    })
-
-    tours_apart = tours.all_changes(before.tours, (key, was, now) => {
-      was is not none or fair_tours.were_free(before, key.0, now else return true)
-    })
-
-    kept_apart = tx.keeps_rule(
-      "nobody is on a tour and on another tour or a ride outside it",
-      rides_apart and tours_apart,
-    )
-    proved require kept_apart
-
-    // This can look inside a game, which a helper of its own may not (see main.stet).
-    is_fair = rides.all_changes(before.rides, (_, old_ride, new_ride) => {
-      ride = new_ride else return true
-      now = ride.game.read(private_rows.read_as(ride.game.owner)) else return false
-      previous = old_ride else return fair_play.is_fresh(now)
-      was = previous.game.read(private_rows.read_as(previous.game.owner)) else return false
-      (by_parent, by_child) = (tx.user_id == ride.parent_id, tx.user_id == ride.child_id)
-      (by_parent or by_child or before.is_hosted_by(ride.outing_id, tx.user_id))
-        and fair_play.keeps_history(was, now)
-        and fair_play.rides_by_the_rules(was, now)
-        and fair_play.respects_choices(was, now, by_parent, by_child)
-    })
-
-    kept_fair = tx.keeps_rule("a game only goes forward, by its own riders' choices", is_fair)
-    proved require kept_fair
-
-    own_words = call_outs.all_changes(before.call_outs, (key, old_shout, new_shout) => {
-      new_shout is none or (old_shout is none and key.2 == tx.user_id)
-    })
-
-    kept_own_words = tx.keeps_rule("nobody's words are made up or changed", own_words)
-    proved require kept_own_words
-
-    in_turn = call_outs.all_changes(before.call_outs, (key, _, new_shout) => {
-      shout = new_shout else return true
-      ride = before.rides.get(key.0) else return false
-      game = ride.game.read(private_rows.read_as(ride.game.owner)) else return false
-      speaker_id = if shout.is_parents { ride.parent_id } else { ride.child_id }
-      key.2 == speaker_id and not game.is_over() and key.1 == game.turns.size + 1
-    })
-
-    kept_in_turn =
-      tx.keeps_rule("a call is a rider's own line, on the stretch that they're on", in_turn)
-    proved require kept_in_turn
-
-    rides_last = rides.all_changes(before.rides, (_, was, now) => {
-      now is not none or (was is some(ride) and not outings.has(ride.outing_id))
-    })
-
-    calls_last = call_outs.all_changes(before.call_outs, (key, _, shout) => {
-      shout is not none or not rides.has(key.0)
-    })
-
-    kept_until_deleted = tx.keeps_rule(
-      "a ride is only deleted with its outing, and a call with its ride",
-      rides_last and calls_last,
-    )
-    proved require kept_until_deleted
-
-    outing_exists = friends.all_changes(before.friends, (key, _, membership) => {
-      membership is none or outings.has(key.0)
-    })
-
-    kept_outing_exists = tx.keeps_rule("nobody joins an outing that doesn't exist", outing_exists)
-    proved require kept_outing_exists
-
-    host_stays = friends.all_changes(before.friends, (key, _, membership) => {
-      membership is not none or not after.is_hosted_by(key.0, key.1)
-    })
-
-    host_joins = outings.all_changes(before.outings, (id, _, outing) => {
-      outing is not some(kept) or friends.has((id, kept.host_id))
-    })
-
-    kept_host_in = tx.keeps_rule("the host is always in their outing", host_stays and host_joins)
-    proved require kept_host_in
-
-    // If the whole outing goes, the next rule has its rides go too.
-    ride_ended = friends.all_changes(before.friends, (key, _, membership) => {
-      membership is not none
-        or not outings.has(key.0)
-        or rides.count_by(it => it.under_way, key) == 0
-    })
-
-    kept_ride_ended = tx.keeps_rule("nobody goes from an outing with a ride under way", ride_ended)
-    proved require kept_ride_ended
-
-    tour_ended = friends.all_changes(before.friends, (key, _, membership) => {
-      membership is not none or not outings.has(key.0) or after.current_tour(key.0, key.1) is none
-    })
-
-    kept_tour_ended = tx.keeps_rule("nobody goes from an outing with a tour under way", tour_ended)
-    proved require kept_tour_ended
-
-    name_is_saved = friends.all_changes(before.friends, (key, _, membership) => {
-      membership is not none
-        or not after.has_ridden(key.0, key.1)
-        or not outings.has(key.0)
-        or parting_names.get(key) == (before.names.get(key.1) else "")
-    })
-
-    name_stays = parting_names.all_changes(before.parting_names, (key, _, name) => {
-      if name is none { return not outings.has(key.0) }
-      before.friends.has(key) and not friends.has(key) and after.has_ridden(key.0, key.1)
-    })
-
-    kept_parting_name = tx.keeps_rule(
-      "a rider who goes leaves the name that they had, and nothing else changes it",
-      name_is_saved and name_stays,
-    )
-    proved require kept_parting_name
-
-    outings_emptied = outings.all_changes(before.outings, (id, _, outing) => {
-      outing is not none
-        or (friends.count_under(id) + rides.count_by(it => it.outing, id) == 0
-          and parting_names.count_under(id) + tours.count_under(id) == 0)
-    })
-
-    rides_emptied = rides.all_changes(before.rides, (id, _, ride) => {
-      ride is not none or call_outs.count_under(id) == 0
-    })
-
-    kept_emptied =
-      tx.keeps_rule("what's deleted leaves no rows behind", outings_emptied and rides_emptied)
-    proved require kept_emptied
-
-    // These two look only at new rows, so that someone who is over a limit can still play and
-    // leave.
-    few_outings = friends.all_changes(before.friends, (key, was, _) => {
-      was is not none or after.outing_count(key.1) <= quotas.max_outings
-    })
-
-    kept_few_outings = tx.keeps_rule("nobody is in too many outings", few_outings)
-    proved require kept_few_outings
-
-    few_rides = rides.all_changes(before.rides, (_, was, now) => {
-      if was is not none { return true }
-      outing = outings.get((now else return true).outing_id) else return false
-      after.hosted_ride_count(outing.host_id) <= quotas.max_hosted_rides
-    })
-
-    kept_few_rides = tx.keeps_rule("no host keeps too many rides", few_rides)
-    proved require kept_few_rides
-  }
-}
-
-// Whether this change only gives a number to a row that was saved without one.
-fn is_first_number(was: Membership?, now: Membership?) -> Bool {
-  now is some(membership) and was == Membership { ..membership, number: none }
-}
-
-pub fn State.has_ridden(self, outing_id: Str, person_id: Str) -> Bool {
-  // The rules and the code both call this, so only this claim would notice a mistake in it.
-  claim result == any id: Text {
-    @rides.row(id) is some(ride)
-      and ride.outing_id == outing_id
-      and ride.true_seat(person_id) is not :onlooker
-  }
-
-  @rides.count_by(it => it.rider, (outing_id, person_id)) > 0
-}
-
-pub fn State.outing_count(self, user_id: Str) -> Int { @friends.count_by(it => it.person, user_id) }
-
-pub fn State.finished_tour_count(self, outing_id: Str) -> Int {
-  @tours.count_by(it => it.finished, outing_id)
-}
-
-pub fn State.hosted_ride_count(self, user_id: Str) -> Int {
-  @friends
-    .all_with_key(it => it.person, user_id)
-    .keys()
-    .filter(key => @is_hosted_by(key.0, user_id))
-    .sum(key => @rides.count_by(it => it.outing, key.0))
-}
-
-pub fn State.is_hosted_by(self, outing_id: Str, user_id: Str) -> Bool {
-  // The rules and the code both call this, so only this claim would notice a mistake in it.
-  claim result == (@outings.row(outing_id)?.host_id == user_id)
-
-  @outings.get(outing_id) is some(outing) and outing.host_id == user_id
-}
-
-// A ride is none before it's made, and after it's deleted. Who may make a tour's ride is up to the
-// rules in fair_tours.stet.
-fn State.may_arrange(self, user_id: Str, old_ride: Ride?, new_ride: Ride?) -> Bool {
-  match (old_ride, new_ride) {
-    (none, some(ride)) => (@is_hosted_by(ride.outing_id, user_id) or ride.tour_id is not none)
-      and @friends.has((ride.outing_id, ride.parent_id))
-      and @friends.has((ride.outing_id, ride.child_id))
-    (some(was), some(ride)) => ride == Ride { ..was, game: ride.game }
-    (some(was), none) => @is_hosted_by(was.outing_id, user_id)
-    (none, none) => true
+    state_rules.about_accounts(before, after, edit tx)
+    state_rules.about_friends(before, after, edit tx)
+    state_rules.about_parting(before, after, edit tx)
+    state_rules.about_rides(before, after, edit tx)
+    state_rules.about_calls(before, after, edit tx)
+    state_rules.about_tours(before, after, edit tx)
+    state_rules.about_deleting(before, after, edit tx)
+    state_rules.about_quotas(before, after, edit tx)
+    proved require true  // The top of state_rules.stet says why.
   }
 }

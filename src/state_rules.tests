@@ -1,7 +1,10 @@
-// These tests break each rule in `State.rules` on purpose. The mutations never do, so nothing else
-// would notice if a rule were weakened or removed.
+// These tests break each rule in state_rules.stet on purpose. The mutations never do, so nothing
+// else would notice if a rule were weakened or removed.
 
-import ./game { flat, marked_called_off, played, with_last_balance }
+import server/private_rows { Private }
+import ../share/shouts { Shout }
+import ./game { Game, flat, marked_called_off, played, with_last_balance }
+import ./state { Outing, UserName }
 
 pub fn numbered(number: Int?) -> Membership { Membership { joined: Moment.epoch(), number } }
 
@@ -43,6 +46,8 @@ pub fn broken_by(
   tx.broken_rule.map(error => "{error.text()}")
 }
 
+// ## Accounts
+
 test "only staff can set someone else's name" {
   rule = "only staff can set someone else's name"
   expect broken_by("ann", current => current.names.put("ann", "Ann")) is none
@@ -50,6 +55,8 @@ test "only staff can set someone else's name" {
   expect broken_by("bo", role: Role.staff.rank(), current => current.names.put("ann", "Ann"))
     is none
 }
+
+// ## Outings and their friends
 
 test "only its host can start, change or delete an outing" {
   rule = "only its host can start, change or delete an outing"
@@ -113,6 +120,8 @@ test "the host is always in their outing" {
   expect broken_by("ann", current => current.outings.put("pier", pier)) == rule
 }
 
+// ## Leaving and being removed
+
 test "nobody goes from an outing with a ride under way" {
   rule = "nobody goes from an outing with a ride under way"
   rider = each("bo", "cy")
@@ -158,6 +167,8 @@ test "a rider who goes leaves the name that they had, and nothing else changes i
   expect broken_by(user_id, before: before, current => current.parting_names.remove(bo)) == rule
 }
 
+// ## Rides
+
 test "only the host makes a single ride or deletes any, and a ride's two friends never change" {
   rule = "only the host makes a single ride or deletes any, and a ride's two friends never change"
   fresh = ride_with(played(flat, "", ""))
@@ -168,19 +179,6 @@ test "only the host makes a single ride or deletes any, and a ride's two friends
   expect broken_by("ann", current => current.rides.put("second", with_stranger)) == rule
   expect broken_by("ann", current => current.rides.put("first", swapped)) == rule
   expect broken_by("bo", current => current.rides.remove("first")) == rule
-}
-
-test "a ride is only deleted with its outing, and a call with its ride" {
-  rule = "a ride is only deleted with its outing, and a call with its ride"
-  game = each(played(flat, "", ""), played(flat, "H", "p").called_off())
-  var before = sample_state()
-  before.rides.put("first", ride_with(game))
-  expect broken_by("ann", before: before, current => current.rides.remove("first")) == rule
-
-  call = ("first", 1, "bo")
-  before.call_outs.insert(call, :got_you)
-  user_id = each("ann", "bo", "di")
-  expect broken_by(user_id, before: before, current => current.call_outs.remove(call)) == rule
 }
 
 test "a ride begins at the start of its path" {
@@ -228,6 +226,8 @@ test "nobody takes back a choice, rewrites the past, or restarts a ride that's o
   expect who_may_change(was, now).is_empty()
 }
 
+// ## Calls
+
 test "nobody's words are made up or changed" {
   rule = "nobody's words are made up or changed"
   var before = sample_state()
@@ -259,6 +259,21 @@ test "a call is a rider's own line, on the stretch that they're on" {
     == rule
 }
 
+// ## Deleting
+
+test "a ride is only deleted with its outing, and a call with its ride" {
+  rule = "a ride is only deleted with its outing, and a call with its ride"
+  game = each(played(flat, "", ""), played(flat, "H", "p").called_off())
+  var before = sample_state()
+  before.rides.put("first", ride_with(game))
+  expect broken_by("ann", before: before, current => current.rides.remove("first")) == rule
+
+  call = ("first", 1, "bo")
+  before.call_outs.insert(call, :got_you)
+  user_id = each("ann", "bo", "di")
+  expect broken_by(user_id, before: before, current => current.call_outs.remove(call)) == rule
+}
+
 test "what's deleted leaves no rows behind" {
   var before = sample_state()
   before.call_outs.insert(("first", 1, "bo"), :got_you)
@@ -279,6 +294,8 @@ test "what's deleted leaves no rows behind" {
   expect broken
     == if forgotten.is_empty() { none } else { some("what's deleted leaves no rows behind") }
 }
+
+// ## Quotas
 
 // Adds outings that Di hosts, until this person is in that many.
 fn with_outings(user_id: Str, count: Int) -> State {
