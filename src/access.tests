@@ -35,7 +35,7 @@ test "only staff can tell what a member's email address is" with scenarios {
     )
     look_up_an_invitation(admin, bo)
     park = party()
-    try_a_tour(park)
+    try_a_tour(park.hana, park.id)
     _ = start_ride(park)
   })
 }
@@ -60,10 +60,7 @@ fn ride_together(host: TestClient, friend: TestClient, spare: TestClient) -> Rep
   friends = host.send(Server.outings.one(id)).friends
   pairing = Server.rides.pair(id, friends[0].id, friends[1].id, :orchard)
   host.send(Server.rides.call_off(host.send(pairing)))
-  tour = host.send(Server.tours.start(id, friends[0].id, friends[2].id))
-  host.send(Server.rides.call_off(host.send(Server.rides.in_outing(id))[0].id))
-  host.send(Server.tours.ready(id, tour, 2))
-  host.send(Server.tours.stop(id, tour))
+  try_a_tour(host, id)
   ride = host.send(pairing)
   host.send(Server.playing.call_out(ride, 1, :got_you))
   host.send(Server.playing.choose_grip(ride, 1, :hold))
@@ -124,10 +121,7 @@ fn host_an_outing(host: TestClient, name: Str) -> TestClient {
   host.send(Server.playing.choose_grip(ride, 1, :hold))
   friend.send(Server.playing.choose_move(ride, 1, :pedal))
   host.send(Server.rides.call_off(ride))
-  tour = host.send(Server.tours.start(id, host_id, friend_id))
-  host.send(Server.rides.call_off(host.send(Server.rides.in_outing(id))[0].id))
-  host.send(Server.tours.ready(id, tour, 2))
-  host.send(Server.tours.stop(id, tour))
+  try_a_tour(host, id)
   host.send(Server.outings.remove_friend(id, friend_id))
 
   // This leaves a tour under way, for the home screen to list.

@@ -6,8 +6,8 @@ import ./board { ride_six_tours }
 import ./courses { QueuedRolls, Rolls }
 import ./main { play, play_with_loaded_dice }
 import ./outings { party }
-import ./rides { start_ride }
-import ./tours { all_rides, start_tour }
+import ./rides { all_rides, start_ride }
+import ./tours { start_tour }
 
 with scenarios, test_tabs, Rolls = QueuedRolls {}
 

@@ -8,7 +8,7 @@ import ./game { course_of }
 import ./main { play, play_with_loaded_dice }
 import ./outings { party }
 import ./playing { ride_on, ride_to_a_fall }
-import ./rides { start_ride_on }
+import ./rides { ride_of, start_ride_on }
 import ./tours { start_tour }
 
 with scenarios, test_tabs, Rolls = QueuedRolls {}
@@ -117,7 +117,7 @@ test "no name can reorder the words of an outing, a tour, a question or a list" 
   play(() => {
     park = party(outing_name: unruly)
     tour = start_tour(park)
-    pairing = tours.ride_of(park, "Hana", "Oli")
+    pairing = ride_of(park, "Hana", "Oli")
     for person in [copy park.hana, copy park.pat, copy park.kit, copy park.oli] {
       change_name(person, unruly)
     }

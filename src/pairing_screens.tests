@@ -4,9 +4,9 @@ import server/scenarios { wait }
 import ./account { change_name }
 import ./main { play }
 import ./outings { Party, party }
-import ./tours { all_rides }
 import ./board
-import ./rides
+import ./rides { all_rides, ride_of }
+import ./tours
 import ./viewport
 
 with scenarios, test_tabs
@@ -123,7 +123,7 @@ test "a refused start keeps the picks, and puts nobody in the place of one who i
     host = park.hana.open_tab("/outings/{park.id}")
     host.set_network(:late_request(5s))
     host.click(each(start_ride, start_tour))
-    id = park.hana.send(tours.ride_of(park, "Pat", "Kit"))
+    id = park.hana.send(ride_of(park, "Pat", "Kit"))
     wait(10s)
     host.set_network(:ok)
     expect host.is_visible("Pat is already on a ride.") and not host.screen().contains("has begun")
@@ -210,7 +210,7 @@ test "after a start, the form starts just the pairs that the host picks" (steps:
           model.busy = []
         }
         :pair_from_another_tab(a, b) if a != b and model.is_free(a) and model.is_free(b) => {
-          _ = park.hana.send(tours.ride_of(park, a.label(), b.label()))
+          _ = park.hana.send(ride_of(park, a.label(), b.label()))
           started.push("{a.label()} {b.label()}")
           model.busy.extend([a, b])
         }

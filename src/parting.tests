@@ -95,7 +95,7 @@ test "no route tells an outing's friends what someone who has gone now calls the
   two_worlds.run(play, worlds => {
     _ = invited("ivy")  // so that it can try the route that sets a password
     park = party()
-    try_a_tour(park)
+    try_a_tour(park.hana, park.id)
     ride_id = start_ride(park)
     park.pat.send(Server.playing.call_out(ride_id, 1, :got_you))
     if is_touring {

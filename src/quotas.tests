@@ -3,7 +3,7 @@ import server/scenarios
 import ./courses { QueuedRolls, Rolls }
 import ./main { play }
 import ./outings { Party, party }
-import ./rides { start_ride }
+import ./rides { ride_of, start_ride }
 import ./tours { start_tour, tour_of }
 import ./tour_cards
 
@@ -34,7 +34,7 @@ test "someone can be in 100 outings, and has to leave or delete one before they 
 }
 
 fn start_and_call_off(park: Party, count: Int) {
-  pairing = Server.rides.pair(park.id, park.id_of("Pat"), park.id_of("Kit"), :duck_pond)
+  pairing = ride_of(park, "Pat", "Kit")
   for _ in 0..count {
     park.hana.send(Server.rides.call_off(park.hana.send(pairing)))
   }

@@ -10,12 +10,13 @@ import ./playing { parent_sight }
 
 with scenarios
 
-fn Party.pairing(self, parent: Str, child: Str) -> ExportCall<Text> {
-  Server.rides.pair(@id, @id_of(parent), @id_of(child), :duck_pond)
+// The call that pairs the friends with these names for a single ride.
+pub fn ride_of(park: Party, parent: Str, child: Str) -> ExportCall<Text> {
+  Server.rides.pair(park.id, park.id_of(parent), park.id_of(child), :duck_pond)
 }
 
 // Has Hana pair Pat as the parent with Kit as the child, and returns the ride's id.
-pub fn start_ride(park: Party) -> Text { park.hana.send(park.pairing("Pat", "Kit")) }
+pub fn start_ride(park: Party) -> Text { park.hana.send(ride_of(park, "Pat", "Kit")) }
 
 // The same on a course of the test's choosing, in a scene from `play_with_loaded_dice`.
 pub fn start_ride_on(park: Party, course: Course) -> Text {
@@ -23,9 +24,13 @@ pub fn start_ride_on(park: Party, course: Course) -> Text {
   start_ride(park)
 }
 
-fn Party.endings(self) -> List<Ending?> {
-  @hana.send(Server.rides.in_outing(@id)).map(ride => ride.ending)
+// Oldest first.
+pub fn all_rides(park: Party) -> List<RideCard> {
+  park.hana.send(Server.rides.in_outing(park.id)).reversed()
 }
+
+// Newest first.
+fn Party.endings(self) -> List<Ending?> { all_rides(self).reversed().map(ride => ride.ending) }
 
 test "the host pairs two friends, and each finds the ride and their part in it" {
   play(() => {
@@ -56,17 +61,17 @@ test "a ride has the bumps of the path that the host chose" {
 test "only the host pairs, and only two different friends who are here and free" {
   play(() => {
     park = party()
-    expect park.pat.send(park.pairing("Pat", "Kit")) fails e and e.kind is :forbidden
-    expect park.hana.send(park.pairing("Pat", "Pat")) fails e and e.message.contains("different")
+    expect park.pat.send(ride_of(park, "Pat", "Kit")) fails e and e.kind is :forbidden
+    expect park.hana.send(ride_of(park, "Pat", "Pat")) fails e and e.message.contains("different")
 
-    with_oli = park.pairing("Hana", "Oli")
+    with_oli = ride_of(park, "Hana", "Oli")
     park.oli.send(Server.outings.leave(park.id))
     expect park.hana.send(with_oli) fails e and e.message.contains("isn't in this outing")
 
     _ = start_ride(park)
-    expect park.hana.send(park.pairing("Kit", "Hana")) fails e
+    expect park.hana.send(ride_of(park, "Kit", "Hana")) fails e
       and e.message == "Kit is already on a ride."
-    expect park.hana.send(park.pairing("Hana", "Pat")) fails e
+    expect park.hana.send(ride_of(park, "Hana", "Pat")) fails e
       and e.message == "Pat is already on a ride."
   })
 }
@@ -75,7 +80,7 @@ test "of three pairings of the same friend at once, just one is made" {
   play(() => {
     simulate(only: [], () => {
       park = party()
-      pairings = ["Hana", "Kit", "Oli"].map(child => park.pairing("Pat", child))
+      pairings = ["Hana", "Kit", "Oli"].map(child => ride_of(park, "Pat", child))
       replies = tasks.map_index(3, i => park.hana.post_call(pairings[i]))
       expect replies.count(reply => reply.status() == 200) == 1
       expect park.endings().size == 1
@@ -86,7 +91,7 @@ test "of three pairings of the same friend at once, just one is made" {
 test "someone who leaves just as they're paired is never left on a ride" {
   play(() => {
     park = party()
-    pairing = park.pairing("Pat", "Kit")
+    pairing = ride_of(park, "Pat", "Kit")
     simulate(only: [], () => {
       replies = tasks.map_index(2, i => match i {
         0 => park.hana.post_call(pairing)
@@ -118,7 +123,7 @@ test "a rider or the host can call a ride off, which frees the pair" {
 test "a ride is called off when a rider leaves or is removed, and goes when the outing does" {
   play(() => {
     park = party()
-    (_, last) = (start_ride(park), park.hana.send(park.pairing("Hana", "Oli")))
+    (_, last) = (start_ride(park), park.hana.send(ride_of(park, "Hana", "Oli")))
     park.kit.send(Server.outings.leave(park.id))
     expect park.endings() == [none, some(:called_off)]
     park.hana.send(Server.outings.remove_friend(park.id, park.id_of("Oli")))

@@ -9,7 +9,7 @@ import ./main { play, play_with_loaded_dice }
 import ./outings { Party, party }
 import ./people { invited }
 import ./playing { parent_sight, ride_on }
-import ./rides { start_ride, start_ride_on }
+import ./rides { ride_of, start_ride, start_ride_on }
 import ./tours { start_tour, try_a_tour }
 
 with scenarios, Rolls = QueuedRolls {}
@@ -20,7 +20,7 @@ fn gathered() -> Party {
   _ = invited("ivy")
   park = party()
   change_name(park.oli, "Oli")
-  try_a_tour(park)
+  try_a_tour(park.hana, park.id)
   park
 }
 
@@ -135,7 +135,7 @@ const other_bumps = "102022100013"
 
 fn pair_on(park: Party, course: Course) -> Reply {
   Rolls.load(:duck_pond, course)
-  park.hana.post_call(Server.rides.pair(park.id, park.id_of("Pat"), park.id_of("Kit"), :duck_pond))
+  park.hana.post_call(ride_of(park, "Pat", "Kit"))
 }
 
 // Starts Pat and Kit's ride on one course or the other, and returns its id.

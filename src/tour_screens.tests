@@ -6,8 +6,8 @@ import ./courses { QueuedRolls, Rolls }
 import ./main { play, play_with_loaded_dice }
 import ./outings { party }
 import ./ride_screens { open_ride }
-import ./tours { all_rides, start_tour }
-import ./rides
+import ./rides { all_rides }
+import ./tours { start_tour }
 import ./tour_cards
 import ./people
 

@@ -4,26 +4,18 @@ import server/scenarios { TestClient, kill }
 import ../share/riding { Bump }
 import ./account { change_name, joined, signed_in }
 import ./courses { QueuedRolls, Rolls }
-import ./game { course_of, grip_of, move_of }
+import ./game { course_of }
 import ./main { play, play_with_loaded_dice }
 import ./outings { Party, party }
-import ./playing { sight_of }
-import ./rides { start_ride }
+import ./playing { ride_on, ride_to_a_fall, sight_of }
+import ./rides { all_rides, ride_of, start_ride }
 import ./tour_cards { TourCard }
 
 with scenarios, Rolls = QueuedRolls {}
 
+// The call that sends the friends with these names on a tour.
 pub fn tour_of(park: Party, parent: Str, child: Str) -> ExportCall<Text> {
   Server.tours.start(park.id, park.id_of(parent), park.id_of(child))
-}
-
-pub fn ride_of(park: Party, parent: Str, child: Str) -> ExportCall<Text> {
-  Server.rides.pair(park.id, park.id_of(parent), park.id_of(child), :duck_pond)
-}
-
-// Oldest first.
-pub fn all_rides(park: Party) -> List<rides.RideCard> {
-  park.hana.send(Server.rides.in_outing(park.id)).reversed()
 }
 
 // A tour in a scene. `first` is the parent on its first ride.
@@ -82,9 +74,10 @@ pub fn Touring.stopping(self) -> ExportCall<()> { Server.tours.stop(@park.id, @i
 // Both are ready, so the next ride starts.
 pub fn Touring.go_on(self) {
   number = LaterRide.of(@card().rides.size + 1) else panic("there's no seventh ride")
-  @first.send(@ready_for(number))
-  load_course(number)
-  @second.send(@ready_for(number))
+  for rider in [copy @first, copy @second] {
+    load_course(number)  // If one of them is ready already, either Ready may start it.
+    rider.send(@ready_for(number))
+  }
 }
 
 // Has the pair earn these stars on a ride each, going on whenever a ride is over. The digit 0 is a
@@ -92,39 +85,37 @@ pub fn Touring.go_on(self) {
 pub fn Touring.earn(self, digits: Str) {
   for digit in digits.bytes {
     if @stars().last() != some(none) { @go_on() }
+    id = @ride_id()
     match digit {
-      '5' => @ride("HHHHH-------", "bssssbpppppp")
-      '4' => @ride("HHHHH-------", "bssssppppppp")
-      '3' => @ride("HHHHH-------", "sssssppppppp")
-      '0' => @ride("------------", "bbbbbbbbbbbb")
+      '5' => ride_on(@seated_for(id), id, "HHHHH-------", "bssssbpppppp")
+      '4' => ride_on(@seated_for(id), id, "HHHHH-------", "bssssppppppp")
+      '3' => ride_on(@seated_for(id), id, "HHHHH-------", "sssssppppppp")
+      '0' => _ = ride_to_a_fall(@seated_for(id), id)
       'x' => @call_off()
       else => {}
     }
   }
 }
 
-fn Touring.ride(self, grips: Str, moves: Str) {
-  id = @ride_id()
-  is_swapped = sight_of(@first, id).own is :child(_)
-  (parent, child) = if is_swapped {
-    (copy @second, copy @first)
+// The helpers for a single ride have Pat as the parent and Kit as the child, so this ride's take
+// their places in the party.
+fn Touring.seated_for(self, ride_id: Str) -> Party {
+  if sight_of(@first, ride_id).own is :parent(_) {
+    Party { ..@park, pat: @first, kit: @second }
   } else {
-    (copy @first, copy @second)
-  }
-
-  for i, letter in grips.bytes {
-    if sight_of(parent, id).ending is not none { return }
-    parent.send(Server.playing.choose_grip(id, i + 1, grip_of(letter)))
-    child.send(Server.playing.choose_move(id, i + 1, move_of(moves[i])))
+    Party { ..@park, pat: @second, kit: @first }
   }
 }
 
-// Shows `two_worlds` arguments that work for each of a tour's mutations, so that it tries them too.
-pub fn try_a_tour(park: Party) {
-  id = park.hana.send(tour_of(park, "Hana", "Oli"))
-  park.hana.send(Server.rides.call_off(park.hana.send(Server.rides.in_outing(park.id))[0].id))
-  park.hana.send(Server.tours.ready(park.id, id, 2))
-  park.hana.send(Server.tours.stop(park.id, id))
+// The host goes on a short tour with the friend who joined last, and stops it. That shows
+// `two_worlds` and `access_test` arguments that work for each of a tour's mutations, so that they
+// try those too.
+pub fn try_a_tour(host: TestClient, outing_id: Str) {
+  friends = host.send(Server.outings.one(outing_id)).friends
+  id = host.send(Server.tours.start(outing_id, friends[0].id, friends[friends.size - 1].id))
+  host.send(Server.rides.call_off(host.send(Server.rides.in_outing(outing_id))[0].id))
+  host.send(Server.tours.ready(outing_id, id, 2))
+  host.send(Server.tours.stop(outing_id, id))
 }
 
 test "the host starts a tour, and its first ride begins at once" {
