@@ -8,6 +8,7 @@ import ./main { play, play_with_loaded_dice }
 import ./outings { party }
 import ./rides { all_rides, start_ride }
 import ./tours { start_tour }
+import ./viewport { expect_to_fit, longest_name }
 
 with scenarios, test_tabs, Rolls = QueuedRolls {}
 
@@ -97,14 +98,6 @@ test "the board calls a rider who has gone what their rides do" {
   })
 }
 
-fn expect_to_fit(tab: BrowserTab, width: Int, parts: Str) {
-  tab.resize(width, 800)
-  boxes = tab.bounding_boxes(css(parts))
-  expect boxes.size > 0
-  for box in boxes { expect box.x >= 0.0 and box.x + box.width <= F64(width) }
-  expect not tab.overflows_horizontally(css("html"))
-}
-
 test "with the longest names, none of the board or of a tour's other screens is off the side" {
   set_time_limit(5m)
   play_with_loaded_dice(() => {
@@ -112,7 +105,7 @@ test "with the longest names, none of the board or of a tour's other screens is 
     ride_six_tours(park)
     ride_id = copy park.kit.send(Server.rides.mine())[0].id
     park.kit.send(Server.rides.call_off(ride_id))
-    change_name(park.pat, UserName.of("W".repeat(100)) else never)
+    change_name(park.pat, longest_name)
     change_name(park.kit, UserName.of("Kit " + "Montgomery-".repeat(8)) else never)
     hana = park.hana.open_tab("/outings/{park.id}")
     for width in [360, 700, 1_000] {

@@ -9,6 +9,7 @@ import ./playing { ride_on }
 import ./ride_screens { open_ride }
 import ./rides { start_ride_on }
 import ./tours { start_tour }
+import ./viewport { expect_to_fit }
 
 with scenarios, test_tabs, Rolls = QueuedRolls {}
 
@@ -185,16 +186,12 @@ test "at 360 pixels, the number and the marks take three lines, and none is off 
     tour.earn("45?")
     (pat, kit, oli) = open_ride(park, tour.ride_id())
     for tab in [pat, kit, oli] {
-      tab.resize(360, 800)
+      expect_to_fit(tab, 360, ".outlook *")
+      expect not tab.overflows_horizontally(css(".outlook"))
 
       // Two lines of this text would be over 40 pixels high.
       lines = tab.bounding_boxes(css(".outlook > *"))
       expect lines.size == 3 and lines.all(line => line.height < 30.0)
-      for box in tab.bounding_boxes(css(".outlook *")) {
-        expect box.x >= 0.0 and box.x + box.width <= 360.0
-      }
-
-      expect not tab.overflows_horizontally(css(".outlook"))
     }
   })
 }

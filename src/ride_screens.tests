@@ -7,6 +7,7 @@ import ./outings { Party, party }
 import ./playing { child_sight, careful_ride, parent_sight, ride_on, ride_to_a_fall, sight_of }
 import ./rides { start_ride }
 import ./tours { start_tour }
+import ./viewport { expect_to_fit }
 
 with scenarios, test_tabs
 
@@ -360,37 +361,29 @@ test "on a phone, each rider has all four calls in view" {
     (pat, kit, _) = open_ride(park, start_ride(park))
     for tab in [kit, pat] {
       for width in [360, 390, 540, 700] {
-        tab.resize(width, 800)
-        calls = tab.bounding_boxes(css(".shouts button"))
-        expect calls.size == 4
-        for box in calls { expect box.x >= 0.0 and box.x + box.width <= F64(width) }
+        expect_to_fit(tab, width, ".shouts button")
+        expect tab.bounding_boxes(css(".shouts button")).size == 4
         expect not tab.overflows_horizontally(css(".shouts"))
       }
     }
   })
 }
 
-fn expect_controls_to_fit_a_phone(tab: BrowserTab) {
-  tab.resize(360, 800)
-  controls = tab.bounding_boxes(css("main :is(a, button, input, select)"))
-  expect controls.size > 0
-  for box in controls { expect box.x >= 0.0 and box.x + box.width <= 360.0 }
-}
-
 test "nothing that can be pressed is off the side of a phone, from pairing to the replay" {
   set_time_limit(3m)
+  controls = "main :is(a, button, input, select)"
   play(() => {
     park = party()
     id = start_ride(park)
     (pat, kit, oli) = open_ride(park, id)
     for tab in [park.hana.open_tab("/outings/{park.id}"), pat, copy kit, oli] {
-      expect_controls_to_fit_a_phone(tab)
+      expect_to_fit(tab, 360, controls)
     }
 
     _ = ride_to_a_fall(park, id)
     wait(2s)
-    expect_controls_to_fit_a_phone(kit)
+    expect_to_fit(kit, 360, controls)
     kit.click("Watch the replay")
-    expect_controls_to_fit_a_phone(kit)
+    expect_to_fit(kit, 360, controls)
   })
 }

@@ -1,4 +1,4 @@
-// What someone has in view, in a window that's shorter than the page. These need Chromium.
+// What someone has in view, in a window that's smaller than the page. These need Chromium.
 import test_tabs { BoundingBox, BrowserTab, css }
 
 with test_tabs
@@ -21,6 +21,20 @@ fn header() -> Text { css(".shell > header") }
 
 pub fn bottom_of(box: BoundingBox) -> F64 { box.y + box.height }
 
+fn is_within_sides(box: BoundingBox, width: F64) -> Bool {
+  box.x >= 0.0 and box.x + box.width <= width
+}
+
+// Makes the window this wide. There have to be some of these parts, and neither they nor the page
+// may be off its side.
+pub fn expect_to_fit(tab: BrowserTab, width: Int, parts: Str) {
+  tab.resize(width, 800)
+  boxes = tab.bounding_boxes(css(parts))
+  expect boxes.size > 0
+  for box in boxes { expect is_within_sides(box, F64(width)) }
+  expect not tab.overflows_horizontally(css("html"))
+}
+
 // Whether some match is wholly in view. Scrolling is by whole pixels, and boxes aren't.
 pub fn Viewport.shows(self, target: Str) -> Bool {
   if @tab.count(target) == 0 { return false }
@@ -28,8 +42,7 @@ pub fn Viewport.shows(self, target: Str) -> Bool {
   @tab.bounding_boxes(target).any(box => {
     box.y > bottom_of(bar) - 1.0
       and bottom_of(box) < @height + 1.0
-      and box.x >= 0.0
-      and box.x + box.width <= bar.width
+      and is_within_sides(box, bar.width)
   })
 }
 
