@@ -6,8 +6,10 @@ import ./courses { LoadedDice }
 // Starts the server and runs a scene.
 pub fn play(scene: fn()) { scenarios.run(main, settings: scene_settings(), scene) }
 
-// The same, on a disk that starts with these files.
-pub fn play_on(files: [(Str, [u8])], scene: fn()) {
+// The same, with these files in the server's data folder.
+pub fn play_on(saved: [(Str, [u8])], scene: fn()) {
+  paths = saved.map(((name, _)) => Text("data/{name}"))
+  files = List.filled_by(saved.size, at => (paths[at][..], saved[at].1))
   scenarios.run(main, settings: scene_settings(), files: files, scene)
 }
 

@@ -1,9 +1,4 @@
 // Starts the server on stores that earlier releases wrote.
-//
-// The first is from the last release without numbers. In it, Hana started "Sunday in the park", and
-// Pat, Kit and Oli joined in that order. Pat rode a stretch as Kit's parent, and left. Kit is now
-// Oli's parent, and has sealed a hold. Then Oli started "Monday on the pier", and Pat and Hana
-// joined. The accounts' ids run Oli, Kit, Pat, Hana.
 import test_tabs { css }
 import server/scenarios { TestClient, anonymous, checkpoint, kill, start }
 import ./account { change_name, mailed_code, signed_in }
@@ -16,19 +11,6 @@ import ./rides
 
 with scenarios
 
-const park_code = "342M-CYXC-Q5AD"
-
-const state_0: [u8] = embed "../test/before_numbers/state.0"
-const state_1: [u8] = embed "../test/before_numbers/state.1"
-const state_end: [u8] = embed "../test/before_numbers/state.end"
-
-fn play_upgraded(scene: fn()) {
-  play_on(
-    [("data/state.0", state_0), ("data/state.1", state_1), ("data/state.end", state_end)],
-    scene,
-  )
-}
-
 // A scene can't check a password that the built server hashed, so they choose it again.
 fn returning(name: Str) -> TestClient {
   since = checkpoint()
@@ -36,6 +18,14 @@ fn returning(name: Str) -> TestClient {
   anonymous().send(Server.reset.set_password(mailed_code(name, since), "a-password"))
   signed_in(name)
 }
+
+// ## From the last release without numbers
+// Hana started "Sunday in the park", and Pat, Kit and Oli joined in that order. Pat rode a stretch
+// as Kit's parent, and left. Kit is now Oli's parent, and has sealed a hold. Then Oli started
+// "Monday on the pier", and Pat and Hana joined. The accounts' ids run Oli, Kit, Pat, Hana.
+
+const before_numbers = embed "../test/before_numbers/"
+const park_code = "342M-CYXC-Q5AD"
 
 // Returns the park's id and the pier's.
 fn outing_ids(hana: TestClient) -> (Text, Text) {
@@ -48,7 +38,7 @@ fn friends(client: TestClient, outing_id: Str) -> List<Text> {
 }
 
 test "saved outings are numbered in the order that friends joined, and only once" {
-  play_upgraded(() => {
+  play_on(before_numbers, () => {
     hana = returning("hana")
     (park, pier) = outing_ids(hana)
     expect friends(hana, park) == ["1 Hana", "2 Kit", "3 Oli"]
@@ -64,7 +54,7 @@ test "saved outings are numbered in the order that friends joined, and only once
 }
 
 test "saved rides still open, and one that was under way goes on" {
-  play_upgraded(() => {
+  play_on(before_numbers, () => {
     (kit, oli) = (returning("kit"), returning("oli"))
     (park, _) = outing_ids(returning("hana"))
     [current, past] = kit.send(Server.rides.in_outing(park)) else panic("there were two")
@@ -76,7 +66,7 @@ test "saved rides still open, and one that was under way goes on" {
 }
 
 test "someone who went before names were kept is a former friend, until they come back" {
-  play_upgraded(() => {
+  play_on(before_numbers, () => {
     (hana, pat) = (returning("hana"), returning("pat"))
     listing = Server.rides.in_outing(outing_ids(hana).0)
     change_name(pat, "Patty")
@@ -90,24 +80,11 @@ test "someone who went before names were kept is a former friend, until they com
 // Hana started an outing, and won a ride as Kit's parent. Kit looked back once, on stretch 3, and
 // saw that she had let go.
 
-const before_tours_0: [u8] = embed "../test/before_tours/state.0"
-const before_tours_1: [u8] = embed "../test/before_tours/state.1"
-const before_tours_end: [u8] = embed "../test/before_tours/state.end"
-
-fn play_from_before_tours(scene: fn()) {
-  play_on(
-    [
-      ("data/state.0", before_tours_0),
-      ("data/state.1", before_tours_1),
-      ("data/state.end", before_tours_end),
-    ],
-    scene,
-  )
-}
+const before_tours = embed "../test/before_tours/"
 
 test "a ride that was saved before there were stars shows its stars, and isn't on the board"
     with test_tabs {
-  play_from_before_tours(() => {
+  play_on(before_tours, () => {
     tab = returning("kit").open_tab("/")
     tab.click("Sunday in the park")
     expect tab.texts(css("tbody td"))[..5] == ["Won", "Hana", "Kit", "Duck Pond Loop", "4"]
@@ -121,17 +98,10 @@ test "a ride that was saved before there were stars shows its stars, and isn't o
 // ## From the last release that didn't show what a ride can still earn
 // Pat and Kit have ridden nine stretches. Pat held on only on 6, and Kit looked back only there.
 
-const before_outlooks_0: [u8] = embed "../test/before_outlooks/state.0"
-const before_outlooks_1: [u8] = embed "../test/before_outlooks/state.1"
-const before_outlooks_end: [u8] = embed "../test/before_outlooks/state.end"
+const before_outlooks = embed "../test/before_outlooks/"
 
 test "a ride that was saved under way shows what it can still earn" with test_tabs {
-  files: List<(Str, [u8])> = [
-    ("data/state.0", before_outlooks_0),
-    ("data/state.1", before_outlooks_1),
-    ("data/state.end", before_outlooks_end),
-  ]
-  play_on(files, () => {
+  play_on(before_outlooks, () => {
     for (name, link) in [
       ("pat", "Ride as the parent"),
       ("kit", "Ride as the child"),
@@ -149,17 +119,10 @@ test "a ride that was saved under way shows what it can still earn" with test_ta
 // ## From the last version that could be built but not released
 // Pat and Kit are on a tour, and have earned 4, 4 and 0. Neither is ready for ride 4.
 
-const before_releases_0: [u8] = embed "../test/before_releases/state.0"
-const before_releases_1: [u8] = embed "../test/before_releases/state.1"
-const before_releases_end: [u8] = embed "../test/before_releases/state.end"
+const before_releases = embed "../test/before_releases/"
 
 test "a tour that was saved between rides goes on" with test_tabs {
-  files: List<(Str, [u8])> = [
-    ("data/state.0", before_releases_0),
-    ("data/state.1", before_releases_1),
-    ("data/state.end", before_releases_end),
-  ]
-  play_on(files, () => {
+  play_on(before_releases, () => {
     (pat, kit) = (returning("pat").open_tab("/"), returning("kit").open_tab("/"))
     for tab in [pat, copy kit] {
       tab.click("Go to your tour")
