@@ -1,4 +1,4 @@
-// What a rider who is at their choices sees of the other's calls.
+// Calling out, as the page shows it.
 import test_tabs { css }
 import server/scenarios { wait }
 import ../share/shouts { Shout }
@@ -9,9 +9,49 @@ import ./playing { ride_on }
 import ./ride_screens { open_ride }
 import ./rides { start_ride }
 import ./tours { start_tour }
-import ./viewport { longest_name, window_sizes }
+import ./viewport { expect_to_fit, longest_name, window_sizes }
 
 with scenarios, test_tabs
+
+test "a call is heard at once, lingers for a stretch, and is then gone" {
+  play(() => {
+    park = party()
+    id = start_ride(park)
+    (pat, kit, oli) = open_ride(park, id)
+    kit.click("Are you still holding on?")
+    pat.click("I've got you!")
+    wait(2s)
+    expect pat.is_disabled("Keep pedalling!") and oli.count(css(".shouts")) == 0
+    expect [pat, kit, oli].all(
+      tab => tab.texts(css(".bubble")) == ["I've got you!", "Are you still holding on?"]
+    )
+
+    ride_on(park, id, "H", "p")
+    wait(2s)
+    pat.click("Keep pedalling!")
+    expect pat.texts(css(".bubble.fading")) == ["Are you still holding on?"]
+    ride_on(park, id, "H", "p")
+    wait(2s)
+    expect kit.texts(css(".bubble")) == ["Keep pedalling!"]
+  })
+}
+
+test "on a phone, each rider has all four calls in view" {
+  set_time_limit(3m)
+  play(() => {
+    park = party()
+    (pat, kit, _) = open_ride(park, start_ride(park))
+    for tab in [kit, pat] {
+      for width in [360, 390, 540, 700] {
+        expect_to_fit(tab, width, ".shouts button")
+        expect tab.bounding_boxes(css(".shouts button")).size == 4
+        expect not tab.overflows_horizontally(css(".shouts"))
+      }
+    }
+  })
+}
+
+// ## What a rider who is at their choices sees of the other's calls
 
 fn call_of(name: Str, words: Str) -> Text { css("main p", text: "{name}: {words}") }
 

@@ -1,3 +1,4 @@
+// An outing's page, and the ways into it and out of it.
 import test_tabs { css, open_tab }
 import server/scenarios { wait }
 import ./account { join_by_form, joined }
@@ -66,30 +67,6 @@ test "one friend leaves, another is removed, and then the host deletes the outin
   })
 }
 
-test "the host pairs everyone up, and is only offered the friends who are free" {
-  play(() => {
-    park = party()
-    (host, pat) = (park.hana.open_tab("/outings/{park.id}"), park.pat.open_tab("/"))
-    host.type("Parent", "#3 Kit")
-    host.type("Child", "#2 Pat")
-    host.click("Swap them")
-    host.click("Orchard Lane")
-    host.click("Start the ride")
-    expect host.texts(css(".who small")) == ["Orchard Lane · Stretch 1 of 12"]
-    expect host.texts(css("option")) == ["", "#1 Hana", "#4 Oli", "", "#1 Hana", "#4 Oli"]
-
-    host.type("Parent", "#1 Hana")
-    host.type("Child", "#4 Oli")
-    host.click("Start the ride")
-    expect host.texts(css(".who strong")) == ["Hana is teaching Oli", "Pat is teaching Kit"]
-    expect not host.is_visible("Start the ride")
-
-    wait(2s)
-    expect pat.texts(css(".who strong")) == ["Pat is teaching Kit"]
-    expect pat.is_visible("Your turn") and pat.is_visible("Ride as the parent")
-  })
-}
-
 test "an outing shows how far each ride has got, how the others ended, and how many were won" {
   set_time_limit(3m)
   play(() => {
@@ -109,17 +86,6 @@ test "an outing shows how far each ride has got, how the others ended, and how m
     expect tab.attribute(css(".track span"), "style")?.contains("width: 16%") == true
     expect tab.texts(css("tbody td"))[..4] == ["Called off", "Pat", "Kit", "Duck Pond Loop"]
     expect tab.is_visible("Watch Pat and Kit") and not tab.is_visible("Start the ride")
-  })
-}
-
-test "a visitor can read the rules, and a player can look them up" {
-  play(() => {
-    expect open_tab("/", browser: "visitor").is_visible("The parent")
-    tab = joined("Pat").open_tab("/")
-    tab.click("How to play")
-    expect tab.is_visible("The parent")
-    tab.click("Got it")
-    expect not tab.is_visible("The parent")
   })
 }
 

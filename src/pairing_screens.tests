@@ -1,4 +1,4 @@
-// The host's form for pairing two friends, once they've started a ride or a tour with it.
+// The host's form for pairing two friends.
 import test_tabs { BrowserTab, css, role }
 import server/scenarios { wait }
 import ./account { change_name }
@@ -6,13 +6,14 @@ import ./main { play }
 import ./outings { Party, party }
 import ./board
 import ./rides { all_rides, ride_of }
+import ./tour_cards
 import ./tours
 import ./viewport
 
 with scenarios, test_tabs
 
-const start_ride = "Start the ride"
-const start_tour = "Start a tour"
+const ride_button = "Start the ride"
+const tour_button = "Start a tour"
 
 // What's in Parent and Child, with "" for one that's empty.
 fn picks(park: Party, tab: BrowserTab) -> List<Text> {
@@ -33,6 +34,52 @@ fn press(tab: BrowserTab, button: Str) {
   wait(1s)
 }
 
+test "the host pairs everyone up, and is only offered the friends who are free" {
+  play(() => {
+    park = party()
+    (host, pat) = (park.hana.open_tab("/outings/{park.id}"), park.pat.open_tab("/"))
+    host.type("Parent", "#3 Kit")
+    host.type("Child", "#2 Pat")
+    host.click("Swap them")
+    host.click("Orchard Lane")
+    host.click(ride_button)
+    expect host.texts(css(".who small")) == ["Orchard Lane · Stretch 1 of 12"]
+    expect host.texts(css("option")) == ["", "#1 Hana", "#4 Oli", "", "#1 Hana", "#4 Oli"]
+
+    host.type("Parent", "#1 Hana")
+    host.type("Child", "#4 Oli")
+    host.click(ride_button)
+    expect host.texts(css(".who strong")) == ["Hana is teaching Oli", "Pat is teaching Kit"]
+    expect not host.is_visible(ride_button)
+
+    wait(2s)
+    expect pat.texts(css(".who strong")) == ["Pat is teaching Kit"]
+    expect pat.is_visible("Your turn") and pat.is_visible("Ride as the parent")
+  })
+}
+
+test "the host starts a tour from the form, which doesn't offer its riders until it has ended" {
+  play(() => {
+    park = party()
+    host = park.hana.open_tab("/outings/{park.id}")
+    host.type("Parent", "#3 Kit")
+    host.type("Child", "#2 Pat")
+    host.click("Orchard Lane")
+    host.click(tour_button)
+    expect host.texts(css(".who > *"))
+      == ["Kit is teaching Pat", "Duck Pond Loop · Stretch 1 of 12", "Ride 1 of 6 · 0 stars so far"]
+
+    park.kit.send(Server.rides.call_off(all_rides(park)[0].id))
+    wait(2s)
+    expect host.count(css(".who")) == 0
+    expect host.texts(css("option")) == ["", "#1 Hana", "#4 Oli", "", "#1 Hana", "#4 Oli"]
+
+    park.kit.send(Server.tours.stop(park.id, park.kit.send(Server.tour_cards.mine())[0].id))
+    wait(2s)
+    expect host.texts(css("option"))[..5] == ["", "#1 Hana", "#2 Pat", "#3 Kit", "#4 Oli"]
+  })
+}
+
 test "a new form stands someone in for a pick who leaves, until the host presses a start button" {
   play(() => {
     park = party()
@@ -43,7 +90,7 @@ test "a new form stands someone in for a pick who leaves, until the host presses
     wait(2s)
     expect picks(park, host) == ["Hana", "Kit"]
 
-    host.click(start_ride)
+    host.click(ride_button)
     expect pairs(park) == ["Hana Kit"]
     expect host.is_visible(
       "It takes two people who aren't on a ride or a tour. Invite a friend, or wait for one to end."
@@ -56,6 +103,8 @@ test "a new form stands someone in for a pick who leaves, until the host presses
   })
 }
 
+// ## After a start
+
 test "a second tap on a phone starts nothing, and the host is told in view who has begun" {
   set_time_limit(3m)
   play(() => {
@@ -64,7 +113,7 @@ test "a second tap on a phone starts nothing, and the host is told in view who h
     expect picks(park, host) == ["Hana", "Pat"]
     phone = viewport.of(host, 390, 664)
     phone.scroll_by(viewport.bottom_of(host.bounding_box("Child")))
-    (button, what) = each((start_ride, "ride"), (start_tour, "tour"))
+    (button, what) = each((ride_button, "ride"), (tour_button, "tour"))
     expect phone.shows(button) and not phone.shows("Parent")
 
     host.tap(button)
@@ -73,7 +122,7 @@ test "a second tap on a phone starts nothing, and the host is told in view who h
     host.finger_up()
     wait(1s)
     expect pairs(park) == ["Hana Pat"]
-    expect park.hana.send(Server.board.in_outing(park.id)).size == Int(button == start_tour)
+    expect park.hana.send(Server.board.in_outing(park.id)).size == Int(button == tour_button)
     expect phone.shows(css("*", text: "The {what} has begun. Hana is teaching Pat."))
     expect phone.shows(css("p", text: "Pick a parent and a child first."))
     expect picks(park, host) == ["", ""]
@@ -87,7 +136,7 @@ test "the news of a start fits a phone, however long a name is" {
     change_name(park.pat, viewport.longest_name)
     host = park.hana.open_tab("/outings/{park.id}")
     phone = viewport.of(host, 360, 640)
-    host.click(start_ride)
+    host.click(ride_button)
     news = css("*", text: "The ride has begun. Hana is teaching {viewport.longest_name}.")
     expect phone.shows(news) and not host.overflows_horizontally(news)
   })
@@ -100,16 +149,16 @@ test "after a start, the form waits for both picks, and keeps them and the path"
     host.type("Parent", "#2 Pat")
     host.type("Child", "#3 Kit")
     host.click("Orchard Lane")
-    host.click(start_ride)
+    host.click(ride_button)
     host.type("Parent", "#4 Oli")
-    for button in [start_ride, start_tour] { press(host, button) }
+    for button in [ride_button, tour_button] { press(host, button) }
     expect pairs(park) == ["Pat Kit"] and host.is_visible("Pick a child first.")
 
     host.type("Child", "#1 Hana")
     park.pat.send(Server.rides.call_off(all_rides(park)[0].id))
     wait(2s)
     expect picks(park, host) == ["Oli", "Hana"] and host.is_checked("Orchard Lane")
-    host.click(start_ride)
+    host.click(ride_button)
     expect pairs(park) == ["Pat Kit", "Oli Hana"] and all_rides(park)[1].path is :orchard
 
     host.reload()
@@ -122,7 +171,7 @@ test "a refused start keeps the picks, and puts nobody in the place of one who i
     park = party()
     host = park.hana.open_tab("/outings/{park.id}")
     host.set_network(:late_request(5s))
-    host.click(each(start_ride, start_tour))
+    host.click(each(ride_button, tour_button))
     id = park.hana.send(ride_of(park, "Pat", "Kit"))
     wait(10s)
     host.set_network(:ok)
@@ -179,7 +228,7 @@ test "after a start, the form starts just the pairs that the host picks" (steps:
   play(() => {
     park = party()
     host = park.hana.open_tab("/outings/{park.id}")
-    host.click(start_ride)
+    host.click(ride_button)
     var model = Model { busy: [:hana, :pat] }
     var started: List<Text> = ["Hana Pat"]
     for step in steps {
@@ -199,7 +248,7 @@ test "after a start, the form starts just the pairs that the host picks" (steps:
           (model.parent, model.child) = (child, parent)
         }
         :press_ride | :press_tour if has_form => {
-          press(host, if step is :press_ride { start_ride } else { start_tour })
+          press(host, if step is :press_ride { ride_button } else { tour_button })
           if parent is some(first) and child is some(second) {
             started.push("{first.label()} {second.label()}")
             model = Model { busy: model.busy + [first, second] }

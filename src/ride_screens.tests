@@ -253,29 +253,6 @@ test "the picture has the bumps for the parent alone, and hides the parent until
   })
 }
 
-test "a call is heard at once, lingers for a stretch, and is then gone" {
-  play(() => {
-    park = party()
-    id = start_ride(park)
-    (pat, kit, oli) = open_ride(park, id)
-    kit.click("Are you still holding on?")
-    pat.click("I've got you!")
-    wait(2s)
-    expect pat.is_disabled("Keep pedalling!") and oli.count(css(".shouts")) == 0
-    expect [pat, kit, oli].all(
-      tab => tab.texts(css(".bubble")) == ["I've got you!", "Are you still holding on?"]
-    )
-
-    ride_on(park, id, "H", "p")
-    wait(2s)
-    pat.click("Keep pedalling!")
-    expect pat.texts(css(".bubble.fading")) == ["Are you still holding on?"]
-    ride_on(park, id, "H", "p")
-    wait(2s)
-    expect kit.texts(css(".bubble")) == ["Keep pedalling!"]
-  })
-}
-
 // Checks that the parent's heading, hints, trail and picture are all about the stretch at this
 // index.
 fn expect_shown_next(tab: BrowserTab, at: Int, bump: Bump) {
@@ -351,21 +328,6 @@ test "a rider who is waiting in another tab is told by its title when it's their
     park.hana.send(Server.rides.call_off(id))
     wait(15s)
     expect kit.title() == "Pat and Kit's ride"
-  })
-}
-
-test "on a phone, each rider has all four calls in view" {
-  set_time_limit(3m)
-  play(() => {
-    park = party()
-    (pat, kit, _) = open_ride(park, start_ride(park))
-    for tab in [kit, pat] {
-      for width in [360, 390, 540, 700] {
-        expect_to_fit(tab, width, ".shouts button")
-        expect tab.bounding_boxes(css(".shouts button")).size == 4
-        expect not tab.overflows_horizontally(css(".shouts"))
-      }
-    }
   })
 }
 

@@ -10,9 +10,9 @@ import ./rides { start_ride, start_ride_on }
 
 with scenarios, test_tabs, Rolls = QueuedRolls {}
 
-const for_winning = "3 stars for winning"
-const for_a_hold = "1 star for looking back and seeing the parent holding on"
-const for_a_letting_go = "1 star for looking back and seeing that the parent had let go"
+pub const for_winning = "3 stars for winning"
+pub const for_a_hold = "1 star for looking back and seeing the parent holding on"
+pub const for_a_letting_go = "1 star for looking back and seeing that the parent had let go"
 
 test "a ride that's over shows everyone its stars and what earned them, and so does Past rides" {
   set_time_limit(3m)
@@ -57,15 +57,5 @@ test "a ride shows no stars until it's over" {
     park.hana.send(Server.rides.call_off(id))
     wait(2s)
     expect kit.is_visible("0 stars") and kit.is_visible("Only a ride that's won earns stars.")
-  })
-}
-
-test "How to play explains stars and tours" {
-  play(() => {
-    tab = party().pat.open_tab("/")
-    tab.click("How to play")
-    expect tab.texts(css(".awards li")) == [for_winning, for_a_hold, for_a_letting_go]
-    expect tab.screen().contains("stretches 1 to 9")
-      and tab.screen().contains("a tour of six rides")
   })
 }

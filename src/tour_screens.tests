@@ -8,7 +8,6 @@ import ./outings { party }
 import ./ride_screens { open_ride }
 import ./rides { all_rides }
 import ./tours { start_tour }
-import ./tour_cards
 import ./people
 
 with scenarios, test_tabs, Rolls = QueuedRolls {}
@@ -17,28 +16,6 @@ const ready = "Ready for the next ride"
 
 // The heading of the tour's panel, and the line under it.
 fn panel(tab: BrowserTab) -> Text { tab.texts(css(".tour hgroup > *")).join(" ").trim() }
-
-test "the host starts a tour from the form, which doesn't offer its riders until it has ended" {
-  play(() => {
-    park = party()
-    host = park.hana.open_tab("/outings/{park.id}")
-    host.type("Parent", "#3 Kit")
-    host.type("Child", "#2 Pat")
-    host.click("Orchard Lane")
-    host.click("Start a tour")
-    expect host.texts(css(".who > *"))
-      == ["Kit is teaching Pat", "Duck Pond Loop · Stretch 1 of 12", "Ride 1 of 6 · 0 stars so far"]
-
-    park.kit.send(Server.rides.call_off(all_rides(park)[0].id))
-    wait(2s)
-    expect host.count(css(".who")) == 0
-    expect host.texts(css("option")) == ["", "#1 Hana", "#4 Oli", "", "#1 Hana", "#4 Oli"]
-
-    park.kit.send(Server.tours.stop(park.id, park.kit.send(Server.tour_cards.mine())[0].id))
-    wait(2s)
-    expect host.texts(css("option"))[..5] == ["", "#1 Hana", "#2 Pat", "#3 Kit", "#4 Oli"]
-  })
-}
 
 test "a rider's home screen and outing lead to their tour, between rides too" {
   play_with_loaded_dice(() => {
