@@ -1,19 +1,18 @@
 // What a ride's page and its replay show of its tour, and how its riders go on.
 import router
-import tab
 import widgets/dialog
 import ../../share/itinerary { LaterRide }
 import ../../src/tour_cards { TourCard }
 import ../../src/tours
+import ./hidden_tab
 import ./tour_words { is_between_rides, latest_ride }
 
-pub const panel_id = "tour"
-
-pub view TourPanel(ride_id: Str, tour: TourCard) {
+pub view TourPanel(ride_id: Str, tour: TourCard, ...section) {
   // Someone who opens an earlier ride has come to look at it, and is left there.
   var began_as_latest = latest_ride(tour).id == ride_id
   live latest_id = latest_ride(tour).id
   live is_latest = @latest_id == ride_id
+  live _refreshing = hidden_tab.refreshing(tour.is_mine and @is_latest and is_between_rides(tour))
 
   task go_to_next_ride {
     run while tour.is_mine and @began_as_latest and not @is_latest
@@ -21,17 +20,7 @@ pub view TourPanel(ride_id: Str, tour: TourCard) {
     router.push("/rides/{@latest_id}")
   }
 
-  // A hidden tab doesn't follow changes, and would never say that it's their turn on the next ride.
-  task wait_while_hidden {
-    run while not tab.visible and tour.is_mine and @is_latest and is_between_rides(tour)
-
-    loop {
-      await sleep(10s)
-      Server.refresh()
-    }
-  }
-
-  <section id={panel_id} class="tour" class.card={is_between_rides(tour)} aria-label="Tour">
+  <section class="tour" class.card={is_between_rides(tour)} aria-label="Tour" ...>
     <hgroup>
       <h2>{tour_words.progress(tour, ride_id)}</h2>
       <p role="status">
