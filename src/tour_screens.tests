@@ -81,6 +81,20 @@ test "each rider says that they're ready, and the second takes both to the next 
   })
 }
 
+test "a watcher is told which rider is ready, and which is waited for" {
+  play(() => {
+    park = party()
+    tour = start_tour(park)
+    tour.call_off()
+    (rider, words) = each(
+      (copy park.pat, "Pat is ready. Waiting for Kit…"),
+      (copy park.kit, "Kit is ready. Waiting for Pat…"),
+    )
+    rider.send(tour.ready_for(2))
+    expect park.oli.open_tab("/rides/{tour.ride_id()}").is_visible(words)
+  })
+}
+
 test "a rider who goes back to an earlier ride is left there, and isn't offered its Ready" {
   play(() => {
     park = party()

@@ -7,7 +7,7 @@ import ../../src/rides
 import ../../src/tour_cards
 import ./layout { Field, Shell }
 import ./ride_lists { RidesUnderWay, ToursBetweenRides }
-import ./tour_words { is_between_rides }
+import ./tour_progress { is_between_rides }
 
 view HomeScreen() at "/" in Shell {
   live my_outings = await Server.outings.mine()

@@ -1,19 +1,19 @@
 // Puts a ride into words, for whoever is looking at it.
-import ../../share/names
 import ../../share/riding { Bump, Ending, Grip, full_balance }
 import ../../src/rides { RideCard }
 import ../../src/sight { Sight }
+import ./pairs
 
 // What the ride is waiting for.
 pub fn waiting_for(card: RideCard, seen: Sight) -> Text {
-  (parent, child) = (names.shown(card.parent.name), names.shown(card.child.name))
+  pair = pairs.of_ride(card)
   match (card.seat, seen.has_parent_chosen, seen.has_child_chosen) {
-    (:parent, true, _) => "Your choice is sealed. Waiting for {child}…"
-    (:child, _, true) => "Your choice is sealed. Waiting for {parent}…"
-    (:parent, _, true) => "{child} has chosen, and is waiting for you."
-    (:child, true, _) => "{parent} has chosen, and is waiting for you."
-    (:onlooker, true, _) => "{parent} has chosen. Waiting for {child}…"
-    (:onlooker, _, true) => "{child} has chosen. Waiting for {parent}…"
+    (:parent, true, _) => "Your choice is sealed. Waiting for {pair.child}…"
+    (:child, _, true) => "Your choice is sealed. Waiting for {pair.parent}…"
+    (:parent, _, true) => "{pair.child} has chosen, and is waiting for you."
+    (:child, true, _) => "{pair.parent} has chosen, and is waiting for you."
+    (:onlooker, true, _) => "{pair.parent} has chosen. Waiting for {pair.child}…"
+    (:onlooker, _, true) => "{pair.child} has chosen. Waiting for {pair.parent}…"
     (:onlooker, _, _) => "They're both making up their minds."
     else => "Choices stay sealed until you both make one."
   }
@@ -22,7 +22,7 @@ pub fn waiting_for(card: RideCard, seen: Sight) -> Text {
 // What happened on the stretch that was ridden last.
 pub fn last_stretch(card: RideCard, seen: Sight) -> Text {
   step = seen.steps.last() else return opening(card)
-  child = if card.seat is :child { Text("You") } else { names.shown(card.child.name) }
+  child = if card.seat is :child { Text("You") } else { pairs.of_ride(card).child }
   var told = "{child} {step.move.past.lower_ascii()}."
   if step.glimpse is some(grip) { told.add(" {truth(card, grip)}") }
   if seen.own is :child(own) {
@@ -33,22 +33,22 @@ pub fn last_stretch(card: RideCard, seen: Sight) -> Text {
 }
 
 fn opening(card: RideCard) -> Text {
-  (parent, child) = (names.shown(card.parent.name), names.shown(card.child.name))
+  pair = pairs.of_ride(card)
   match card.seat {
     :parent =>
-      "Only you can see the bumps. To win, {child} has to ride the last three stretches alone."
-    :child => "Only you can feel your balance. Stay upright to the finish, and trust {parent}."
-    :onlooker => "You'll see what {child} does, and what they see if they look back."
+      "Only you can see the bumps. To win, {pair.child} has to ride the last three stretches alone."
+    :child => "Only you can feel your balance. Stay upright to the finish, and trust {pair.parent}."
+    :onlooker => "You'll see what {pair.child} does, and what they see if they look back."
   }
 }
 
 fn truth(card: RideCard, grip: Grip) -> Text {
-  parent = names.shown(card.parent.name)
+  pair = pairs.of_ride(card)
   match (card.seat is :parent, grip) {
     (true, :hold) => "You were holding on."
     (true, :let_go) => "You were caught letting go!"
-    (false, :hold) => "{parent} was holding on."
-    (false, :let_go) => "{parent} had let go!"
+    (false, :hold) => "{pair.parent} was holding on."
+    (false, :let_go) => "{pair.parent} had let go!"
   }
 }
 
@@ -68,23 +68,23 @@ pub table bump_ahead(bump: Bump) -> Str {
 
 // A headline and a sentence.
 pub fn ending(card: RideCard, how: Ending) -> (Text, Text) {
-  (parent, child) = (names.shown(card.parent.name), names.shown(card.child.name))
+  pair = pairs.of_ride(card)
   match how {
     :won => (
-      "{child} can ride a bike!",
-      "Upright at the finish, and the last three stretches alone. {parent} and {child} win.",
+      "{pair.child} can ride a bike!",
+      "Upright at the finish, and the last three stretches alone. {pair.both()} win.",
     )
     :fell => (
-      "{child} took a tumble",
+      "{pair.child} took a tumble",
       "It happened on stretch {card.ridden}. Nothing worse than a grazed knee.",
     )
     :not_alone => (
-      "{parent} held on too long",
-      "{child} finished upright, but didn't ride the last three stretches alone.",
+      "{pair.parent} held on too long",
+      "{pair.child} finished upright, but didn't ride the last three stretches alone.",
     )
     :called_off => (
       "This ride was called off",
-      "{parent} and {child} had ridden {card.ridden.with_noun("stretch", "stretches")}.",
+      "{pair.both()} had ridden {card.ridden.with_noun("stretch", "stretches")}.",
     )
   }
 }

@@ -15,7 +15,7 @@ import ./layout { Shell }
 import ./pairing_form { PairingForm }
 import ./ride_lists { PastRides, RidesUnderWay, ToursBetweenRides }
 import ./tour_board { TourBoard }
-import ./tour_words { is_between_rides }
+import ./tour_progress { is_between_rides }
 
 view OutingScreen(id: Text) at "/outings/{id}" in Shell {
   var removing: Friend? = none

@@ -1,12 +1,12 @@
 // The host's form for pairing two friends.
 import icons { Icon }
 import widgets/toasts
-import ../../share/names
 import ../../share/paths { Path }
 import ../../src/outings { Friend }
 import ../../src/rides
 import ../../src/tours
 import ./bibs { bib_and_name }
+import ./pairs { Pair }
 
 // `free` has the friends who aren't on a ride or a tour.
 pub view PairingForm(outing_id: Str, free: List<Friend>) {
@@ -36,7 +36,7 @@ pub view PairingForm(outing_id: Str, free: List<Friend>) {
 
     (@picked_parent, @picked_child) = (none, none)
     what = if is_tour { "tour" } else { "ride" }
-    who = "{names.shown(first.name)} is teaching {names.shown(second.name)}"
+    who = Pair(first.name, second.name).teaching()
     toasts.show("The {what} has begun. {who}.", kind: :success)
   }
 

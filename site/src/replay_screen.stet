@@ -1,12 +1,12 @@
 // The replay, where the two riders at last see what the other one knew.
 import icons { Icon }
-import ../../share/names
 import ../../share/riding { full_balance, max_holds, stretch_count }
 import ../../share/shouts { Shouted }
 import ../../src/rides { RideCard }
 import ../../src/sight { Frame, Replay }
 import ./layout { Shell }
 import ./meters { AloneMeter, BalanceMeter, BreathMeter }
+import ./pairs
 import ./replay_story
 import ./ride_header { RideHeader }
 import ./scene { Picture, Scene }
@@ -21,7 +21,7 @@ view ReplayScreen(id: Text) at "/rides/{id}/replay" in Shell {
   live ride = await Server.playing.ride(id)
   live card = @ride.card
 
-  <title>"Replay · {names.shown(@card.parent.name)} and {names.shown(@card.child.name)}"</title>
+  <title>"Replay · {pairs.of_ride(@card).both()}"</title>
   <div class="ride">
     <RideHeader card={@card}><a class="button small" href="/rides/{id}">"Done"</a></RideHeader>
     if @ride.tour is some(tour) { <TourPanel key={id} ride_id={id} tour={tour}/> }

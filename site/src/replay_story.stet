@@ -1,20 +1,20 @@
 // Puts a replay into words, with nothing held back.
-import ../../share/names
 import ../../share/riding { Bump, Grip }
 import ../../share/shouts { Shouted }
 import ../../src/rides { RideCard }
 import ../../src/sight { Frame, Replay }
 import ./narration
+import ./pairs
 
 // Tells of the last of these stretches.
 pub fn of_stretch(card: RideCard, so_far: [Frame], heard: [Shouted]) -> Text {
   frame = so_far.last() else return "Here's what really happened."
-  (parent, child) = (names.shown(card.parent.name), names.shown(card.child.name))
-  var told = "{parent} {deed(frame.grip, frame.bump)}"
+  pair = pairs.of_ride(card)
+  var told = "{pair.parent} {deed(frame.grip, frame.bump)}"
   told.add(
     if is_white_lie(so_far.size, frame, heard) { ", but said “I've got you!” " } else { ". " }
   )
-  told.add("{child} {frame.move.past.lower_ascii()}")
+  told.add("{pair.child} {frame.move.past.lower_ascii()}")
 
   // A wobble is only worth telling if it was worse than whatever came through from the ground.
   from_ground = if frame.grip is :hold { 0 } else { frame.bump.jolt }
@@ -44,7 +44,7 @@ pub fn white_lies(frames: [Frame], heard: [Shouted]) -> Int {
 
 // Answers the question in the game's name.
 pub fn last_word(card: RideCard, replay: Replay) -> Text {
-  (parent, ridden) = (names.shown(card.parent.name), replay.frames.size)
+  (parent, ridden) = (pairs.of_ride(card).parent, replay.frames.size)
   last = replay.frames.last() else return "They never set off."
   if last.alone == 0 { return "{parent} was still holding on." }
   if last.alone == ridden { return "{parent} was never holding on at all." }

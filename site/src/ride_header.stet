@@ -2,10 +2,11 @@
 import icons { Icon }
 import ../../share/names
 import ../../src/rides { RideCard }
+import ./pairs
 
 pub fn title_of(card: RideCard) -> Text {
-  (parent, child) = (names.shown(card.parent.name), names.shown(card.child.name))
-  if card.ending is none { "{parent} is teaching {child}" } else { "{parent} and {child}'s ride" }
+  pair = pairs.of_ride(card)
+  if card.ending is none { pair.teaching() } else { "{pair.both()}'s ride" }
 }
 
 fn viewers_part(card: RideCard) -> Text {

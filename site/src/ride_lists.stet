@@ -8,23 +8,20 @@ import ../../share/names
 import ../../share/riding { stretch_count }
 import ../../src/rides { RideCard }
 import ../../src/tour_cards { TourCard }
+import ./pairs
 import ./ride_outlook { MostStars }
-import ./tour_words { latest_ride }
-
-fn pair_name(ride: RideCard) -> Text {
-  "{names.shown(ride.parent.name)} and {names.shown(ride.child.name)}"
-}
+import ./tour_progress { latest_ride }
+import ./tour_words
 
 // `tours` are those that are under way.
 pub view RidesUnderWay(rides: List<RideCard>, tours: List<TourCard>, names_outing: Bool = false) {
   <ul class="rides">
     for ride in rides.sorted_by(it => it.seat is :onlooker) {
+      pair = pairs.of_ride(ride)
       is_mine = ride.seat is not :onlooker
       <li class="card" class.mine={is_mine}>
         <div class="who">
-          <strong>
-            "{names.shown(ride.parent.name)} is teaching {names.shown(ride.child.name)}"
-          </strong>
+          <strong>{pair.teaching()}</strong>
           <small>
             if names_outing { "{names.shown(ride.outing_name)} · " }
             "{ride.path.label} · Stretch {ride.ridden + 1} of {stretch_count}"
@@ -38,7 +35,7 @@ pub view RidesUnderWay(rides: List<RideCard>, tours: List<TourCard>, names_outin
         if is_mine {
           <a class="button primary" href="/rides/{ride.id}">"Ride as the {ride.seat.name}"</a>
         } else {
-          <a class="button" href="/rides/{ride.id}" aria-label="Watch {pair_name(ride)}">"Watch"</a>
+          <a class="button" href="/rides/{ride.id}" aria-label="Watch {pair.both()}">"Watch"</a>
         }
         <div class="track" aria-hidden="true">
           <span style.width="{ride.ridden * 100 / stretch_count}%"><Icon name={icons.bike}/></span>
@@ -55,7 +52,7 @@ pub view ToursBetweenRides(tours: List<TourCard>, names_outing: Bool = false) {
       latest_id = latest_ride(tour).id
       <li class="card mine">
         <div class="who">
-          <strong>"{tour_words.riders(tour)} are on a tour"</strong>
+          <strong>"{pairs.of_tour(tour).both()} are on a tour"</strong>
           <small>
             if names_outing { "{names.shown(tour.outing_name)} · " }
             {tour_words.progress(tour, latest_id)}

@@ -4,9 +4,9 @@ import icons { Icon }
 import extra/data_table
 import ../../src/board { Standing }
 import ../../src/tour_cards { TourCard }
+import ./pairs
 import ./ride_stars
 import ./tour_panel { StopButton }
-import ./tour_words
 
 data Row { at: Int, id: Text, place: Text, riders: Text, total: Int }
 
@@ -20,7 +20,7 @@ fn row_of(at: Int, standing: Standing) -> Row {
     else => "Stopped"
   }
 
-  Row { at, id: tour.id, place, riders: tour_words.riders(tour), total: tour.stars }
+  Row { at, id: tour.id, place, riders: pairs.of_tour(tour).both(), total: tour.stars }
 }
 
 pub view TourBoard(standings: List<Standing>) {

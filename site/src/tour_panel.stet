@@ -5,7 +5,9 @@ import ../../share/itinerary { LaterRide }
 import ../../src/tour_cards { TourCard }
 import ../../src/tours
 import ./hidden_tab
-import ./tour_words { is_between_rides, latest_ride }
+import ./pairs
+import ./tour_progress { is_between_rides, latest_ride }
+import ./tour_words
 
 pub view TourPanel(ride_id: Str, tour: TourCard, ...section) {
   // Someone who opens an earlier ride has come to look at it, and is left there.
@@ -63,7 +65,7 @@ pub view StopButton(tour: TourCard, ...button) {
     on.click={
       detail = "Any ride of it that's under way is called off. It keeps its stars, but gets no place and can't be picked up again."
       if await dialog.confirm(
-        "Stop the tour of {tour_words.riders(tour)}?",
+        "Stop the tour of {pairs.of_tour(tour).both()}?",
         detail: detail,
         accept: "Stop it",
         decline: "Keep going",
