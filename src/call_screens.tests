@@ -29,7 +29,7 @@ test "a call is heard at once, lingers for a stretch, and is then gone" {
     ride_on(park, id, "H", "p")
     wait(2s)
     pat.click("Keep pedalling!")
-    expect pat.texts(css(".bubble.fading")) == ["Are you still holding on?"]
+    expect pat.texts(css(".bubble.lingering")) == ["Are you still holding on?"]
     ride_on(park, id, "H", "p")
     wait(2s)
     expect kit.texts(css(".bubble")) == ["Keep pedalling!"]

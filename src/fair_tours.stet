@@ -46,7 +46,7 @@ pub fn may_change(
   now = new_tour else return not after.outings.has(key.0)
   was = old_tour else return is_start(before, after, user_id, key, now)
   was.ending is none and match now.ending {
-    none => is_ready(before, after, user_id, key, was, now)
+    none => is_saying_ready(before, after, user_id, key, was, now)
     some(:finished(order)) => now == Tour { ..was, ending: now.ending }
       and now.ride_ids.size == tour_length
       and not after.is_under_way(now.latest_ride_id())
@@ -66,7 +66,7 @@ fn is_start(before: State, after: State, user_id: Str, key: (Text, Text), now: T
 }
 
 // Between rides, a rider is the first to be ready, or else the second, which adds one ride.
-fn is_ready(
+fn is_saying_ready(
   before: State,
   after: State,
   user_id: Str,

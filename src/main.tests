@@ -22,7 +22,7 @@ fn main_with_loaded_dice() -> u8 {
   with Random = LoadedDice {} { main() }
 }
 
-// Put any settings that the server needs here, as in "LIMIT=5".
+// Every scene has an admin, and a mail relay whose mail it can read.
 fn scene_settings() -> List<Text> {
   [
     "ADMIN_EMAIL=admin@example.com",

@@ -1,4 +1,5 @@
-// Pairing friends for a ride, and the lists of rides.
+// Listing rides, starting them, saving their progress, which may finish a tour, and calling them
+// off.
 import calls
 import server/backend { After, Tx, User }
 import server/private_rows { Private }
@@ -16,6 +17,8 @@ import ./quotas
 import ./sight { Seat }
 import ./stars
 import ./state { Ride, State, Tour }
+
+// ## Cards and lists
 
 pub data Rider { id: Text, name: Text }
 
@@ -139,6 +142,8 @@ export query mine(user: User, db: State) -> List<RideCard> {
   ids.map(id => card(db, user, id))
 }
 
+// ## Starting
+
 // Returns the new ride's id.
 export mutation pair(
   _: User,
@@ -183,6 +188,20 @@ pub fn check_may_pair(db: State, user: User, outing_id: Str, parent_id: Str, chi
   }
 }
 
+fn check_free(db: State, outing_id: Str, person_id: Str) {
+  if not db.friends.has((outing_id, person_id)) {
+    fail calls.invalid("One of those two isn't in this outing. Choose again.")
+  }
+
+  if db.current_tour(outing_id, person_id) is not none {
+    fail calls.invalid("{names.shown(account.name_of(db, person_id))} is already on a tour.")
+  }
+
+  if db.current_ride(outing_id, person_id) is not none {
+    fail calls.invalid("{names.shown(account.name_of(db, person_id))} is already on a ride.")
+  }
+}
+
 // Saves a new ride, if its host has room for it.
 pub fn begin(edit db: State, user: User, id: Str, ride: Ride) {
   db.rides.insert(id, ride)
@@ -200,6 +219,8 @@ pub fn begin(edit db: State, user: User, id: Str, ride: Ride) {
   )
 }
 
+// ## Going on, and calling off
+
 // Saves what has happened on a ride. If that ends a tour's sixth, the tour is finished.
 pub fn save_progress(edit db: State, id: Str, ride: Ride) {
   db.rides.put(id, ride)
@@ -209,20 +230,6 @@ pub fn save_progress(edit db: State, id: Str, ride: Ride) {
   if tour.ending is none and tour.ride_ids.get(tour_length - 1) == id and not db.is_under_way(id) {
     order = db.finished_tour_count(ride.outing_id) + 1
     db.tours.put(key, Tour { ..tour, ending: :finished(order) })
-  }
-}
-
-fn check_free(db: State, outing_id: Str, person_id: Str) {
-  if not db.friends.has((outing_id, person_id)) {
-    fail calls.invalid("One of those two isn't in this outing. Choose again.")
-  }
-
-  if db.current_tour(outing_id, person_id) is not none {
-    fail calls.invalid("{names.shown(account.name_of(db, person_id))} is already on a tour.")
-  }
-
-  if db.current_ride(outing_id, person_id) is not none {
-    fail calls.invalid("{names.shown(account.name_of(db, person_id))} is already on a ride.")
   }
 }
 

@@ -27,8 +27,8 @@ view OutingScreen(id: Text) at "/outings/{id}" in Shell {
   live under_way = @all_rides.filter(ride => ride.ending is none)
   live past = @all_rides.filter(ride => ride.ending is not none)
   live free = @outing.friends.filter(friend => {
-    not @under_way.any(ride => is_on(ride, friend))
-      and not @touring.any(tour => is_touring(tour, friend))
+    not @under_way.any(ride => is_on_ride(ride, friend))
+      and not @touring.any(tour => is_on_tour(tour, friend))
   })
 
   <title>{names.shown(@outing.name)}</title>
@@ -76,11 +76,11 @@ view OutingScreen(id: Text) at "/outings/{id}" in Shell {
   }
 }
 
-fn is_on(ride: RideCard, friend: Friend) -> Bool {
+fn is_on_ride(ride: RideCard, friend: Friend) -> Bool {
   friend.id == ride.parent.id or friend.id == ride.child.id
 }
 
-fn is_touring(tour: TourCard, friend: Friend) -> Bool {
+fn is_on_tour(tour: TourCard, friend: Friend) -> Bool {
   friend.id == tour.first.id or friend.id == tour.second.id
 }
 

@@ -14,7 +14,8 @@ pub view PairingForm(outing_id: Str, free: List<Friend>) {
   var picked_child: Text? = none
   var path = Path.duck_pond
 
-  // Until the host first starts something, the next in line stands in for a pick who isn't free.
+  // The next in line stands in for a pick who isn't free, until the host first tries to start
+  // something. A try that's refused counts too.
   var has_stand_ins = true
   live parent = pick_from(free, @picked_parent, @has_stand_ins)
   live children = free.filter(friend => friend.id != @parent?.id)

@@ -26,6 +26,10 @@ pub data Picture {
   fate: Fate = :riding,
 }
 
+// The less balance the child has, the wider the bicycle sways. Anyone who mayn't see the balance
+// gets the sway of this one, which is gentle and never changes, so it gives nothing away.
+const stand_in_balance = 7
+
 pub view Scene(picture: Picture, children: view()) {
   <div class="scene path-{picture.path.name}">
     <svg
@@ -46,7 +50,7 @@ pub view Scene(picture: Picture, children: view()) {
       if picture.fate is :fallen {
         <FallenCyclist/>
       } else {
-        <g class="sway sway-{(full_balance - (picture.balance else 7)) / 3}">
+        <g class="sway sway-{(full_balance - (picture.balance else stand_in_balance)) / 3}">
           <Cyclist ridden={picture.ridden} is_looking_back={picture.last_move == some(:look_back)}/>
         </g>
       }

@@ -21,7 +21,7 @@
 
 .from-parent { top: 3%; right: 56%; border-bottom-right-radius: .1em; color: #2b548f }
 .from-child { bottom: 68%; left: 53%; max-width: 44%; border-bottom-left-radius: .1em }
-.fading { opacity: .6 }
+.bubble.lingering { opacity: .6 }
 
 .echo { display: flex; height: 1.75rem }
 

@@ -43,7 +43,7 @@ pub view Bubbles(heard: List<Shouted>, stretch: Int, lingers: Bool) {
       <p
         key={call.stretch}
         class={if is_parent { "bubble from-parent" } else { "bubble from-child" }}
-        class.fading={call.stretch < stretch}
+        class.lingering={call.stretch < stretch}
       >
         {call.shout.words}
       </p>
