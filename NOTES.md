@@ -6,7 +6,7 @@ Where a rule begins in bold, that part must always hold, and the rest is how it 
 ### Who may see and do what
 - A visitor can read how to play, join and sign in. Anyone signed in can start an outing, or join one with its code. To them, no other outing, ride or tour exists. That goes for staff and admins too, who only look after accounts.
 - A friend in an outing sees who is in it, its stars and its board, and can watch its rides: how far each has got, what the child did, what the child saw on looking back, and how it ended.
-- Whoever starts an outing is its host, and may ride too. Only the host sees or changes its code, pairs friends for a ride or a tour, removes a friend or deletes the outing. Hosting shows them nothing more of a ride.
+- Whoever starts an outing is its host, may ride too, and can't leave. Only the host sees or changes its code, pairs friends for a ride or a tour, removes a friend or deletes the outing. Hosting shows them nothing more of a ride.
 - Only the parent holds on or lets go. Until the ride is over, only they see the bumps, their breath and the count of stretches ridden alone.
 - Only the child pedals, steadies or looks back. Until the ride is over, only they see their balance.
 - A past hold or letting go is displayed only if the child looked back on that stretch, even to the parent. The one exception is the replay, which shows everything. Only the two riders see it, and only once the ride is over.
@@ -16,9 +16,9 @@ Where a rule begins in bold, that part must always hold, and the rest is how it 
 ### The outing
 - The host is always in their outing, and so are both riders of a ride or a tour that's under way.
 - A ride, what was called out on it, and a tour are kept for as long as their outing is, and are deleted with it.
-- **Only an outing's latest code lets anyone in.** The host can get a new one at any time, and is asked first. The old code and its link are then refused as any wrong code is.
+- **Only an outing's latest code lets anyone in.** The host can get a new one at any time, and is asked first. The old code and its link are then refused as any wrong code is, and everyone who has joined stays.
 - **No two people in an outing have the same number, and nobody's number changes while they're in it.** The host is 1, and whoever joins gets the lowest that's free, so someone who comes back may get another. Joining again while you're in changes nothing. An outing from before there were numbers gets them in the order that its friends joined. Numbers are shown in "Who's here", and when the host pairs or removes a friend.
-- **No person's or outing's name changes the order of any words but its own.** A name is any text, so two may look alike, or show nothing. It's drawn without any invisible direction marks, and with a space for a line break or another control character. A Hebrew or Arabic name reads from right to left.
+- **No person's or outing's name changes the order of any words but its own.** A name is any text, saved as it's given, so two may look alike, or show nothing. It's drawn without any invisible direction marks, and with a space for a line break or another control character. A Hebrew or Arabic name reads from right to left.
 - **Once someone has gone from an outing, nothing that they do, short of rejoining, changes what its friends see there.** Its rides, replays and board show the name that they had when they went, or "Former friend" if they went before those names were kept. If they come back, their current name shows again.
 - **After a start, the pairing form starts nothing more until the host has picked both riders.** A newly opened form offers the first two who are free, and the next who is free stands in for a pick who leaves or becomes busy. Once the host has pressed "Start the ride" or "Start a tour", even in vain, such a place is empty instead, until its pick is free again. A start empties Parent and Child, keeps the path, and tells the host in a toast who has begun. A refused one keeps the picks. While a place is empty, neither button starts anything, and the form says who is still to be picked.
 

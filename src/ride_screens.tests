@@ -1,7 +1,8 @@
 // Rides played through the page, with a tab for each person.
-import test_tabs { BrowserTab, css }
+import test_tabs { BrowserTab, css, open_tab }
 import server/scenarios { wait }
 import ../share/riding { Bump, Grip, Move }
+import ./account { join_by_form }
 import ./main { play }
 import ./outings { Party, party }
 import ./playing { child_sight, careful_ride, parent_sight, ride_on, ride_to_a_fall, sight_of }
@@ -20,6 +21,32 @@ pub fn open_ride(park: Party, id: Str) -> (BrowserTab, BrowserTab, BrowserTab) {
 pub fn trail(tab: BrowserTab) -> List<Text> { tab.texts(css(".trail .sr-only")) }
 pub fn gauges(tab: BrowserTab) -> List<Text> { tab.texts(css(".gauge p")) }
 pub fn picture(tab: BrowserTab) -> Text { tab.attribute(css(".scene svg"), "aria-label") else "" }
+
+test "two newcomers ride a first stretch, as README.md shows" {
+  play(() => {
+    (pat, kit) = (open_tab("/", browser: "first"), open_tab("/", browser: "second"))
+    join_by_form(pat, "Pat")
+    join_by_form(kit, "Kit")
+    pat.type("Outing name", "Sunday")
+    pat.click("Start an outing")
+    kit.type("Outing code", pat.texts(css(".invite-code"))[0])
+    kit.click("Join the outing")
+    wait(2s)
+    pat.click("Start the ride")
+    pat.click("Ride as the parent")
+    wait(2s)
+    kit.click("Ride as the child")
+
+    pat.click("Hold on")
+    wait(2s)
+    expect kit.is_visible("Pat has chosen, and is waiting for you.")
+    kit.click("Look back")
+    wait(2s)
+    expect pat.is_visible("Kit looked back. You were holding on.")
+    expect kit.texts(css(".story"))[0].starts_with("You looked back. Pat was holding on. You lost")
+    expect kit.is_visible("Stretch 2 of 12") and gauges(pat)[0] == "Breath: 4 holds left"
+  })
+}
 
 test "each choice is sealed until both are in, and then a look back shows the truth" {
   play(() => {
