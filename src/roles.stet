@@ -4,7 +4,8 @@ import calls
 
 pub type Role = member | staff | admin
 
-// A saved rank can't change its meaning, so there's a gap for any later role between staff and admin.
+// A saved rank can't change its meaning, so there's a gap for any later role between staff and
+// admin.
 pub table Role.rank(self) -> Int {
   :member => 0
   :staff  => 1

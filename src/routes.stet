@@ -13,7 +13,8 @@ import ./state { database }
 import ./tour_cards
 import ./tours
 
-// This sets no limit on how fast one user makes calls. `calls_per_tenant` would (`stet doc OVERLOAD`).
+// This sets no limit on how fast one user makes calls. `calls_per_tenant` would
+// (`stet doc OVERLOAD`).
 pub fn config() -> http.Config {
   http.Config {
     logged_params: ["id"],  // The log shows each mutation's id, so it mustn't be a secret.
